@@ -1,0 +1,77 @@
+import ./rows { Action, Cell, Link, Name, Row, RowId, Value }
+
+fn id(table: Name, key: Int) -> RowId { RowId { table, key: :number(key) } }
+
+// A cell that's named after the table which it points at.
+fn to(table: Name, key: Int?, action: Action) -> Cell {
+  link = Link { table, on_delete: action, on_key_change: action }
+  Cell { column: table, value: key.map(number => Value.number(number)), link, is_key: false }
+}
+
+fn row_of(table: Name, key: Int, links: [Cell] = []) -> Row {
+  var cells: List<Cell> = [Cell { column: "id", value: :number(key), link: none, is_key: true }]
+  cells.extend(links)
+  Row { id: id(table, key), cells }
+}
+
+fn summary(steps: [Step]) -> Text {
+  steps.map(step => "{step.row.table}{json.encode(step.row.key)} {step.effect.name}").join(", ")
+}
+
+test "a delete cascades down a chain, empties the links to it, and leaves other rows alone" {
+  var lab: List<Row> = [
+    row_of("d", 1, [to("c", 1, :set_null), to("a", 2, :set_null)]),
+    row_of("c", 1, [to("b", 1, :cascade)]),
+    row_of("b", 1, [to("a", 1, :cascade)]),
+    row_of("b", 2, [to("a", none, :cascade)]),
+    row_of("a", 1),
+    row_of("a", 2),
+  ]
+  steps = apply(edit lab, :delete(id("a", 1)))
+  expect summary(steps) == "a1 deleted, b1 deleted, c1 deleted, d1 emptied"
+  expect steps[2].cause == :link(Reference { column: "b", action: :cascade, target: id("b", 1) })
+  expect lab == [
+    row_of("d", 1, [to("c", none, :set_null), to("a", 2, :set_null)]),
+    row_of("b", 2, [to("a", none, :cascade)]),
+    row_of("a", 2),
+  ]
+}
+
+test "a block at the end of a chain stops the whole delete" {
+  before: List<Row> = [
+    row_of("a", 1),
+    row_of("b", 1, [to("a", 1, :cascade)]),
+    row_of("c", 1, [to("a", 1, :set_null)]),
+    row_of("d", 1, [to("b", 1, :block)]),
+  ]
+  var lab = copy before
+  steps = apply(edit lab, :delete(id("a", 1)))
+  expect summary(steps) == "a1 deleted, b1 deleted, c1 emptied, d1 blocks"
+  expect lab == before
+}
+
+test "a row is deleted once, though a cycle, a diamond and its own link all lead to it" {
+  var lab: List<Row> = [
+    row_of("a", 1, [to("c", 1, :cascade), to("a", 1, :cascade)]),
+    row_of("b", 1, [to("a", 1, :cascade)]),
+    row_of("c", 1, [to("a", 1, :cascade), to("b", 1, :cascade)]),
+  ]
+  expect summary(apply(edit lab, :delete(id("a", 1)))) == "a1 deleted, b1 deleted, c1 deleted"
+  expect lab.is_empty()
+}
+
+test "a link has no effect if its own row is deleted too" {
+  var lab: List<Row> = [
+    row_of("a", 1),
+    row_of("c", 1, [to("a", 1, each(Action.all)), to("b", 1, :cascade)]),
+    row_of("b", 1, [to("a", 1, :cascade)]),
+  ]
+  steps = apply(edit lab, :delete(id("a", 1)))
+  expect steps.size == 3 and steps.all(step => step.effect is :deleted) and lab.is_empty()
+}
+
+test "a row that isn't there can't be edited" {
+  var lab: List<Row> = [row_of("a", 1)]
+  missing = each(id("a", 2), id("b", 1), RowId { table: "a", key: :text("1") })
+  expect apply(edit lab, :delete(missing)) fails :no_such_row
+}

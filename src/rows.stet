@@ -1,0 +1,46 @@
+// An exercise's rows, in the form that edits work on. The rows of all its tables are in one list,
+// and each cell knows its own link.
+import json { Json }
+
+// The name of a table or a column, which may be as long as it may in Postgres.
+pub type Name = Text where 1 <= it.size <= 63
+
+pub type ShortText = Text where it.size <= 200
+
+pub type Value = number(Int) | text(ShortText)
+pub Value is Json { tag = :untagged }
+
+// What a link does when the row that it points at is deleted, or gets another key.
+pub type Action = cascade | block | set_null
+pub Action is Json
+
+// A foreign key, which points at the key of `table`.
+pub data Link is Json { table: Name, on_delete: Action, on_key_change: Action }
+
+pub data RowId is Json { table: Name, key: Value }
+
+pub data Cell { column: Name, value: Value?, link: Link?, is_key: Bool }
+
+pub data Row { id: RowId, cells: List<Cell> }
+
+// Returns the row that this cell points at, or none if the cell is empty or isn't a link.
+pub fn Cell.target(self) -> RowId? { RowId { table: (try @link).table, key: try @value } }
+
+pub spec fn has_row(rows: [Row], id: RowId) -> Bool {
+  any row in rows { row.id == id }
+}
+
+// This is written apart from `Cell.target`, so that it can't share a mistake with the code.
+pub spec fn points_at(cell: Cell, id: RowId) -> Bool {
+  cell.link is some(link) and link.table == id.table and cell.value == id.key
+}
+
+pub spec fn nothing_dangles(rows: [Row]) -> Bool {
+  every row in rows {
+    every cell in row.cells {
+      if cell.link is not none and cell.value is not none {
+        any target in rows { points_at(cell, target.id) }
+      }
+    }
+  }
+}

@@ -19,9 +19,16 @@ pub data Link is Json { table: Name, on_delete: Action, on_key_change: Action }
 
 pub data RowId is Json { table: Name, key: Value }
 
-pub data Cell { column: Name, value: Value?, link: Link?, is_key: Bool }
+pub fn Link.may_empty(self) -> Bool { @on_delete is :set_null or @on_key_change is :set_null }
 
+// A key can be a link too, but not one that would leave its row without a key.
+pub data Cell { column: Name, value: Value?, link: Link?, is_key: Bool }
+  where not (is_key and link is some(own) and own.may_empty())
+
+// The key's cell has the same value as `id.key`.
 pub data Row { id: RowId, cells: List<Cell> }
+
+pub fn Row.key_column(self) -> Name? { @cells.first_where(cell => cell.is_key)?.column }
 
 // Returns the row that this cell points at, or none if the cell is empty or isn't a link.
 pub fn Cell.target(self) -> RowId? { RowId { table: (try @link).table, key: try @value } }

@@ -1,0 +1,122 @@
+// An exercise's tables, in the form that an instructor writes, a student reads and the database
+// keeps.
+import json { Json }
+import ./rows { Cell, Link, Name, Row, RowId, Value }
+
+// Exercises are small enough to work out by hand, so these are generous.
+const max_tables = 20
+const max_columns = 16
+const max_rows = 200
+
+type Record = Map<Name, Value?>
+
+pub data Table is Json {
+  name: Name,
+  key: Name,
+  columns: List<Name>,
+  links: Map<Name, Link> = Map(),  // By the name of the column.
+  rows: List<Record>,
+}
+
+pub data Dataset { tables: List<Table> }
+pub Dataset is Json { is_saved = true }
+
+// `field` is a path into the JSON, such as "tables[0].key".
+pub data Flaw { field: Text, problem: Literal }
+
+// Fails with the first Flaw that makes these tables unfit for an exercise.
+pub fn Dataset.validate(self) {
+  if not (1 <= @tables.size <= max_tables) { fail flaw("tables", "must have 1 to 20 tables") }
+  if @tables.sum(table => table.rows.size) > max_rows {
+    fail flaw("tables", "must have at most 200 rows in all")
+  }
+
+  var ids = Set<RowId>()
+  for at, table in @tables {
+    if @tables[..at].any(earlier => earlier.name == table.name) {
+      fail flaw("tables[{at}].name", "is another table's name")
+    }
+
+    table.validate_columns("tables[{at}]", @tables)
+    table.validate_rows("tables[{at}]", edit ids)
+  }
+
+  for at, table in @tables { table.validate_references("tables[{at}]", ids) }
+}
+
+fn flaw(field: Str, problem: Literal) -> Flaw { Flaw { field, problem } }
+
+fn Table.validate_columns(self, path: Str, tables: [Table]) {
+  if @columns.size > max_columns { fail flaw("{path}.columns", "must have at most 16 columns") }
+  if Set.of(@columns).size < @columns.size { fail flaw("{path}.columns", "has a name twice") }
+  if not @columns.has(@key) { fail flaw("{path}.key", "isn't one of the columns") }
+
+  for column, link in @links {
+    field = "{path}.links.{column}"
+    if not @columns.has(column) { fail flaw(field, "isn't one of the columns") }
+    if not tables.any(table => table.name == link.table) { fail flaw(field, "points at no table") }
+    if column == @key and link.may_empty() { fail flaw(field, "is the key, so it can't set_null") }
+  }
+}
+
+// Adds each row's id to `ids`.
+fn Table.validate_rows(self, path: Str, edit ids: Set<RowId>) {
+  for at, record in @rows {
+    for column, _ in record {
+      if not @columns.has(column) {
+        fail flaw("{path}.rows[{at}].{column}", "isn't one of the columns")
+      }
+    }
+
+    field = "{path}.rows[{at}].{@key}"
+    id = @id_of(record) else fail flaw(field, "is the key, so it can't be empty")
+    if ids.has(id) { fail flaw(field, "is another row's key") }
+    ids.add(id)
+  }
+}
+
+fn Table.validate_references(self, path: Str, ids: Set<RowId>) {
+  for at, record in @rows {
+    for cell in @cells_of(record) {
+      if cell.target() is some(target) and not ids.has(target) {
+        fail flaw("{path}.rows[{at}].{cell.column}", "points at no row")
+      }
+    }
+  }
+}
+
+// A column that a record leaves out is empty.
+fn value_in(record: Record, column: Name) -> Value? { try record.get(column) }
+
+fn Table.id_of(self, record: Record) -> RowId? {
+  RowId { table: @name, key: try value_in(record, @key) }
+}
+
+fn Table.cells_of(self, record: Record) -> List<Cell> {
+  @columns.map(column => Cell {
+    column,
+    value: value_in(record, column),
+    link: @links.get(column),
+    is_key: column == @key,
+  })
+}
+
+// Returns the rows of every table. The dataset has to be valid.
+pub fn Dataset.rows(self) -> List<Row> {
+  @tables.flat_map(table => table.rows.map(record => Row {
+    id: table.id_of(record) else panic("a valid row has a key"),
+    cells: table.cells_of(record),
+  }))
+}
+
+// Returns the same tables, with these rows in place of their own.
+pub fn Dataset.with_rows(self, rows: [Row]) -> Dataset {
+  tables = @tables.map(table => Table {
+    ..copy table,
+    rows: rows.filter(row => row.id.table == table.name).map(record_of),
+  })
+
+  Dataset { tables }
+}
+
+fn record_of(row: Row) -> Record { Map.of(row.cells, cell => (cell.column, cell.value)) }

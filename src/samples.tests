@@ -1,0 +1,18 @@
+// An exercise that several modules' tests share.
+
+// Author 1's book has a review, and author 2's book is on loan.
+pub const library_tables: Str = `
+  [
+    {"name":"author","key":"id","columns":["id","name"],
+     "rows":[{"id":1,"name":"Austen"},{"id":2,"name":"Borges"}]},
+    {"name":"book","key":"id","columns":["id","author_id"],
+     "links":{"author_id":{"table":"author","on_delete":"cascade","on_key_change":"cascade"}},
+     "rows":[{"id":10,"author_id":1},{"id":20,"author_id":2}]},
+    {"name":"review","key":"id","columns":["id","book_id"],
+     "links":{"book_id":{"table":"book","on_delete":"set_null","on_key_change":"cascade"}},
+     "rows":[{"id":100,"book_id":10},{"id":101,"book_id":null}]},
+    {"name":"loan","key":"code","columns":["code","book_id"],
+     "links":{"book_id":{"table":"book","on_delete":"block","on_key_change":"set_null"}},
+     "rows":[{"code":"L1","book_id":20}]}
+  ]
+  `

@@ -8,6 +8,7 @@ import server/auth
 import server/http { MaybeStaff, SignedIn, Staff }
 import server/tables
 import server/verbs
+import ./dataset { Dataset }
 
 // ## Callers
 
@@ -59,4 +60,20 @@ Accounts is tables.OfMember {
 
 pub fn accounts_to_manage(instructor: Instructor) -> sql.Writable<Accounts, sql.Everyone> {
   Accounts.whole().for_staff(instructor.staff)
+}
+
+pub type Exercises {}
+pub data Exercise is Row { id: Int, title: Text, dataset: json.AsText<Dataset> }
+
+// An exercise's tables are fixed, since each copy that hasn't been edited yet is read from them.
+Exercises is tables.Unowned {
+  name = "exercise"
+  Public = Exercise
+  fixed = ["dataset"]
+}
+
+pub fn exercises() -> sql.Rows<Exercise> { Exercises.readable() }
+
+pub fn exercises_to_manage(instructor: Instructor) -> sql.Writable<Exercises, sql.Everyone> {
+  Exercises.whole().for_staff(instructor.staff)
 }

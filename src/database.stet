@@ -22,5 +22,9 @@ pub Migrations is db.Schema {
         insert into account (name, role) values ('admin', 'instructor')
         """,
     ),
+    db.step(
+      "create_exercise",
+      "create table exercise (id bigserial primary key, title text not null, dataset text not null)",
+    ),
   ]
 }

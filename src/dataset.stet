@@ -1,6 +1,7 @@
 // An exercise's tables, in the form that an instructor writes, a student reads and the database
 // keeps.
 import json { Json }
+import ./flaws { flaw }
 import ./rows { Cell, Link, Name, Row, RowId, Value }
 
 // Exercises are small enough to work out by hand, so these are generous.
@@ -21,9 +22,6 @@ pub data Table is Json {
 pub data Dataset { tables: List<Table> }
 pub Dataset is Json { is_saved = true }
 
-// `field` is a path into the JSON, such as "tables[0].key".
-pub data Flaw { field: Text, problem: Literal }
-
 // Fails with the first Flaw that makes these tables unfit for an exercise.
 pub fn Dataset.validate(self) {
   if not (1 <= @tables.size <= max_tables) { fail flaw("tables", "must have 1 to 20 tables") }
@@ -43,8 +41,6 @@ pub fn Dataset.validate(self) {
 
   for at, table in @tables { table.validate_references("tables[{at}]", ids) }
 }
-
-fn flaw(field: Str, problem: Literal) -> Flaw { Flaw { field, problem } }
 
 fn Table.validate_columns(self, path: Str, tables: [Table]) {
   if @columns.size > max_columns { fail flaw("{path}.columns", "must have at most 16 columns") }

@@ -1,3 +1,4 @@
+import ./flaws { Flaw }
 import ./samples { library_tables }
 
 fn parse(tables: Str) -> Dataset { Dataset { tables: json.decode<List<Table>>(tables) } }

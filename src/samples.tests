@@ -1,4 +1,7 @@
 // An exercise that several modules' tests share.
+import json
+import ./dataset { Dataset, Table }
+import ./rows { Row }
 
 // Author 1's book has a review, and author 2's book is on loan.
 pub const library_tables: Str = `
@@ -16,3 +19,7 @@ pub const library_tables: Str = `
      "rows":[{"code":"L1","book_id":20}]}
   ]
   `
+
+pub fn library_rows() -> List<Row> {
+  Dataset { tables: json.decode<List<Table>>(library_tables) }.rows()
+}

@@ -28,6 +28,10 @@ pub data Cell { column: Name, value: Value?, link: Link?, is_key: Bool }
 // The key's cell has the same value as `id.key`.
 pub data Row { id: RowId, cells: List<Cell> }
 
+pub fn Row.cell(self, column: Str) -> read Cell? {
+  @cells.first_where(cell => cell.column == column)
+}
+
 pub fn Row.key_column(self) -> Name? { @cells.first_where(cell => cell.is_key)?.column }
 
 // Returns the row that this cell points at, or none if the cell is empty or isn't a link.

@@ -1,7 +1,9 @@
 // An exercise that several modules' tests share.
 import json
 import ./dataset { Dataset, Table }
-import ./rows { Row }
+import ./edits { Effect }
+import ./predictions { RowEffect }
+import ./rows { Row, Value }
 
 // Author 1's book has a review, and author 2's book is on loan.
 pub const library_tables: Str = `
@@ -22,4 +24,18 @@ pub const library_tables: Str = `
 
 pub fn library_rows() -> List<Row> {
   Dataset { tables: json.decode<List<Table>>(library_tables) }.rows()
+}
+
+// Reads a list such as "deleted book 10, emptied review 100 book_id".
+pub fn effects(text: Str) -> List<RowEffect> {
+  if text.is_empty() { return [] }
+  text.split(',').map(entry => {
+    words = entry.words().list()
+    RowEffect {
+      effect: Effect.from_name(words[0]) else panic("no such effect"),
+      table: words[1],
+      key: if words[2].to_int() is some(number) { :number(number) } else { :text(words[2]) },
+      column: words.get(3),
+    }
+  })
 }

@@ -6,6 +6,7 @@ import keys
 import sql { Row }
 import server/auth
 import server/http { MaybeStaff, SignedIn, Staff }
+import server/row_ids
 import server/tables
 import server/verbs
 import ./dataset { Dataset }
@@ -76,4 +77,32 @@ pub fn exercises() -> sql.Rows<Exercise> { Exercises.readable() }
 
 pub fn exercises_to_manage(instructor: Instructor) -> sql.Writable<Exercises, sql.Everyone> {
   Exercises.whole().for_staff(instructor.staff)
+}
+
+pub type Copies {}
+
+Copies is tables.OfMember {
+  name = "exercise_copy"
+  member_column = "student_id"
+}
+
+// This is the only way to a copy, so not even staff can reach someone else's.
+pub fn own_copies(student: SignedIn<Text>) -> sql.Writable<Copies> {
+  Copies.writable(student.owner())
+}
+
+pub type Attempts {}
+
+Attempts is tables.OfMember {
+  name = "attempt"
+  member_column = "student_id"
+}
+
+pub Attempts is row_ids.Table {
+  Key = Int
+  fn column() -> row_ids.Column { Attempts.whole().ids_in("id") }
+}
+
+pub fn own_attempts(student: SignedIn<Text>) -> sql.Writable<Attempts> {
+  Attempts.writable(student.owner())
 }

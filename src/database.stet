@@ -26,5 +26,29 @@ pub Migrations is db.Schema {
       "create_exercise",
       "create table exercise (id bigserial primary key, title text not null, dataset text not null)",
     ),
+    db.step(
+      "create_exercise_copy",
+      """
+        create table exercise_copy (
+          student_id bigint not null references account,
+          exercise_id bigint not null references exercise,
+          dataset text not null,
+          primary key (student_id, exercise_id))
+        """,
+    ),
+    db.step(
+      "create_attempt",
+      """
+        create table attempt (
+          id bigserial primary key,
+          student_id bigint not null references account,
+          exercise_id bigint not null references exercise,
+          created_at timestamptz not null default now(),
+          outcome text not null check (outcome in ('succeeded', 'blocked')),
+          is_correct boolean not null,
+          report text not null);
+        create index attempt_by_student on attempt (student_id, exercise_id, id)
+        """,
+    ),
   ]
 }

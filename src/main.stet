@@ -10,12 +10,16 @@ import server/db { Db, Tx }
 import server/http
 import ./access { Role }
 import ./accounts
+import ./attempts
+import ./copies
 import ./database
 import ./exercises
 
 fn add_routes(edit router: http.Router<Text>) {
   accounts.add_routes(edit router)
   exercises.add_routes(edit router)
+  copies.add_routes(edit router)
+  attempts.add_routes(edit router)
   router.health("/healthz", () => true)
 }
 

@@ -7,7 +7,8 @@ import server/scenarios {
   Reply, TestClient, anonymous, as_user, becomes_true, day, kill, start, wait,
 }
 import server/test_db
-import ./samples { library_tables }
+import ./edits { Edit }
+import ./samples { delete_of, effects, key_change_of, library_tables }
 
 with scenarios
 
@@ -81,5 +82,106 @@ test "an exercise with a flaw is refused, and the reply says where it is" {
     }
 
     expect admin().get("/exercises").int_at("items.size") == 0
+  })
+}
+
+fn submit(client: TestClient, change: Edit, prediction: Str = "") -> Reply {
+  body = json.object().put("edit", change).put("prediction", effects(prediction)).finish()
+  client.post("/exercises/1/attempts", body)
+}
+
+fn copy_of(client: TestClient) -> Text { client.get("/exercises/1/copy").json_at("tables") }
+
+fn starting_tables() -> Text { admin().get("/exercises/1").json_at("tables") }
+
+test "a successful edit changes the copy, and is explained and marked" {
+  with_library(() => {
+    ann = add_account("ann")
+    reply = submit(ann, delete_of("author", 1), "deleted book 10")
+    expect reply.status() == 201 and reply.text_at("report.outcome") == "succeeded"
+    expect reply.json_at("report.effects")
+      == json.encode(effects("deleted author 1, deleted book 10, emptied review 100 book_id"))
+    expect reply.int_at("report.explanation.2.caused_by") == 2
+    expect reply.json_at("report.mark.is_correct") == "false"
+    expect reply.json_at("report.mark.missed")
+      == `[{"table":"review","key":100,"column":"book_id","effect":"emptied"}]`
+
+    after = ann.get("/exercises/1/copy")
+    expect after.json_at("tables.0.rows") == `[{"id":2,"name":"Borges"}]`
+    expect after.json_at("tables.1.rows") == `[{"id":20,"author_id":2}]`
+    expect after.json_at("tables.2.rows.0") == `{"id":100,"book_id":null}`
+  })
+}
+
+test "a blocked edit changes nothing, and succeeds once another edit has cleared the way" {
+  with_library(() => {
+    ann = add_account("ann")
+    blocked = submit(ann, delete_of("author", 2), "blocks loan L1 book_id")
+    expect blocked.text_at("report.outcome") == "blocked"
+    expect blocked.json_at("report.mark.is_correct") == "true"
+    expect copy_of(ann) == starting_tables()
+
+    expect submit(ann, key_change_of("book", 20, 21)).text_at("report.effects.1.effect")
+      == "emptied"
+    expect submit(ann, delete_of("author", 2)).json_at("report.effects")
+      == json.encode(effects("deleted author 2, deleted book 21"))
+  })
+}
+
+test "a refused submission changes nothing, and isn't recorded" {
+  with_library(() => {
+    ann = add_account("ann")
+    for (reply, field) in [
+      (submit(ann, delete_of("author", 3)), "edit"),
+      (submit(ann, key_change_of("author", 1, 1)), "edit.new_key"),
+      (submit(ann, delete_of("author", 1), "deleted book 11"), "prediction[0]"),
+    ] {
+      expect reply.status() == 400 and reply.text_at("field") == field
+    }
+
+    expect copy_of(ann) == starting_tables() and test_db.rows("select id from attempt").is_empty()
+    expect ann.get("/exercises/2/copy").status() == 404
+      and ann.delete("/exercises/2/copy").status() == 404
+  })
+}
+
+test "edits and resets only touch the caller's copy of that exercise, even when they come at once" {
+  with_library(() => {
+    start = starting_tables()
+    _ = define(admin(), library_tables)
+    students = [add_account("ann"), add_account("bo"), add_account("cy")]
+    _ = tasks.map_index(2, at => submit(students[at], key_change_of("author", 1, 7 + at)))
+    expect students[1].delete("/exercises/2/copy").status() == 204
+    for at in 0..2 {
+      expect students[at].get("/exercises/1/copy").int_at("tables.1.rows.0.author_id") == 7 + at
+      expect students[at].get("/exercises/2/copy").json_at("tables") == start
+    }
+
+    expect copy_of(students[2]) == start and starting_tables() == start
+
+    kept = copy_of(students[1])
+    expect students[0].delete("/exercises/1/copy").status() == 204
+    expect copy_of(students[0]) == start and copy_of(students[1]) == kept
+  })
+}
+
+test "one student's edits take turns when they come at once" {
+  with_library(() => {
+    ann = add_account("ann")
+    changes = [delete_of("author", 1), delete_of("author", 1), key_change_of("author", 2, 5)]
+    statuses = tasks.map_index(3, at => submit(ann, changes[at]).status())
+    expect statuses.sorted() == [201, 201, 400]
+    expect ann.get("/exercises/1/copy").json_at("tables.1.rows") == `[{"id":20,"author_id":5}]`
+  })
+}
+
+test "a retry makes and records an edit once, whatever failed the first time" {
+  set_time_limit(5m)
+  with_library(() => {
+    ann = add_account("ann").with_header("idempotency-key", "k")
+    _ = simulate(() => submit(ann, delete_of("author", 1)))
+    expect submit(ann, delete_of("author", 1)).int_at("report.effects.size") == 3
+    expect ann.get("/exercises/1/copy").int_at("tables.0.rows.size") == 1
+    expect test_db.rows("select id from attempt").size == 1
   })
 }

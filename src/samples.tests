@@ -1,9 +1,9 @@
 // An exercise that several modules' tests share.
 import json
 import ./dataset { Dataset, Table }
-import ./edits { Effect }
+import ./edits { Edit, Effect, KeyChange }
 import ./predictions { RowEffect }
-import ./rows { Row, Value }
+import ./rows { Name, Row, RowId }
 
 // Author 1's book has a review, and author 2's book is on loan.
 pub const library_tables: Str = `
@@ -38,4 +38,10 @@ pub fn effects(text: Str) -> List<RowEffect> {
       column: words.get(3),
     }
   })
+}
+
+pub fn delete_of(table: Name, key: Int) -> Edit { :delete(RowId { table, key: :number(key) }) }
+
+pub fn key_change_of(table: Name, key: Int, new_key: Int) -> Edit {
+  :key_change(KeyChange { table, key: :number(key), new_key: :number(new_key) })
 }

@@ -1,0 +1,111 @@
+// A student submits an edit with a prediction, and is told what happened and why.
+import error
+import json { Json }
+import sql { Row }
+import server/db { Tx }
+import server/http { Created, SignedIn }
+import server/row
+import server/row_ids { Id }
+import server/verbs { Verbs }
+import ./access { Attempts }
+import ./copies
+import ./edits { Edit }
+import ./explanation { Line }
+import ./flaws { flaw }
+import ./predictions { Mark, RowEffect }
+
+pub fn add_routes(edit router: http.Router<Text>) {
+  router.change("POST /exercises/:exercise_id/attempts", submit)
+}
+
+// This limits how much one student can store.
+const max_attempts_per_exercise = 1000
+
+data Submission { change: Edit, prediction: List<RowEffect> }
+Submission is Json { change as "edit" }
+
+type Outcome = succeeded | blocked
+Outcome is Json
+Outcome is Row
+
+data Report {
+  change: Edit,
+  prediction: List<RowEffect>,
+  outcome: Outcome,
+  effects: List<RowEffect>,
+  explanation: List<Line>,
+  mark: Mark,
+}
+
+Report is Json {
+  change as "edit"
+  is_saved = true
+}
+
+data Attempt is Json, Row {
+  id: Id<Attempts>,
+  student_id: Int,
+  exercise_id: Int,
+  created_at: Moment,
+  report: json.AsText<Report>,
+}
+
+// The report is part of the attempt's own row.
+Attempt is row_ids.Searchable { skip report }
+
+fn submit(
+  student: SignedIn<Text>,
+  edit tx: Tx,
+  exercise_id: Int,
+  sent: Submission,
+) -> Created<Attempt> {
+  before = copies.load(student, edit tx, exercise_id)
+  check_quota(student, edit tx, exercise_id)
+
+  var rows = before.rows()
+  predictions.validate(sent.prediction, rows) catch found { fail found.refusal() }
+  steps = edits.apply(edit rows, sent.change) catch reason { fail flaw_in_edit(reason).refusal() }
+  if not edits.is_blocked(steps) {
+    copies.save(student, edit tx, exercise_id, before.with_rows(rows))
+  }
+
+  report = report_on(sent, steps)
+  Created(row.required(tx.execute_one<Attempt>("""
+    insert into {access.own_attempts(student)} (exercise_id, outcome, is_correct, report)
+    values ({exercise_id}, {report.outcome}, {report.mark.is_correct}, {json.AsText(report)})
+    returning *
+    """)))
+}
+
+fn check_quota(student: SignedIn<Text>, edit tx: Tx, exercise_id: Int) {
+  made = row.required(
+    tx.one<Int>(
+      "select count(*) from {access.own_attempts(student)} where exercise_id = {exercise_id}"
+    )
+  )
+  if made >= max_attempts_per_exercise {
+    fail error.conflict(
+      "you've used all {max_attempts_per_exercise} attempts at this exercise",
+      code: "too_many_attempts",
+    )
+  }
+}
+
+fn flaw_in_edit(reason: edits.InvalidEdit) -> flaws.Flaw {
+  match reason {
+    :no_such_row => flaw("edit", "names no row of your copy")
+    :same_key => flaw("edit.new_key", "is the key that the row already has")
+  }
+}
+
+fn report_on(sent: Submission, steps: [edits.Step]) -> Report {
+  effects = predictions.actual_effects(steps)
+  Report {
+    change: sent.change,
+    prediction: sent.prediction,
+    outcome: if edits.is_blocked(steps) { :blocked } else { :succeeded },
+    effects,
+    explanation: explanation.explain(sent.change, steps),
+    mark: predictions.mark(sent.prediction, effects, predictions.effect_of(steps[0])),
+  }
+}

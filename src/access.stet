@@ -106,3 +106,9 @@ pub Attempts is row_ids.Table {
 pub fn own_attempts(student: SignedIn<Text>) -> sql.Writable<Attempts> {
   Attempts.writable(student.owner())
 }
+
+// Staff see everyone's attempts, and a student only their own.
+pub fn visible_attempts(user: MaybeStaff<Text>) -> sql.Rows<Attempts> {
+  if user.staff is some(staff) { return Attempts.whole().for_staff(staff).read_only() }
+  Attempts.readable(user.caller.owner())
+}

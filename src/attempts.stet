@@ -2,8 +2,9 @@
 import error
 import json { Json }
 import sql { Row }
-import server/db { Tx }
-import server/http { Created, SignedIn }
+import server/db { Page, Tx }
+import server/http { Created, MaybeStaff, SignedIn }
+import server/owned
 import server/row
 import server/row_ids { Id }
 import server/verbs { Verbs }
@@ -16,6 +17,8 @@ import ./predictions { Mark, RowEffect }
 
 pub fn add_routes(edit router: http.Router<Text>) {
   router.change("POST /exercises/:exercise_id/attempts", submit)
+  router.read("GET /attempts", list_attempts)
+  router.query("GET /attempts/:id", show_attempt)
 }
 
 // This limits how much one student can store.
@@ -108,4 +111,31 @@ fn report_on(sent: Submission, steps: [edits.Step]) -> Report {
     explanation: explanation.explain(sent.change, steps),
     mark: predictions.mark(sent.prediction, effects, predictions.effect_of(steps[0])),
   }
+}
+
+data Filter is http.Query { student_id: Int? = none, exercise_id: Int? = none }
+
+data Summary is Json, Row {
+  id: Int,
+  student_id: Int,
+  exercise_id: Int,
+  created_at: Moment,
+  outcome: Outcome,
+  is_correct: Bool,
+}
+
+fn list_attempts(
+  user: MaybeStaff<Text>,
+  filter: Filter,
+  paging: owned.Wanted<100>,
+) -> Page<Summary> {
+  var rows = access.visible_attempts(user)
+  if filter.student_id is some(id) { rows = rows.where("student_id = {id}") }
+  if filter.exercise_id is some(id) { rows = rows.where("exercise_id = {id}") }
+  db.page<Summary>(rows, "id", paging.page())
+}
+
+// Another student's attempt gets 404, as if it didn't exist.
+fn show_attempt(user: MaybeStaff<Text>, edit tx: Tx, id: Id<Attempts>) -> Attempt {
+  error.found(tx.find<Attempt>(access.visible_attempts(user), id))
 }

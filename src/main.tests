@@ -2,12 +2,13 @@
 import json
 import keys { FakeKeys }
 import tasks
+import server/access_test { Customer }
 import server/db { Schema }
 import server/scenarios {
   Reply, TestClient, anonymous, as_user, becomes_true, day, kill, start, wait,
 }
 import server/test_db
-import ./edits { Edit }
+import ./edits { Edit, KeyChange }
 import ./samples { delete_of, effects, key_change_of, library_tables }
 
 with scenarios
@@ -184,4 +185,47 @@ test "a retry makes and records an edit once, whatever failed the first time" {
     expect ann.get("/exercises/1/copy").int_at("tables.0.rows.size") == 1
     expect test_db.rows("select id from attempt").size == 1
   })
+}
+
+test "staff see every attempt, and a student only their own, even after a reset" {
+  with_library(() => {
+    (ann, bo, tam) = (add_account("ann"), add_account("bo"), add_account("tam", "assistant"))
+    first = submit(ann, delete_of("author", 1))
+    _ = submit(bo, delete_of("author", 2))
+    _ = ann.delete("/exercises/1/copy")
+
+    path = "/attempts/{first.int_at("id")}"
+    expect ann.get(path).body == first.body and tam.get(path).body == first.body
+    expect bo.get(path).status() == 404
+    expect bo.get("/attempts").int_at("items.size") == 1
+    expect bo.get("/attempts?student_id=2").int_at("items.size") == 0
+    expect tam.get("/attempts?exercise_id=1").int_at("items.size") == 2
+    expect tam.get("/attempts?exercise_id=2").int_at("items.size") == 0
+    expect tam.get("/attempts?student_id=3").text_at("items.0.outcome") == "blocked"
+  })
+}
+
+// The student's name goes into their copy, so that a leak of it is recognized.
+fn set_up_student(name: Str) -> Customer {
+  student = add_account(name)
+  _ = submit(student, :key_change(KeyChange {
+    table: "author",
+    key: :number(1),
+    new_key: :text(name),
+  }))
+
+  _ = submit(student, delete_of("author", 2))
+  _ = student.get("/exercises/1/copy")
+  _ = student.get("/attempts?after={student.get("/attempts?limit=1").text_at("next")}")
+  Customer { people: [student], staff: [admin()], staff_only: ["/accounts/*", "POST /exercises"] }
+}
+
+// This finds each route by itself, including any that are added later.
+test "each route keeps students apart" {
+  set_time_limit(5m)
+  access_test.run(with_library, set_up_student, [
+    :shared("GET /exercises"),
+    :shared("GET /exercises/:id"),
+    :shared_input("/exercises/:exercise_id/*", "exercise_id"),
+  ])
 }

@@ -31,7 +31,7 @@ pub fn Edit.row(self) -> RowId {
   }
 }
 
-fn Edit.action_of(self, link: Link) -> Action {
+pub fn Edit.action_of(self, link: Link) -> Action {
   match self {
     :delete(_) => link.on_delete
     :key_change(_) => link.on_key_change
@@ -110,10 +110,7 @@ fn spread_from(edited: Row, rows: [Row], change: Edit) -> List<Step> {
 fn cascade_to(target: RowId, row: Row, change: Edit) -> Reference? {
   for cell in row.cells {
     if not change.carries(cell) { continue }
-    link = cell.link else continue
-    if link.table == target.table
-        and cell.value == target.key
-        and change.action_of(link) is :cascade {
+    if cell.link_to(target) is some(link) and change.action_of(link) is :cascade {
       return Reference { column: cell.column, action: :cascade, target }
     }
   }

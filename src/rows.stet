@@ -37,6 +37,11 @@ pub fn Row.key_column(self) -> Name? { @cells.first_where(cell => cell.is_key)?.
 // Returns the row that this cell points at, or none if the cell is empty or isn't a link.
 pub fn Cell.target(self) -> RowId? { RowId { table: (try @link).table, key: try @value } }
 
+// Returns this cell's link, if it points at that row.
+pub fn Cell.link_to(self, row: RowId) -> read Link? {
+  if @value == row.key and @link is some(link) and link.table == row.table { link } else { none }
+}
+
 pub spec fn has_row(rows: [Row], id: RowId) -> Bool {
   any row in rows { row.id == id }
 }

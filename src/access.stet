@@ -63,6 +63,10 @@ pub fn accounts_to_manage(instructor: Instructor) -> sql.Writable<Accounts, sql.
   Accounts.whole().for_staff(instructor.staff)
 }
 
+pub fn students(staff: Staff<Text>) -> sql.Rows<Accounts> {
+  Accounts.whole().for_staff(staff).read_only().where("role = 'student'")
+}
+
 pub type Exercises {}
 pub data Exercise is Row { id: Int, title: Text, dataset: json.AsText<Dataset> }
 
@@ -111,4 +115,19 @@ pub fn own_attempts(student: SignedIn<Text>) -> sql.Writable<Attempts> {
 pub fn visible_attempts(user: MaybeStaff<Text>) -> sql.Rows<Attempts> {
   if user.staff is some(staff) { return Attempts.whole().for_staff(staff).read_only() }
   Attempts.readable(user.caller.owner())
+}
+
+pub type Verdicts {}
+
+Verdicts is tables.OfMember {
+  name = "verdict"
+  member_column = "student_id"
+}
+
+pub fn own_verdicts(student: SignedIn<Text>) -> sql.Writable<Verdicts> {
+  Verdicts.writable(student.owner())
+}
+
+pub fn all_verdicts(staff: Staff<Text>) -> sql.Rows<Verdicts> {
+  Verdicts.whole().for_staff(staff).read_only()
 }

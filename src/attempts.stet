@@ -10,10 +10,12 @@ import server/row_ids { Id }
 import server/verbs { Verbs }
 import ./access { Attempts }
 import ./copies
+import ./diagnosis { Verdict }
 import ./edits { Edit }
 import ./explanation { Line }
 import ./flaws { flaw }
 import ./predictions { Mark, RowEffect }
+import ./rows
 
 pub fn add_routes(edit router: http.Router<Text>) {
   router.change("POST /exercises/:exercise_id/attempts", submit)
@@ -38,6 +40,7 @@ data Report {
   effects: List<RowEffect>,
   explanation: List<Line>,
   mark: Mark,
+  links: List<Verdict>,
 }
 
 Report is Json {
@@ -62,22 +65,35 @@ fn submit(
   exercise_id: Int,
   sent: Submission,
 ) -> Created<Attempt> {
-  before = copies.load(student, edit tx, exercise_id)
+  tables = copies.load(student, edit tx, exercise_id)
   check_quota(student, edit tx, exercise_id)
 
-  var rows = before.rows()
-  predictions.validate(sent.prediction, rows) catch found { fail found.refusal() }
-  steps = edits.apply(edit rows, sent.change) catch reason { fail flaw_in_edit(reason).refusal() }
+  before = tables.rows()
+  predictions.validate(sent.prediction, before) catch found { fail found.refusal() }
+
+  var after = copy before
+  steps = edits.apply(edit after, sent.change) catch reason { fail flaw_in_edit(reason).refusal() }
   if not edits.is_blocked(steps) {
-    copies.save(student, edit tx, exercise_id, before.with_rows(rows))
+    copies.save(student, edit tx, exercise_id, tables.with_rows(after))
   }
 
-  report = report_on(sent, steps)
-  Created(row.required(tx.execute_one<Attempt>("""
+  Created(record(student, edit tx, exercise_id, report_on(sent, steps, before)))
+}
+
+fn record(student: SignedIn<Text>, edit tx: Tx, exercise_id: Int, report: Report) -> Attempt {
+  attempt = row.required(tx.execute_one<Attempt>("""
     insert into {access.own_attempts(student)} (exercise_id, outcome, is_correct, report)
     values ({exercise_id}, {report.outcome}, {report.mark.is_correct}, {json.AsText(report)})
     returning *
-    """)))
+    """))
+  for verdict in report.links {
+    tx.execute("""
+      insert into {access.own_verdicts(student)} (attempt_id, event, action, is_right)
+      values ({attempt.id}, {verdict.event}, {verdict.action}, {verdict.is_right})
+      """)
+  }
+
+  attempt
 }
 
 fn check_quota(student: SignedIn<Text>, edit tx: Tx, exercise_id: Int) {
@@ -101,7 +117,7 @@ fn flaw_in_edit(reason: edits.InvalidEdit) -> flaws.Flaw {
   }
 }
 
-fn report_on(sent: Submission, steps: [edits.Step]) -> Report {
+fn report_on(sent: Submission, steps: [edits.Step], before: [rows.Row]) -> Report {
   effects = predictions.actual_effects(steps)
   Report {
     change: sent.change,
@@ -110,6 +126,7 @@ fn report_on(sent: Submission, steps: [edits.Step]) -> Report {
     effects,
     explanation: explanation.explain(sent.change, steps),
     mark: predictions.mark(sent.prediction, effects, predictions.effect_of(steps[0])),
+    links: diagnosis.diagnose(sent.change, sent.prediction, steps, before),
   }
 }
 

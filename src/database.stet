@@ -50,5 +50,19 @@ pub Migrations is db.Schema {
         create index attempt_by_student on attempt (student_id, exercise_id, id)
         """,
     ),
+    db.step(
+      "create_verdict",
+      """
+        alter table attempt add unique (student_id, id);
+        create table verdict (
+          student_id bigint not null,
+          attempt_id bigint not null,
+          event text not null check (event in ('delete', 'key_change')),
+          action text not null check (action in ('cascade', 'block', 'set_null')),
+          is_right boolean not null,
+          primary key (student_id, attempt_id, action),
+          foreign key (student_id, attempt_id) references attempt (student_id, id))
+        """,
+    ),
   ]
 }

@@ -99,10 +99,14 @@ fn Trial.judge(self, step: Step, target: RowId) -> Bool? {
 
 // Returns whether the student named a blocker in one of the cascades that lead to this row.
 fn Trial.expects_stop_before(self, reached: RowId) -> Bool {
-  step = @steps.first_where(step => step.row == reached) else panic("each cause has a step")
-  :link(reference) = step.cause else return false
-  effect = effect_of(step)
-  @prediction.any(guess => guess.overlaps(effect)) or @expects_stop_before(reference.target)
+  var row = reached
+  loop {
+    step = @steps.first_where(step => step.row == row) else panic("each cause has a step")
+    :link(reference) = step.cause else return false
+    effect = effect_of(step)
+    if @prediction.any(guess => guess.overlaps(effect)) { return true }
+    row = reference.target
+  }
 }
 
 // Returns the actions of the links that the student must have expected to act, to guess this about

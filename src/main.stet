@@ -14,12 +14,14 @@ import ./attempts
 import ./copies
 import ./database
 import ./exercises
+import ./students
 
 fn add_routes(edit router: http.Router<Text>) {
   accounts.add_routes(edit router)
   exercises.add_routes(edit router)
   copies.add_routes(edit router)
   attempts.add_routes(edit router)
+  students.add_routes(edit router)
   router.health("/healthz", () => true)
 }
 

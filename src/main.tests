@@ -184,6 +184,7 @@ test "a retry makes and records an edit once, whatever failed the first time" {
     expect submit(ann, delete_of("author", 1)).int_at("report.effects.size") == 3
     expect ann.get("/exercises/1/copy").int_at("tables.0.rows.size") == 1
     expect test_db.rows("select id from attempt").size == 1
+    expect admin().get("/students/2").int_at("links.0.tested") == 1
   })
 }
 
@@ -205,6 +206,52 @@ test "staff see every attempt, and a student only their own, even after a reset"
   })
 }
 
+test "an assistant sees which kinds of link each student gets wrong" {
+  with_library(() => {
+    (ann, bo, tam) = (add_account("ann"), add_account("bo"), add_account("tam", "assistant"))
+    _ = add_account("cy")
+    for prediction in ["deleted book 20", "deleted book 20", "blocks loan L1 book_id"] {
+      _ = submit(ann, delete_of("author", 2), prediction)
+    }
+
+    expect submit(ann, key_change_of("book", 20, 21)).json_at("report.links")
+      == `[{"event":"key_change","action":"set_null","is_right":false}]`
+    _ = submit(bo, delete_of("author", 1))
+    _ = submit(tam, delete_of("author", 1))
+
+    class = tam.get("/students")
+    expect class.int_at("items.size") == 3 and class.text_at("items.0.name") == "ann"
+    expect class.json_at("items.0.links")
+      == `[{"event":"delete","action":"block","tested":3,"wrong":2},`
+        + `{"event":"key_change","action":"set_null","tested":1,"wrong":1},`
+        + `{"event":"delete","action":"cascade","tested":2,"wrong":0}]`
+    expect class.json_at("items.2.links") == "[]"
+    expect tam.get("/students/3").json_at("links")
+      == `[{"event":"delete","action":"cascade","tested":1,"wrong":1}]`
+    expect tam.get("/students/4").status() == 404
+    expect ann.get("/students").status() == 403 and ann.get("/students/3").status() == 403
+  })
+}
+
+test "a student's thousandth attempt at an exercise is their last" {
+  with_library(() => {
+    (ann, bo) = (add_account("ann"), add_account("bo"))
+    _ = submit(ann, delete_of("author", 2))
+    with db.Pool = db.new_pool(), db.Db = test_db.of_scene() {
+      _ = db.execute("""
+        insert into attempt (student_id, exercise_id, outcome, is_correct, report)
+        select student_id, exercise_id, outcome, is_correct, report
+        from attempt, generate_series(1, 998)
+        """)
+    }
+
+    expect submit(ann, delete_of("author", 2)).status() == 201
+    expect submit(ann, delete_of("author", 1)).text_at("code") == "too_many_attempts"
+    expect copy_of(ann) == starting_tables()
+    expect submit(bo, delete_of("author", 1)).status() == 201
+  })
+}
+
 // The student's name goes into their copy, so that a leak of it is recognized.
 fn set_up_student(name: Str) -> Customer {
   student = add_account(name)
@@ -214,10 +261,15 @@ fn set_up_student(name: Str) -> Customer {
     new_key: :text(name),
   }))
 
-  _ = submit(student, delete_of("author", 2))
+  _ = submit(student, delete_of("author", 2), "blocks loan L1 book_id")
+  _ = submit(student, delete_of("author", 2), "updated book 20 id, emptied loan L1 book_id")
   _ = student.get("/exercises/1/copy")
   _ = student.get("/attempts?after={student.get("/attempts?limit=1").text_at("next")}")
-  Customer { people: [student], staff: [admin()], staff_only: ["/accounts/*", "POST /exercises"] }
+  Customer {
+    people: [student],
+    staff: [admin()],
+    staff_only: ["/accounts/*", "POST /exercises", "/students/*"],
+  }
 }
 
 // This finds each route by itself, including any that are added later.

@@ -1,6 +1,7 @@
 // An exercise's rows, in the form that edits work on. The rows of all its tables are in one list,
 // and each cell knows its own link.
 import json { Json }
+import sql
 
 // The name of a table or a column, which may be as long as it may in Postgres.
 pub type Name = Text where 1 <= it.size <= 63
@@ -13,6 +14,7 @@ pub Value is Json { tag = :untagged }
 // What a link does when the row that it points at is deleted, or gets another key.
 pub type Action = cascade | block | set_null
 pub Action is Json
+pub Action is sql.Row
 
 // A foreign key, which points at the key of `table`.
 pub data Link is Json { table: Name, on_delete: Action, on_key_change: Action }

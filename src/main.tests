@@ -9,6 +9,7 @@ import server/scenarios {
 }
 import server/test_db
 import ./edits { Edit, KeyChange }
+import ./rows { RowId }
 import ./samples { delete_of, effects, key_change_of, library_tables }
 
 with scenarios
@@ -257,12 +258,20 @@ fn set_up_student(name: Str) -> Customer {
   student = add_account(name)
   _ = submit(student, :key_change(KeyChange {
     table: "author",
-    key: :number(1),
+    key: :number(2),
     new_key: :text(name),
   }))
 
-  _ = submit(student, delete_of("author", 2), "blocks loan L1 book_id")
-  _ = submit(student, delete_of("author", 2), "updated book 20 id, emptied loan L1 book_id")
+  // These are blocked, so the test can send them again.
+  _ = submit(student, key_change_of("book", 10, 20), "updated book 20 id, emptied loan L1 book_id")
+  _ = submit(student, :key_change(KeyChange {
+    table: "author",
+    key: :text(name),
+    new_key: :number(1),
+  }))
+
+  _ = submit(student, :delete(RowId { table: "author", key: :text(name) }), "deleted book 20")
+  _ = submit(student, delete_of("book", 20), "blocks loan L1 book_id")
   _ = student.get("/exercises/1/copy")
   _ = student.get("/attempts?after={student.get("/attempts?limit=1").text_at("next")}")
   Customer {

@@ -1,0 +1,58 @@
+"""Starts the built server, and calls it."""
+import contextlib
+import json
+import os
+import subprocess
+import time
+import urllib.error
+import urllib.request
+
+ADMIN = "the-admin-token-for-scripts"
+
+
+def call(token, method, path, body=None, expect=200):
+    data = None if body is None else json.dumps(body).encode()
+    headers = {"authorization": f"Bearer {token}", "content-type": "application/json"}
+    request = urllib.request.Request(os.environ["URL"] + path, data, headers, method=method)
+    try:
+        reply = urllib.request.urlopen(request, timeout=60)
+    except urllib.error.HTTPError as refusal:
+        reply = refusal
+    text = reply.read()
+    assert reply.status == expect, (method, path, reply.status, text[:500])
+    return json.loads(text) if text else None
+
+
+def post(token, path, body=None):
+    return call(token, "POST", path, body, expect=201)
+
+
+def add_student(name):
+    account = post(ADMIN, "/accounts", {"name": name, "role": "student"})
+    return post(ADMIN, f"/accounts/{account['id']}/token")["token"]
+
+
+def add_exercise(tables):
+    """Returns the new exercise's path."""
+    exercise = post(ADMIN, "/exercises", {"title": "Generated", "tables": tables})
+    return f"/exercises/{exercise['id']}"
+
+
+@contextlib.contextmanager
+def server():
+    with open("server.log", "w") as log:
+        environment = {**os.environ, "ADMIN_TOKEN": ADMIN}
+        process = subprocess.Popen([os.environ["PROGRAM"]], env=environment, stderr=log)
+    try:
+        for _ in range(300):
+            with contextlib.suppress(OSError):
+                urllib.request.urlopen(os.environ["URL"] + "/healthz", timeout=5)
+                break
+            time.sleep(0.1)
+        yield
+    except BaseException:
+        print(open("server.log").read()[-3000:])
+        raise
+    finally:
+        process.terminate()
+        process.wait()

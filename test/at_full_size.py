@@ -1,0 +1,79 @@
+#!/usr/bin/env python3
+"""Runs the largest exercise through the built server, and then a whole class at once."""
+import sys
+import time
+from concurrent.futures import ThreadPoolExecutor
+
+sys.dont_write_bytecode = True
+from support import lab
+
+TABLE = "t" * 63
+KEY, *LINKS = [f"{at:063}" for at in range(16)]
+KEYS = [f"{at:0200}" for at in range(200)]
+
+
+def largest_exercise(target_of):
+    link = {"table": TABLE, "on_delete": "cascade", "on_key_change": "cascade"}
+    rows = [{KEY: key, **dict.fromkeys(LINKS, KEYS[target_of(at)])} for at, key in enumerate(KEYS)]
+    links = dict.fromkeys(LINKS, link)
+    return lab.add_exercise([dict(name=TABLE, key=KEY, columns=[KEY, *LINKS], links=links, rows=rows)])
+
+
+def timed_attempt(student, exercise, edit, prediction):
+    started = time.monotonic()
+    attempt = lab.post(student, f"{exercise}/attempts", {"edit": edit, "prediction": prediction})
+    print(f"the largest {edit['type']} took {time.monotonic() - started:.2f} s")
+    assert lab.call(student, "GET", f"/attempts/{attempt['id']}") == attempt
+    return attempt["report"]
+
+
+def delete_around_the_longest_cycle(student):
+    exercise = largest_exercise(lambda at: (at + 1) % len(KEYS))
+    prediction = [{"table": TABLE, "key": key, "effect": "deleted"} for key in KEYS]
+    edit = {"type": "delete", "table": TABLE, "key": KEYS[0]}
+    report = timed_attempt(student, exercise, edit, prediction)
+    assert report["mark"]["is_correct"] and len(report["effects"]) == len(KEYS)
+    assert lab.call(student, "GET", f"{exercise}/copy")["tables"][0]["rows"] == []
+
+
+def change_the_key_that_every_cell_points_at(student, predicted):
+    exercise = largest_exercise(lambda _: 0)
+    cells = [(key, column) for key in KEYS for column in LINKS]
+    prediction = [dict(table=TABLE, key=key, column=column, effect=predicted) for key, column in cells]
+    edit = {"type": "key_change", "table": TABLE, "key": KEYS[0], "new_key": "n" * 200}
+    report = timed_attempt(student, exercise, edit, prediction)
+    assert len(report["effects"]) == len(cells) + 1
+    assert report["mark"]["is_correct"] == (predicted == "updated")
+
+
+def a_class_works_at_once(size=100, edits_each=20):
+    link = {"table": "staff", "on_delete": "set_null", "on_key_change": "cascade"}
+    rows = [{"id": 0, "boss": None}, {"id": "clerk", "boss": 0}]
+    table = dict(name="staff", key="id", columns=["id", "boss"], links={"boss": link}, rows=rows)
+    exercise = lab.add_exercise([table])
+    students = [lab.add_student(f"student {at}") for at in range(size)]
+
+    def work(at):
+        keys = [0] + [f"{at}.{turn}" for turn in range(edits_each)]
+        for key, new_key in zip(keys, keys[1:]):
+            edit = {"type": "key_change", "table": "staff", "key": key, "new_key": new_key}
+            lab.post(students[at], f"{exercise}/attempts", {"edit": edit, "prediction": []})
+        copy = lab.call(students[at], "GET", f"{exercise}/copy")
+        assert copy["tables"][0]["rows"][1]["boss"] == keys[-1]
+
+    started = time.monotonic()
+    with ThreadPoolExecutor(size) as pool:
+        list(pool.map(work, range(size)))
+    print(f"{size * edits_each} attempts took {time.monotonic() - started:.2f} s")
+
+    tally = {"event": "key_change", "action": "cascade", "tested": edits_each, "wrong": edits_each}
+    progress = lab.call(lab.ADMIN, "GET", "/students")["items"]
+    assert [student["links"] for student in progress] == [[tally]] * size
+
+
+with lab.server():
+    a_class_works_at_once()
+    ann = lab.add_student("ann")
+    delete_around_the_longest_cycle(ann)
+    change_the_key_that_every_cell_points_at(ann, predicted="updated")
+    change_the_key_that_every_cell_points_at(ann, predicted="emptied")

@@ -2,8 +2,8 @@
 // where it began, and not against the links behind that one.
 import json { Json }
 import sql
-import ./edits { Edit, Effect, Step }
-import ./predictions { RowEffect, effect_of }
+import ./edits { Edit, Step }
+import ./predictions { EffectIndex, RowEffect, effect_of }
 import ./rows { Action, Row, RowId }
 
 pub type Event = delete | key_change
@@ -26,7 +26,8 @@ pub fn diagnose(
 
   trial = Trial {
     change,
-    prediction,
+    guesses: EffectIndex(prediction),
+    expects_block: prediction.any(guess => guess.effect is :blocks),
     steps,
     rows,
     foreseen: foreseen_rows(change, prediction, rows),
@@ -39,9 +40,9 @@ pub fn diagnose(
     if is_right { right.add(reference.action) } else { wrong.add(reference.action) }
   }
 
-  explained = steps.filter(step => step.cause is not :asked).map(effect_of)
+  explained = EffectIndex(steps.filter(step => step.cause is not :asked).map(effect_of))
   for guess in prediction {
-    if guess == effect_of(steps[0]) or explained.any(effect => effect.overlaps(guess)) { continue }
+    if guess == effect_of(steps[0]) or explained.overlapping(guess) is not none { continue }
     wrong.extend(trial.actions_behind(guess))
   }
 
@@ -55,9 +56,11 @@ table event_of(change: Edit) -> Event {
   :key_change(_) => :key_change
 }
 
+// A prediction, beside the edit that put it to the test.
 type Trial {
   change: Edit,
-  prediction: [RowEffect],
+  guesses: EffectIndex,
+  expects_block: Bool,
   steps: [Step],
   rows: [Row],
   foreseen: Set<RowId>,
@@ -82,13 +85,10 @@ fn row_of(guess: RowEffect, rows: [Row]) -> read Row {
 // Returns whether the student was right about a link that acted, or none if that can't be told.
 fn Trial.judge(self, step: Step, target: RowId) -> Bool? {
   effect = effect_of(step)
-  if @prediction.first_where(guess => guess.overlaps(effect)) is some(guess) {
-    return guess == effect
-  }
+  if @guesses.overlapping(effect) is some(guess) { return guess == effect }
 
   // A student who expects a block only lists what blocks.
-  expects_block = @prediction.first()?.effect == Effect.blocks
-  should_be_listed = if expects_block {
+  should_be_listed = if @expects_block {
     step.effect is :blocks and not @expects_stop_before(target)
   } else {
     @foreseen.has(target)
@@ -103,8 +103,7 @@ fn Trial.expects_stop_before(self, reached: RowId) -> Bool {
   loop {
     step = @steps.first_where(step => step.row == row) else panic("each cause has a step")
     :link(reference) = step.cause else return false
-    effect = effect_of(step)
-    if @prediction.any(guess => guess.overlaps(effect)) { return true }
+    if @guesses.overlapping(effect_of(step)) is not none { return true }
     row = reference.target
   }
 }

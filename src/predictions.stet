@@ -10,11 +10,22 @@ pub data RowEffect is Json { table: Name, key: Value, column: Name?, effect: Eff
 
 pub fn RowEffect.row(self) -> RowId { RowId { table: @table, key: @key } }
 
-// A deletion has no column, and covers its whole row.
-pub fn RowEffect.overlaps(self, other: RowEffect) -> Bool {
-  @key == other.key
-    and @table == other.table
-    and (@column is none or other.column is none or @column == other.column)
+// Finds effects by the place that they're about.
+pub type EffectIndex { by_row: Map<RowId, List<RowEffect>> }
+
+pub fn EffectIndex.new(effects: [RowEffect]) -> EffectIndex {
+  EffectIndex { by_row: effects.group_by(effect => effect.row()) }
+}
+
+fn EffectIndex.add(edit self, effect: RowEffect) {
+  @by_row.get_or_insert(effect.row(), []).push(effect)
+}
+
+// Returns an effect on the same cell. A deletion has no column, and covers its whole row.
+pub fn EffectIndex.overlapping(self, effect: RowEffect) -> RowEffect? {
+  (try @by_row.get(effect.row())).first_where(
+    other => effect.column is none or other.column is none or effect.column == other.column
+  )
 }
 
 pub fn effect_of(step: Step) -> RowEffect {
@@ -31,6 +42,7 @@ pub fn actual_effects(steps: [Step]) -> List<RowEffect> {
 // that a slip in typing isn't held against the student. It doesn't know the edit, so a refusal
 // can't give away the answer.
 pub fn validate(prediction: [RowEffect], rows: [Row]) {
+  var earlier = EffectIndex([])
   for at, guess in prediction {
     field = "prediction[{at}]"
     id = guess.row()
@@ -47,9 +59,11 @@ pub fn validate(prediction: [RowEffect], rows: [Row]) {
       fail flaw(field, "mixes blocks with changes, but a blocked edit changes nothing")
     }
 
-    if prediction[..at].any(earlier => earlier.overlaps(guess)) {
+    if earlier.overlapping(guess) is not none {
       fail flaw(field, "repeats or contradicts an earlier entry")
     }
+
+    earlier.add(guess)
   }
 }
 

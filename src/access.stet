@@ -63,6 +63,10 @@ pub fn accounts_to_manage(instructor: Instructor) -> sql.Writable<Accounts, sql.
   Accounts.whole().for_staff(instructor.staff)
 }
 
+pub fn own_account(user: SignedIn<Text>) -> sql.Writable<Accounts> {
+  Accounts.writable(user.owner())
+}
+
 pub fn students(staff: Staff<Text>) -> sql.Rows<Accounts> {
   Accounts.whole().for_staff(staff).read_only().where("role = 'student'")
 }

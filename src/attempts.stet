@@ -65,17 +65,15 @@ fn submit(
   exercise_id: Int,
   sent: Submission,
 ) -> Created<Attempt> {
-  tables = copies.load(student, edit tx, exercise_id)
+  locked = copies.lock(student, edit tx, exercise_id)
   check_quota(student, edit tx, exercise_id)
 
-  before = tables.rows()
+  before = locked.tables.rows()
   predictions.validate(sent.prediction, before) catch found { fail found.refusal() }
 
   var after = copy before
   steps = edits.apply(edit after, sent.change) catch reason { fail flaw_in_edit(reason).refusal() }
-  if not edits.is_blocked(steps) {
-    copies.save(student, edit tx, exercise_id, tables.with_rows(after))
-  }
+  if not edits.is_blocked(steps) { locked.save(edit tx, after) }
 
   Created(record(student, edit tx, exercise_id, report_on(sent, steps, before)))
 }

@@ -3,33 +3,45 @@
 import json
 import server/db { Tx }
 import server/http { SignedIn }
+import server/row
 import server/verbs { Verbs }
 import ./access
 import ./dataset { Dataset }
 import ./exercises
+import ./rows { Row }
 
 pub fn add_routes(edit router: http.Router<Text>) {
   router.query("GET /exercises/:exercise_id/copy", load)
   router.change("DELETE /exercises/:exercise_id/copy", reset)
 }
 
-pub fn load(student: SignedIn<Text>, edit tx: Tx, exercise_id: Int) -> Dataset {
+fn load(student: SignedIn<Text>, edit tx: Tx, exercise_id: Int) -> Dataset {
   edited = tx.one<json.AsText<Dataset>>(
     "select dataset from {access.own_copies(student)} where exercise_id = {exercise_id}"
   )
   (edited else exercises.find(edit tx, exercise_id).dataset).value
 }
 
-pub fn save(student: SignedIn<Text>, edit tx: Tx, exercise_id: Int, edited: Dataset) {
+// A copy that nothing else can change until the transaction ends. Every write needs one.
+pub check LockedCopy { student: read SignedIn<Text>, exercise_id: Int, pub tables: Dataset }
+
+// This locks the student's account, since the copy may not have a row of its own yet.
+pub fn lock(student: SignedIn<Text>, edit tx: Tx, exercise_id: Int) -> LockedCopy {
+  _ = row.required(tx.one<Int>("select id from {access.own_account(student)} for no key update"))
+  LockedCopy { student, exercise_id, tables: load(student, edit tx, exercise_id) }
+}
+
+pub fn LockedCopy.save(self, edit tx: Tx, rows: [Row]) {
+  edited = @tables.with_rows(rows)
   edited.validate() catch _ { panic("an edit keeps a copy valid") }
   tx.execute("""
-    insert into {access.own_copies(student)} (exercise_id, dataset)
-    values ({exercise_id}, {json.AsText(edited)})
+    insert into {access.own_copies(@student)} (exercise_id, dataset)
+    values ({@exercise_id}, {json.AsText(edited)})
     on conflict (student_id, exercise_id) do update set dataset = excluded.dataset
     """)
 }
 
 fn reset(student: SignedIn<Text>, edit tx: Tx, exercise_id: Int) {
-  exercise = exercises.find(edit tx, exercise_id)
-  tx.execute("delete from {access.own_copies(student)} where exercise_id = {exercise.id}")
+  locked = lock(student, edit tx, exercise_id)
+  tx.execute("delete from {access.own_copies(student)} where exercise_id = {locked.exercise_id}")
 }

@@ -1,6 +1,9 @@
 // Makes an edit to an exercise's rows, and says what it did to each row and why.
 import json { Json }
-import ./rows { Action, Cell, Link, Name, Row, RowId, Value }
+import ./rows {
+  Action, Cell, Link, Name, Row, RowId, Value, dangles, has_row, keys_match_cells, nothing_dangles,
+  points_at,
+}
 
 pub data KeyChange { table: Name, key: Value, new_key: Value }
 
@@ -61,6 +64,14 @@ pub fn is_blocked(steps: [Step]) -> Bool { steps.any(step => step.effect is :blo
 // Returns the edit's steps, each after the one that caused it. If any of them blocks, nothing is
 // changed, and the others are what would have happened.
 pub fn apply(edit rows: List<Row>, change: Edit) -> List<Step> {
+  claim fails == (not has_row(old rows, change.row()) or change.new_key() == change.row().key)
+
+  // A blocked edit leaves every row exactly as it was.
+  claim if fails or is_blocked(result) { rows == old rows }
+
+  // No edit leaves a dangling reference.
+  claim if nothing_dangles(old rows) and keys_match_cells(old rows) { nothing_dangles(rows) }
+
   edited = rows.first_where(row => row.id == change.row()) else fail InvalidEdit.no_such_row
   if change.new_key() == edited.id.key { fail InvalidEdit.same_key }
   if key_holder(rows, change) is some(blocker) {
@@ -70,7 +81,11 @@ pub fn apply(edit rows: List<Row>, change: Edit) -> List<Step> {
   spread = spread_from(edited, rows, change)
   reached = spread.map(step => step.row)
   steps = spread + reactions(rows, reached, change)
-  if not is_blocked(steps) { rows = rewritten(rows, reached, change) }
+  if is_blocked(steps) { return steps }
+
+  prove is_closed(reached, rows, change)
+  prove nothing_blocks(rows, reached, change)
+  rows = rewritten(rows, reached, change)
   steps
 }
 
@@ -90,11 +105,19 @@ fn reference_into(reached: [RowId], cell: Cell, change: Edit) -> Reference? {
 // Returns a step for each row that the edit reaches, nearest first. A row that already
 // has a step doesn't get another, which is what ends a cycle.
 fn spread_from(edited: Row, rows: [Row], change: Edit) -> List<Step> {
+  claim every step in result { has_followed(result, step.row, rows, change) }
+
   var steps: List<Step> = [change.step_reaching(edited, :asked)]
   var done = 0
   while done < steps.size {
+    invariant every at in 0..done { has_followed(steps, steps[at].row, rows, change) }
+
     target = steps[done].row
-    for row in rows {
+    for position, row in rows {
+      invariant done < steps.size and steps[done].row == target
+      invariant every at in 0..done { has_followed(steps, steps[at].row, rows, change) }
+      invariant has_followed(steps, target, rows[..position], change)
+
       reference = cascade_to(target, row, change) else continue
       if steps.any(step => step.row == row.id) { continue }
       steps.push(change.step_reaching(row, :link(reference)))
@@ -108,6 +131,8 @@ fn spread_from(edited: Row, rows: [Row], change: Edit) -> List<Step> {
 
 // Returns the row's first link by which the edit goes on to it from `target`.
 fn cascade_to(target: RowId, row: Row, change: Edit) -> Reference? {
+  claim (result is not none) == cascades_to(target, row, change)
+
   for cell in row.cells {
     if not change.carries(cell) { continue }
     if cell.link_to(target) is some(link) and change.action_of(link) is :cascade {
@@ -121,6 +146,8 @@ fn cascade_to(target: RowId, row: Row, change: Edit) -> Reference? {
 // Returns a step for each other link that points at a reached row. These wait until the cascades
 // have ended, so that a link in a row that's deleted too has no effect, whatever the rows' order.
 fn reactions(rows: [Row], reached: [RowId], change: Edit) -> List<Step> {
+  claim if not is_blocked(result) { nothing_blocks(rows, reached, change) }
+
   var steps = List<Step>()
   for row in rows {
     for cell in row.cells {
@@ -132,6 +159,8 @@ fn reactions(rows: [Row], reached: [RowId], change: Edit) -> List<Step> {
 }
 
 fn reaction(row: RowId, cell: Cell, rows: [Row], reached: [RowId], change: Edit) -> Step? {
+  claim (result?.effect == Effect.blocks) == blocks(row, cell, rows, reached, change)
+
   if change.carries(cell) and reached.has(row) {
     missing = try missing_target(cell, rows, reached, change)
     return Step { row, column: cell.column, effect: :blocks, cause: :no_target(missing) }
@@ -162,7 +191,31 @@ fn missing_target(key: Cell, rows: [Row], reached: [RowId], change: Edit) -> Row
 
 // Returns the rows as they are after an edit that nothing blocks.
 fn rewritten(rows: [Row], reached: [RowId], change: Edit) -> List<Row> {
-  rows.filter_map(row => row_after(row, reached, change))
+  proved require is_closed(reached, rows, change), nothing_blocks(rows, reached, change)
+  claim if nothing_dangles(rows) and keys_match_cells(rows) { nothing_dangles(result) }
+
+  after = rows.filter_map(row => row_after(row, reached, change))
+  prove every row in rows {
+    if id_after(row.id, reached, change) is some(id) { has_row(after, id) }
+  }
+
+  prove if nothing_dangles(rows) and keys_match_cells(rows) {
+    every row in rows {
+      if row_after(row, reached, change) is some(kept) {
+        every cell in kept.cells { not dangles(cell, after) }
+      }
+    }
+  } by {
+    prove every row in rows {
+      if row_after(row, reached, change) is some(kept) {
+        every cell in kept.cells { not dangles(cell, after) }
+      }
+    } by {
+      row_keeps_its_targets(row, rows, after, reached, change)
+    }
+  }
+
+  after
 }
 
 fn row_after(row: Row, reached: [RowId], change: Edit) -> Row? {
@@ -175,4 +228,84 @@ fn cell_after(cell: Cell, row_key: Value, reached: [RowId], change: Edit) -> Cel
   if cell.is_key { return Cell { ..cell, value: row_key } }
   reference = reference_into(reached, cell, change) else return cell
   Cell { ..cell, value: if reference.action is :cascade { change.new_key() } else { none } }
+}
+
+// ## Terms for the claims
+
+spec fn cascades_to(target: RowId, row: Row, change: Edit) -> Bool {
+  any cell in row.cells {
+    points_at(cell, target) and cell.link is some(link) and match change {
+      :delete(_) => link.on_delete is :cascade
+      :key_change(_) => link.on_key_change is :cascade and cell.is_key
+    }
+  }
+}
+
+// Each row that cascades to `target` has a step.
+spec fn has_followed(steps: [Step], target: RowId, rows: [Row], change: Edit) -> Bool {
+  every row in rows {
+    if cascades_to(target, row, change) {
+      any step in steps { step.row == row.id }
+    }
+  }
+}
+
+spec fn is_closed(reached: [RowId], rows: [Row], change: Edit) -> Bool {
+  every target in reached {
+    every row in rows {
+      if cascades_to(target, row, change) { reached.has(row.id) }
+    }
+  }
+}
+
+spec fn nothing_blocks(rows: [Row], reached: [RowId], change: Edit) -> Bool {
+  every row in rows {
+    every cell in row.cells { not blocks(row.id, cell, rows, reached, change) }
+  }
+}
+
+spec fn blocks(row: RowId, cell: Cell, rows: [Row], reached: [RowId], change: Edit) -> Bool {
+  link = cell.link else return false
+  key = cell.value else return false
+  is_target_reached = reached.has(RowId { table: link.table, key })
+  if not (change.carries(cell) and reached.has(row)) {
+    return is_target_reached and change.action_of(link) is :block
+  }
+
+  new_key = change.new_key() else return false
+  not is_target_reached and not has_row(rows, RowId { table: link.table, key: new_key })
+}
+
+spec fn id_after(id: RowId, reached: [RowId], change: Edit) -> RowId? {
+  if reached.has(id) { RowId { table: id.table, key: try change.new_key() } } else { id }
+}
+
+proof fn row_keeps_its_targets(
+  row: Row,
+  rows: [Row],
+  after: [Row],
+  reached: [RowId],
+  change: Edit,
+) {
+  require rows.has(row), nothing_dangles(rows), keys_match_cells(rows)
+  require is_closed(reached, rows, change), nothing_blocks(rows, reached, change)
+  require every other in rows {
+    if id_after(other.id, reached, change) is some(id) { has_row(after, id) }
+  }
+
+  claim if row_after(row, reached, change) is some(kept) {
+    every cell in kept.cells { not dangles(cell, after) }
+  }
+
+  id = id_after(row.id, reached, change) else return
+  prove every cell in row.cells {
+    not dangles(cell_after(cell, id.key, reached, change), after)
+  } by {
+    prove not dangles(cell, rows) and not blocks(row.id, cell, rows, reached, change)
+    prove if cell.target() is some(target)
+        and reached.has(target)
+        and cascades_to(target, row, change) {
+      reached.has(row.id)
+    }
+  }
 }

@@ -53,12 +53,22 @@ pub spec fn points_at(cell: Cell, id: RowId) -> Bool {
   cell.link is some(link) and link.table == id.table and cell.value == id.key
 }
 
+pub spec fn dangles(cell: Cell, rows: [Row]) -> Bool {
+  cell.link is not none
+    and cell.value is not none
+    and every row in rows { not points_at(cell, row.id) }
+}
+
 pub spec fn nothing_dangles(rows: [Row]) -> Bool {
   every row in rows {
+    every cell in row.cells { not dangles(cell, rows) }
+  }
+}
+
+pub spec fn keys_match_cells(rows: [Row]) -> Bool {
+  every row in rows {
     every cell in row.cells {
-      if cell.link is not none and cell.value is not none {
-        any target in rows { points_at(cell, target.id) }
-      }
+      if cell.is_key { cell.value == row.id.key }
     }
   }
 }

@@ -72,6 +72,22 @@ pub fn apply(edit rows: List<Row>, change: Edit) -> List<Step> {
   // No edit leaves a dangling reference.
   claim if nothing_dangles(old rows) and keys_match_cells(old rows) { nothing_dangles(rows) }
 
+  // The rows that a delete reports are just those that have gone, and none is reported twice.
+  claim if succeeds and not is_blocked(result) and change is :delete(asked) {
+    not has_row(rows, asked)
+      and every row in old rows { deletes(result, row.id) == not has_row(rows, row.id) }
+  }
+
+  claim if succeeds {
+    every at, step in result {
+      if step.effect is :deleted { not deletes(result[..at], step.row) }
+    }
+  }
+
+  // No other row is deleted unless it cascades from one that was deleted before it.
+  claim if succeeds { deletions_have_causes(result, old rows, change) }
+  claim if change is :key_change(_) { rows.size == (old rows).size }
+
   edited = rows.first_where(row => row.id == change.row()) else fail InvalidEdit.no_such_row
   if change.new_key() == edited.id.key { fail InvalidEdit.same_key }
   if key_holder(rows, change) is some(blocker) {
@@ -106,17 +122,23 @@ fn reference_into(reached: [RowId], cell: Cell, change: Edit) -> Reference? {
 // has a step doesn't get another, which is what ends a cycle.
 fn spread_from(edited: Row, rows: [Row], change: Edit) -> List<Step> {
   claim every step in result { has_followed(result, step.row, rows, change) }
+  claim result.size > 0 and result[0].row == edited.id
+  claim is_tree(result, rows, change)
 
   var steps: List<Step> = [change.step_reaching(edited, :asked)]
   var done = 0
   while done < steps.size {
     invariant every at in 0..done { has_followed(steps, steps[at].row, rows, change) }
 
+    invariant steps.size > 0 and steps[0].row == edited.id and is_tree(steps, rows, change)
+
     target = steps[done].row
     for position, row in rows {
       invariant done < steps.size and steps[done].row == target
       invariant every at in 0..done { has_followed(steps, steps[at].row, rows, change) }
       invariant has_followed(steps, target, rows[..position], change)
+
+      invariant steps[0].row == edited.id and is_tree(steps, rows, change)
 
       reference = cascade_to(target, row, change) else continue
       if steps.any(step => step.row == row.id) { continue }
@@ -147,6 +169,7 @@ fn cascade_to(target: RowId, row: Row, change: Edit) -> Reference? {
 // have ended, so that a link in a row that's deleted too has no effect, whatever the rows' order.
 fn reactions(rows: [Row], reached: [RowId], change: Edit) -> List<Step> {
   claim if not is_blocked(result) { nothing_blocks(rows, reached, change) }
+  claim every step in result { step.effect is not :deleted }
 
   var steps = List<Step>()
   for row in rows {
@@ -193,6 +216,11 @@ fn missing_target(key: Cell, rows: [Row], reached: [RowId], change: Edit) -> Row
 fn rewritten(rows: [Row], reached: [RowId], change: Edit) -> List<Row> {
   proved require is_closed(reached, rows, change), nothing_blocks(rows, reached, change)
   claim if nothing_dangles(rows) and keys_match_cells(rows) { nothing_dangles(result) }
+  claim if change is :delete(_) {
+    every row in rows { has_row(result, row.id) == not reached.has(row.id) }
+  }
+
+  claim if change is :key_change(_) { result.size == rows.size }
 
   after = rows.filter_map(row => row_after(row, reached, change))
   prove every row in rows {
@@ -238,6 +266,33 @@ spec fn cascades_to(target: RowId, row: Row, change: Edit) -> Bool {
       :delete(_) => link.on_delete is :cascade
       :key_change(_) => link.on_key_change is :cascade and cell.is_key
     }
+  }
+}
+
+spec fn deletes(steps: [Step], row: RowId) -> Bool {
+  any step in steps { step.effect is :deleted and step.row == row }
+}
+
+spec fn follows(id: RowId, target: RowId, rows: [Row], change: Edit) -> Bool {
+  any row in rows { row.id == id and cascades_to(target, row, change) }
+}
+
+spec fn deletions_have_causes(steps: [Step], rows: [Row], change: Edit) -> Bool {
+  every at, step in steps {
+    if step.effect is :deleted and step.row != change.row() {
+      any before in 0..at {
+        steps[before].effect is :deleted and follows(step.row, steps[before].row, rows, change)
+      }
+    }
+  }
+}
+
+// No row has two steps, and each step but the first follows from an earlier one.
+spec fn is_tree(steps: [Step], rows: [Row], change: Edit) -> Bool {
+  every at, step in steps {
+    (step.effect is :deleted) == (change is :delete(_))
+      and every before in 0..at { steps[before].row != step.row }
+      and (at == 0 or any before in 0..at { follows(step.row, steps[before].row, rows, change) })
   }
 }
 

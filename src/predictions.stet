@@ -71,6 +71,10 @@ pub data Mark is Json { is_correct: Bool, missed: List<RowEffect>, unexpected: L
 
 // `asked` is the effect that the edit itself asks for, which a prediction may leave out.
 pub fn mark(prediction: [RowEffect], actual: [RowEffect], asked: RowEffect) -> Mark {
+  claim result.is_correct
+    == (every guess in prediction { actual.has(guess) }
+      and every effect in actual { effect == asked or prediction.has(effect) })
+
   (predicted, happened) = (Set.of(prediction), Set.of(actual))
   missed = actual.filter(effect => effect != asked and not predicted.has(effect))
   unexpected = prediction.filter(guess => not happened.has(guess))

@@ -1,4 +1,6 @@
 // Makes an edit to an exercise's rows, and says what it did to each row and why.
+part edits_proofs
+
 import json { Json }
 import ./rows {
   Action, Cell, Link, Name, Row, RowId, Value, dangles, has_row, keys_match_cells, nothing_dangles,
@@ -64,6 +66,7 @@ pub fn is_blocked(steps: [Step]) -> Bool { steps.any(step => step.effect is :blo
 // Returns the edit's steps, each after the one that caused it. If any of them blocks, nothing is
 // changed, and the others are what would have happened.
 pub fn apply(edit rows: List<Row>, change: Edit) -> List<Step> {
+  claim terminates
   claim fails == (not has_row(old rows, change.row()) or change.new_key() == change.row().key)
 
   // A blocked edit leaves every row exactly as it was.
@@ -87,6 +90,17 @@ pub fn apply(edit rows: List<Row>, change: Edit) -> List<Step> {
   // No other row is deleted unless it cascades from one that was deleted before it.
   claim if succeeds { deletions_have_causes(result, old rows, change) }
   claim if change is :key_change(_) { rows.size == (old rows).size }
+
+  // A delete is only blocked by a blocking link, from a row that would stay to one that would go.
+  claim if succeeds and change is :delete(_) and is_blocked(result) {
+    any row in old rows {
+      not deletes(result, row.id) and any cell in row.cells {
+        cell.link?.on_delete == Action.block
+          and cell.target() is some(target)
+          and deletes(result, target)
+      }
+    }
+  }
 
   edited = rows.first_where(row => row.id == change.row()) else fail InvalidEdit.no_such_row
   if change.new_key() == edited.id.key { fail InvalidEdit.same_key }
@@ -132,6 +146,10 @@ fn spread_from(edited: Row, rows: [Row], change: Edit) -> List<Step> {
 
     invariant steps.size > 0 and steps[0].row == edited.id and is_tree(steps, rows, change)
 
+    decreases rows.size + 1 - done
+
+    proof pigeonhole(steps[1..], step => step.row, rows.map(row => row.id))
+
     target = steps[done].row
     for position, row in rows {
       invariant done < steps.size and steps[done].row == target
@@ -168,17 +186,10 @@ fn cascade_to(target: RowId, row: Row, change: Edit) -> Reference? {
 // Returns a step for each other link that points at a reached row. These wait until the cascades
 // have ended, so that a link in a row that's deleted too has no effect, whatever the rows' order.
 fn reactions(rows: [Row], reached: [RowId], change: Edit) -> List<Step> {
-  claim if not is_blocked(result) { nothing_blocks(rows, reached, change) }
+  claim is_blocked(result) == not nothing_blocks(rows, reached, change)
   claim every step in result { step.effect is not :deleted }
 
-  var steps = List<Step>()
-  for row in rows {
-    for cell in row.cells {
-      if reaction(row.id, cell, rows, reached, change) is some(step) { steps.push(step) }
-    }
-  }
-
-  steps
+  rows.flat_map(row => row.cells.filter_map(cell => reaction(row.id, cell, rows, reached, change)))
 }
 
 fn reaction(row: RowId, cell: Cell, rows: [Row], reached: [RowId], change: Edit) -> Step? {
@@ -256,111 +267,4 @@ fn cell_after(cell: Cell, row_key: Value, reached: [RowId], change: Edit) -> Cel
   if cell.is_key { return Cell { ..cell, value: row_key } }
   reference = reference_into(reached, cell, change) else return cell
   Cell { ..cell, value: if reference.action is :cascade { change.new_key() } else { none } }
-}
-
-// ## Terms for the claims
-
-spec fn cascades_to(target: RowId, row: Row, change: Edit) -> Bool {
-  any cell in row.cells {
-    points_at(cell, target) and cell.link is some(link) and match change {
-      :delete(_) => link.on_delete is :cascade
-      :key_change(_) => link.on_key_change is :cascade and cell.is_key
-    }
-  }
-}
-
-spec fn deletes(steps: [Step], row: RowId) -> Bool {
-  any step in steps { step.effect is :deleted and step.row == row }
-}
-
-spec fn follows(id: RowId, target: RowId, rows: [Row], change: Edit) -> Bool {
-  any row in rows { row.id == id and cascades_to(target, row, change) }
-}
-
-spec fn deletions_have_causes(steps: [Step], rows: [Row], change: Edit) -> Bool {
-  every at, step in steps {
-    if step.effect is :deleted and step.row != change.row() {
-      any before in 0..at {
-        steps[before].effect is :deleted and follows(step.row, steps[before].row, rows, change)
-      }
-    }
-  }
-}
-
-// No row has two steps, and each step but the first follows from an earlier one.
-spec fn is_tree(steps: [Step], rows: [Row], change: Edit) -> Bool {
-  every at, step in steps {
-    (step.effect is :deleted) == (change is :delete(_))
-      and every before in 0..at { steps[before].row != step.row }
-      and (at == 0 or any before in 0..at { follows(step.row, steps[before].row, rows, change) })
-  }
-}
-
-// Each row that cascades to `target` has a step.
-spec fn has_followed(steps: [Step], target: RowId, rows: [Row], change: Edit) -> Bool {
-  every row in rows {
-    if cascades_to(target, row, change) {
-      any step in steps { step.row == row.id }
-    }
-  }
-}
-
-spec fn is_closed(reached: [RowId], rows: [Row], change: Edit) -> Bool {
-  every target in reached {
-    every row in rows {
-      if cascades_to(target, row, change) { reached.has(row.id) }
-    }
-  }
-}
-
-spec fn nothing_blocks(rows: [Row], reached: [RowId], change: Edit) -> Bool {
-  every row in rows {
-    every cell in row.cells { not blocks(row.id, cell, rows, reached, change) }
-  }
-}
-
-spec fn blocks(row: RowId, cell: Cell, rows: [Row], reached: [RowId], change: Edit) -> Bool {
-  link = cell.link else return false
-  key = cell.value else return false
-  is_target_reached = reached.has(RowId { table: link.table, key })
-  if not (change.carries(cell) and reached.has(row)) {
-    return is_target_reached and change.action_of(link) is :block
-  }
-
-  new_key = change.new_key() else return false
-  not is_target_reached and not has_row(rows, RowId { table: link.table, key: new_key })
-}
-
-spec fn id_after(id: RowId, reached: [RowId], change: Edit) -> RowId? {
-  if reached.has(id) { RowId { table: id.table, key: try change.new_key() } } else { id }
-}
-
-proof fn row_keeps_its_targets(
-  row: Row,
-  rows: [Row],
-  after: [Row],
-  reached: [RowId],
-  change: Edit,
-) {
-  require rows.has(row), nothing_dangles(rows), keys_match_cells(rows)
-  require is_closed(reached, rows, change), nothing_blocks(rows, reached, change)
-  require every other in rows {
-    if id_after(other.id, reached, change) is some(id) { has_row(after, id) }
-  }
-
-  claim if row_after(row, reached, change) is some(kept) {
-    every cell in kept.cells { not dangles(cell, after) }
-  }
-
-  id = id_after(row.id, reached, change) else return
-  prove every cell in row.cells {
-    not dangles(cell_after(cell, id.key, reached, change), after)
-  } by {
-    prove not dangles(cell, rows) and not blocks(row.id, cell, rows, reached, change)
-    prove if cell.target() is some(target)
-        and reached.has(target)
-        and cascades_to(target, row, change) {
-      reached.has(row.id)
-    }
-  }
 }

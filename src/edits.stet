@@ -113,8 +113,6 @@ pub fn apply(edit rows: List<Row>, change: Edit) -> List<Step> {
   steps = spread + reactions(rows, reached, change)
   if is_blocked(steps) { return steps }
 
-  prove is_closed(reached, rows, change)
-  prove nothing_blocks(rows, reached, change)
   rows = rewritten(rows, reached, change)
   steps
 }
@@ -142,18 +140,15 @@ fn spread_from(edited: Row, rows: [Row], change: Edit) -> List<Step> {
   var steps: List<Step> = [change.step_reaching(edited, :asked)]
   var done = 0
   while done < steps.size {
+    // The steps are also the queue, and every cascade from those that are done has been followed.
     invariant every at in 0..done { has_followed(steps, steps[at].row, rows, change) }
-
-    invariant steps.size > 0 and steps[0].row == edited.id and is_tree(steps, rows, change)
-
     decreases rows.size + 1 - done
 
+    // Each step is for a different row, so the queue can't grow forever.
     proof pigeonhole(steps[1..], step => step.row, rows.map(row => row.id))
 
     target = steps[done].row
     for position, row in rows {
-      invariant done < steps.size and steps[done].row == target
-      invariant every at in 0..done { has_followed(steps, steps[at].row, rows, change) }
       invariant has_followed(steps, target, rows[..position], change)
 
       invariant steps[0].row == edited.id and is_tree(steps, rows, change)
@@ -234,10 +229,8 @@ fn rewritten(rows: [Row], reached: [RowId], change: Edit) -> List<Row> {
   claim if change is :key_change(_) { result.size == rows.size }
 
   after = rows.filter_map(row => row_after(row, reached, change))
-  prove every row in rows {
-    if id_after(row.id, reached, change) is some(id) { has_row(after, id) }
-  }
 
+  // Each link that's left has followed its target, or points at a row that hasn't changed.
   prove if nothing_dangles(rows) and keys_match_cells(rows) {
     every row in rows {
       if row_after(row, reached, change) is some(kept) {

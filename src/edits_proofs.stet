@@ -96,12 +96,5 @@ proof fn row_keeps_its_targets(
   id = id_after(row.id, reached, change) else return
   prove every cell in row.cells {
     not dangles(cell_after(cell, id.key, reached, change), after)
-  } by {
-    prove not dangles(cell, rows) and not blocks(row.id, cell, rows, reached, change)
-    prove if cell.target() is some(target)
-        and reached.has(target)
-        and cascades_to(target, row, change) {
-      reached.has(row.id)
-    }
   }
 }

@@ -13,3 +13,15 @@
 4. No row is deleted without a chain of cascades that leads back to my edit.
 5. Nobody else's edits touch my copy, and no other student sees my work.
 6. My prediction is marked correct only if it's what happened, and each attempt counts once.
+
+## Other rules
+- An exercise has 1 to 20 tables, up to 16 columns in each, and up to 200 rows in all. A name has up to 63 bytes. A value is an integer, a text of up to 200 bytes or null, and `1` isn't `"1"`. A column that a row leaves out is null.
+- An exercise can't be changed or removed. To correct one, define another.
+- A key can't be empty, so a link in a key column can't be `set_null`.
+- A key change is also blocked if the new key is taken, and the blocker is then the key cell of the row that has it. If the key is a link that would point at no row, the blocker is the edited row's own key cell.
+- The explanation of a blocked edit also says what would have happened. Its `effects` are only the blockers.
+- These get 400, and aren't recorded: an edit of a row that isn't there, a change to the same key, and a prediction that names no real row or column, names one twice, or mixes `blocks` with changes.
+- An attempt counts at most once for each kind of link. Expecting a link to act when it doesn't, as by deleting the row that it points at, counts against its kind. A taken key tests no link.
+- A reset keeps the student's attempts. Each student has 1,000 attempts at each exercise, and then gets 409.
+- Staff can practice on copies of their own, and aren't listed among the students. They see students' attempts, but have no route to a student's copy.
+- `ADMIN_TOKEN` signs in as account 1 until that setting changes, even if the account is also handed a token.

@@ -8,6 +8,7 @@ import server/scenarios {
   Reply, TestClient, anonymous, as_user, becomes_true, day, kill, start, wait,
 }
 import server/test_db
+import ./diagnosis { Verdict }
 import ./edits { Edit, KeyChange }
 import ./rows { RowId }
 import ./samples { delete_of, effects, key_change_of, library_tables }
@@ -231,6 +232,65 @@ test "an assistant sees which kinds of link each student gets wrong" {
       == `[{"event":"delete","action":"cascade","tested":1,"wrong":1}]`
     expect tam.get("/students/4").status() == 404
     expect ann.get("/students").status() == 403 and ann.get("/students/3").status() == 403
+  })
+}
+
+// Each author has a book, and each book has a review.
+const reviewed_books: Str = `
+  [
+    {"name":"author","key":"id","columns":["id"],"rows":[{"id":1},{"id":2}]},
+    {"name":"book","key":"id","columns":["id","author_id"],
+     "links":{"author_id":{"table":"author","on_delete":"cascade","on_key_change":"cascade"}},
+     "rows":[{"id":10,"author_id":1},{"id":20,"author_id":2}]},
+    {"name":"review","key":"id","columns":["id","book_id"],
+     "links":{"book_id":{"table":"book","on_delete":"set_null","on_key_change":"cascade"}},
+     "rows":[{"id":100,"book_id":10},{"id":200,"book_id":20}]}
+  ]
+  `
+
+// Has a new student make an edit that succeeds, and returns its mark and its verdicts, once staff
+// are seen to have a tally for just those.
+fn first_attempt(change: Edit, prediction: Str) -> Text {
+  reply = submit(add_account("ann"), change, prediction)
+  expect reply.text_at("report.outcome") == "succeeded"
+  verdicts = json.decode<List<Verdict>>(reply.json_at("report.links"))
+
+  progress = admin().get("/students/{reply.int_at("student_id")}")
+  expect progress.int_at("links.size") == verdicts.size
+  for verdict in verdicts {
+    tally = json.object().put("event", verdict.event).put("action", verdict.action)
+    wrong = if verdict.is_right { 0 } else { 1 }
+    expect progress.contains(tally.put("tested", 1).put("wrong", wrong).finish())
+  }
+
+  mark = if reply.json_at("report.mark.is_correct") == "true" { "correct" } else { "incorrect" }
+  kinds = verdicts.map(verdict => {
+    "{verdict.event.name}/{verdict.action.name} {if verdict.is_right { "right" } else { "wrong" }}"
+  })
+
+  "{mark}: {kinds.join(", ")}"
+}
+
+test "an assistant sees when a student expects a link to delete too much" {
+  with_server(() => {
+    expect define(admin(), reviewed_books).int_at("id") == 1
+    (author, right) = (delete_of("author", 1), "deleted book 10, emptied review 100 book_id")
+    for follow_on in ["", ", emptied review 200 book_id", ", deleted review 200"] {
+      expect first_attempt(author, "{right}, deleted book 20{follow_on}")
+        == "incorrect: delete/cascade wrong, delete/set_null right"
+    }
+
+    expect first_attempt(author, "{right}, deleted review 200")
+      == "incorrect: delete/cascade right, delete/set_null wrong"
+    expect first_attempt(
+      key_change_of("author", 1, 3),
+      "updated book 10 author_id, deleted book 20",
+    ) == "incorrect: key_change/cascade wrong"
+    expect first_attempt(delete_of("book", 10), "emptied review 100 book_id, deleted book 20")
+      == "incorrect: delete/set_null right"
+    expect first_attempt(delete_of("review", 100), "deleted book 10")
+      == "incorrect: delete/set_null wrong"
+    expect first_attempt(author, right) == "correct: delete/cascade right, delete/set_null right"
   })
 }
 

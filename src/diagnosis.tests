@@ -1,3 +1,5 @@
+import random
+import ./rows { Cell, Link, Name, Value }
 import ./samples { delete_of, effects, key_change_of, library_rows }
 
 fn verdicts(change: Edit, prediction: Str) -> Text {
@@ -48,4 +50,149 @@ test "a key that's taken tests no link" {
     key_change_of("author", 1, 2),
     each("", "blocks author 2 id", "updated book 10 author_id"),
   ) == ""
+}
+
+// An edit that was made to a drawn exercise. `rows` are as they were before it.
+type Drawn { rows: List<Row>, change: Edit, steps: List<Step> }
+
+const table_names: List<Name> = ["a", "b", "c"]
+
+fn draw_link(edit rng: random.Rng, actions: [Action]) -> Link {
+  Link {
+    table: table_names[rng.below(table_names.size)],
+    on_delete: actions[rng.below(actions.size)],
+    on_key_change: actions[rng.below(actions.size)],
+  }
+}
+
+// Every table has the keys 0 to 2. Links may be empty, be keys, or lead back to their own row.
+fn draw_rows(edit rng: random.Rng) -> List<Row> {
+  var drawn = List<Row>()
+  for table in table_names {
+    key_link: Link? = if rng.chance(0.3) { draw_link(edit rng, [:cascade, :block]) } else { none }
+    links = ["x", "y"].map(column => (column, draw_link(edit rng, Action.all)))
+    for key in 0..3 {
+      var cells = List<Cell>()
+      cells.push(Cell { column: "id", value: :number(key), link: key_link, is_key: true })
+      for (column, link) in links {
+        value: Value? = if rng.chance(0.4) { none } else { :number(rng.below(3)) }
+        cells.push(Cell { column, value, link, is_key: false })
+      }
+
+      drawn.push(Row { id: RowId { table, key: :number(key) }, cells })
+    }
+  }
+
+  drawn
+}
+
+// Deletes each row, and changes its key to one that's free and one that's taken.
+fn draw_edits(edit rng: random.Rng) -> List<Drawn> {
+  before = draw_rows(edit rng)
+  var drawn = List<Drawn>()
+  for table in table_names {
+    for key in 0..3 {
+      free = key_change_of(table, key, 9)
+      for change in [delete_of(table, key), free, key_change_of(table, key, (key + 1) % 3)] {
+        var lab = copy before
+        drawn.push(Drawn { rows: before, change, steps: edits.apply(edit lab, change) })
+      }
+    }
+  }
+
+  drawn
+}
+
+fn deletion_of(row: Row) -> RowEffect {
+  RowEffect { table: row.id.table, key: row.id.key, column: none, effect: :deleted }
+}
+
+fn Drawn.verdicts(self, prediction: [RowEffect]) -> List<Verdict> {
+  predictions.validate(prediction, @rows)
+  diagnose(@change, prediction, @steps, @rows)
+}
+
+fn Drawn.touches(self, row: Row) -> Bool { @steps.any(step => step.row == row.id) }
+
+// Returns what the edit changes, or would if it weren't blocked.
+fn Drawn.changes(self) -> List<RowEffect> {
+  @steps.filter(step => step.effect is not :blocks).map(effect_of)
+}
+
+test "a correct prediction never counts against me" (seed: Int) {
+  var rng = random.new(seed)
+  for drawn in draw_edits(edit rng) {
+    actual = predictions.actual_effects(drawn.steps)
+    var prediction = actual.filter(effect => effect != effect_of(drawn.steps[0]) or rng.chance(0.5))
+    rng.shuffle(edit prediction)
+    expect drawn.verdicts(prediction).all(verdict => verdict.is_right)
+  }
+}
+
+test "if my one mistake is to expect a link to delete a row that it leaves alone, it shows" (
+  seed: Int,
+) {
+  var rng = random.new(seed)
+  for drawn in draw_edits(edit rng) {
+    if edits.is_blocked(drawn.steps) { continue }
+    for row in drawn.rows {
+      has_link_that_acted =
+        drawn.steps.any(step => step.cause is :link(_) and step.row.table == row.id.table)
+      if drawn.touches(row) or not has_link_that_acted { continue }
+      expect drawn.verdicts(drawn.changes() + [deletion_of(row)])
+        .any(verdict => not verdict.is_right)
+    }
+  }
+}
+
+// The three rules in NOTES.md, for one of the rows that's `expected` to be deleted and is left
+// alone. This is a model, so it shares no helper with the code.
+fn Drawn.kinds_to_blame(self, survivor: Row, expected: [Row]) -> List<Action> {
+  if @steps.any(step => step.cause is :key_taken) { return [] }
+
+  deleted = @rows.filter(row => @changes().has(deletion_of(row)))
+  backward = deleted.flat_map(row => links_between(row, survivor))
+  if not backward.is_empty() { return backward.map(link => link.on_delete) }
+
+  mistaken = expected.filter(row => row != survivor and not deleted.has(row))
+  if mistaken.any(row => not links_between(survivor, row).is_empty()) { return [] }
+
+  survivor.cells
+    .filter_map(cell => cell.link)
+    .filter(link => @changes().any(effect => {
+      effect.table == link.table and (effect.effect is :deleted or effect.column == "id")
+    }))
+    .map(link => if @change is :delete(_) { link.on_delete } else { link.on_key_change })
+}
+
+fn links_between(from: Row, to: Row) -> List<Link> {
+  from.cells
+    .filter(cell => cell.value == to.id.key)
+    .filter_map(cell => cell.link)
+    .filter(link => link.table == to.id.table)
+}
+
+test "rows that I expect to go, and that are left alone, count against just the kinds to blame" (
+  seed: Int,
+) {
+  var rng = random.new(seed)
+  for drawn in draw_edits(edit rng) {
+    // Each other row is predicted to go, or to change as it does, or is overlooked.
+    expected = drawn.rows.filter(_ => rng.chance(0.3))
+    survivors = expected.filter(row => not drawn.touches(row))
+    rest = expected.filter(row => drawn.touches(row)).map(deletion_of) + drawn.changes()
+      .filter(effect => not expected.any(row => row.id == effect.row()) and rng.chance(0.9))
+
+    blamed = survivors.flat_map(row => drawn.kinds_to_blame(row, expected))
+    without = drawn.verdicts(rest)
+    found = drawn.verdicts(rest + survivors.map(deletion_of))
+    for action in Action.all {
+      is_right: Bool? = if blamed.has(action) { false } else { verdict_on(action, without) }
+      expect verdict_on(action, found) == is_right
+    }
+  }
+}
+
+fn verdict_on(action: Action, found: [Verdict]) -> Bool? {
+  found.first_where(verdict => verdict.action == action)?.is_right
 }

@@ -47,7 +47,7 @@ An **edit** has a `table`, a `key` and a `type`, which is `delete`, or `key_chan
 
 A **prediction** lists effects. Each has a `table`, the row's `key` from before the edit, and an `effect`. That's `deleted`, or else `updated`, `emptied` or `blocks` with a `column`. The edit itself may be left out, so `[]` means that nothing else changes. To predict a blocked edit, list only the cells that block it.
 
-The **report** has the `outcome` (`succeeded` or `blocked`), the actual `effects`, an `explanation` whose steps each say which one they were `caused_by`, a `mark` with what was `missed` or `unexpected`, and a verdict on each kind of link in `links`.
+The **report** has the `outcome` (`succeeded` or `blocked`), the actual `effects`, an `explanation` whose steps each say which one they were `caused_by`, a `mark` with what was `missed` or `unexpected`, and a verdict on each kind of link in `links`. A wrong prediction may count against no kind, as when it deletes a row from a table that has nothing to do with the edit. NOTES.md says which kind each mistake counts against.
 
 ## What's proved, and what's tested
 These are proved of the function that makes an edit (`apply` in src/edits.stet), for any rows and links:
@@ -63,6 +63,7 @@ An exercise is checked for valid keys and references when it's defined, and a co
 
 The rest is only tested:
 - Which cells an edit changes, and when a key change is blocked. About a thousand random edits are compared with real foreign keys in Postgres.
-- Turning tables into rows and back, and an edit's steps into its report. So are the counts of mistakes.
+- Turning tables into rows and back, and an edit's steps into its report.
+- Which kinds of link a mistake counts against, and the counts that staff see. Tests on random exercises check that a correct prediction never counts against a student, and that expecting a link to delete a row which it leaves alone does, unless that follows from another mistake.
 - That students can't touch each other's copies or see each other's attempts. Each statement on a copy is limited to the caller's rows by src/access.stet, and tests try every route, and many students at once.
 - That a retry counts once, whatever failed the first time.

@@ -4,7 +4,7 @@ import json { Json }
 import sql
 import ./edits { Edit, Step }
 import ./predictions { EffectIndex, RowEffect, effect_of }
-import ./rows { Action, Row, RowId }
+import ./rows { Action, Name, Row, RowId }
 
 pub type Event = delete | key_change
 pub Event is Json
@@ -30,7 +30,11 @@ pub fn diagnose(
     expects_block: prediction.any(guess => guess.effect is :blocks),
     steps,
     rows,
-    foreseen: foreseen_rows(change, prediction, rows),
+    foreseen: rows_reached(change, prediction, rows),
+    expected_to_go: Set.of(
+      prediction.filter(guess => guess.effect is :deleted).map(guess => guess.row())
+    ),
+    reached_tables: Set.of(rows_reached(change, steps.map(effect_of), rows).map(row => row.table)),
   }
 
   var right = Set<Action>(), wrong = Set<Action>()
@@ -63,23 +67,25 @@ type Trial {
   expects_block: Bool,
   steps: [Step],
   rows: [Row],
-  foreseen: Set<RowId>,
+  foreseen: Set<RowId>,  // The rows that the student expected to be deleted, or to get another key.
+  expected_to_go: Set<RowId>,
+  reached_tables: Set<Name>,  // Where the edit deletes a row or changes a key, or would.
 }
 
-// Returns the rows that the student expected to be deleted, or to get another key.
-fn foreseen_rows(change: Edit, prediction: [RowEffect], rows: [Row]) -> Set<RowId> {
-  var foreseen = Set.of([change.row()])
-  for guess in prediction {
-    is_rekeyed = guess.effect is :updated and guess.column == row_of(guess, rows).key_column()
-    if guess.effect is :deleted or is_rekeyed { foreseen.add(guess.row()) }
+// Returns the rows that are deleted, or get another key, if the edit has these effects.
+fn rows_reached(change: Edit, effects: [RowEffect], rows: [Row]) -> Set<RowId> {
+  var reached = Set.of([change.row()])
+  for effect in effects {
+    is_rekeyed = effect.effect is :updated and effect.column == row_of(effect, rows).key_column()
+    if effect.effect is :deleted or is_rekeyed { reached.add(effect.row()) }
   }
 
-  foreseen
+  reached
 }
 
-fn row_of(guess: RowEffect, rows: [Row]) -> read Row {
-  id = guess.row()
-  rows.first_where(row => row.id == id) else panic("a valid prediction names real rows")
+fn row_of(effect: RowEffect, rows: [Row]) -> read Row {
+  id = effect.row()
+  rows.first_where(row => row.id == id) else panic("steps and valid predictions name real rows")
 }
 
 // Returns whether the student was right about a link that acted, or none if that can't be told.
@@ -111,12 +117,33 @@ fn Trial.expects_stop_before(self, reached: RowId) -> Bool {
 // Returns the actions of the links that the student must have expected to act, to guess this about
 // a place where none did.
 fn Trial.actions_behind(self, guess: RowEffect) -> List<Action> {
-  column = guess.column else return @actions_read_backward(guess.row())
-  cell = row_of(guess, @rows).cell(column) else panic("a valid prediction names real columns")
+  row = row_of(guess, @rows)
+  column = guess.column else return @actions_behind_deletion(row)
+  cell = row.cell(column) else panic("a valid prediction names real columns")
   link = cell.link else return []
   follows_from_mistake =
     cell.target() is some(target) and @foreseen.has(target) and target != @change.row()
   if follows_from_mistake { [] } else { [@change.action_of(link)] }
+}
+
+// Does the same for a row that was expected to be deleted, and that no link acted on.
+fn Trial.actions_behind_deletion(self, survivor: Row) -> List<Action> {
+  // To expect a key change to delete its own row is to misread the edit, and not a link.
+  if survivor.id == @change.row() { return [] }
+
+  backward = @actions_read_backward(survivor.id)
+  if not backward.is_empty() { return backward }
+
+  // Its targets all stay, or a link would have acted on it. So to expect one to go is a mistake.
+  follows_from_mistake = survivor.cells.any(
+    cell => cell.target() is some(target) and target != survivor.id and @expected_to_go.has(target)
+  )
+  if follows_from_mistake { return [] }
+
+  survivor.cells
+    .filter_map(cell => cell.link)
+    .filter(link => @reached_tables.has(link.table))
+    .map(link => @change.action_of(link))
 }
 
 // It's a common mistake to think that deleting a row also deletes the one that it points at.

@@ -2,10 +2,10 @@ import random
 import ./rows { Cell, Link, Name, Value }
 import ./samples { delete_of, effects, key_change_of, library_rows }
 
-fn verdicts(change: Edit, prediction: Str) -> Text {
-  var lab = library_rows()
+fn verdicts(change: Edit, prediction: Str, before: [Row] = library_rows()) -> Text {
+  var lab = copy before
   steps = edits.apply(edit lab, change)
-  diagnose(change, effects(prediction), steps, library_rows())
+  diagnose(change, effects(prediction), steps, before)
     .map(verdict => "{verdict.action.name} {if verdict.is_right { "right" } else { "wrong" }}")
     .join(", ")
 }
@@ -45,10 +45,53 @@ test "a link that's expected to act for no reason is wrong, unless that follows 
   expect verdicts(change, "updated book 20 id, emptied loan L1 book_id") == "cascade wrong"
 }
 
+test "a row that's wrongly expected to go counts even if its link is empty, or the edit is blocked" {
+  expect verdicts(
+    delete_of("author", 1),
+    "deleted book 10, emptied review 100 book_id, deleted review 101",
+  ) == "cascade right, set_null wrong"
+  expect verdicts(delete_of("author", 2), "deleted book 20, deleted book 10")
+    == "cascade wrong, block wrong"
+}
+
+test "expecting a row's target to get another key is no reason to expect the row to go" {
+  expect verdicts(
+    key_change_of("book", 10, 11),
+    "updated review 100 book_id, updated book 20 id, deleted loan L1",
+  ) == "cascade right, set_null wrong"
+}
+
+// Each row's key is its position in `bosses`.
+fn staff_rows(bosses: [Int?]) -> List<Row> {
+  link = Link { table: "staff", on_delete: :cascade, on_key_change: :cascade }
+  List.filled_by(bosses.size, key => Row {
+    id: RowId { table: "staff", key: :number(key) },
+    cells: [
+      Cell { column: "id", value: :number(key), link: none, is_key: true },
+      Cell {
+        column: "boss",
+        value: bosses[key].map(boss => Value.number(boss)),
+        link,
+        is_key: false,
+      },
+    ],
+  })
+}
+
+test "a wrong deletion doesn't follow from itself, but those in a cycle follow from each other" {
+  (change, both) = (delete_of("staff", 0), "deleted staff 1, deleted staff 2")
+  expect verdicts(change, both, staff_rows([none, 1, 1])) == "cascade wrong"
+  expect verdicts(change, both, staff_rows([none, 2, 1])) == ""
+}
+
+test "expecting a key change to delete its own row counts against no kind" {
+  expect verdicts(key_change_of("staff", 1, 9), "deleted staff 1", staff_rows([none, 0])) == ""
+}
+
 test "a key that's taken tests no link" {
   expect verdicts(
     key_change_of("author", 1, 2),
-    each("", "blocks author 2 id", "updated book 10 author_id"),
+    each("", "blocks author 2 id", "updated book 10 author_id", "deleted book 20"),
   ) == ""
 }
 

@@ -36,6 +36,15 @@ def delete_around_the_longest_cycle(student):
     assert lab.call(student, "GET", f"{exercise}/copy")["tables"][0]["rows"] == []
 
 
+def expect_one_row_to_take_all_the_others(student):
+    exercise = largest_exercise(lambda at: at)
+    prediction = [{"table": TABLE, "key": key, "effect": "deleted"} for key in KEYS]
+    edit = {"type": "delete", "table": TABLE, "key": KEYS[0]}
+    report = timed_attempt(student, exercise, edit, prediction)
+    assert len(report["mark"]["unexpected"]) == len(KEYS) - 1
+    assert report["links"] == [{"event": "delete", "action": "cascade", "is_right": False}]
+
+
 def change_the_key_that_every_cell_points_at(student, predicted):
     exercise = largest_exercise(lambda _: 0)
     cells = [(key, column) for key in KEYS for column in LINKS]
@@ -75,5 +84,6 @@ with lab.server():
     a_class_works_at_once()
     ann = lab.add_student("ann")
     delete_around_the_longest_cycle(ann)
+    expect_one_row_to_take_all_the_others(ann)
     change_the_key_that_every_cell_points_at(ann, predicted="updated")
     change_the_key_that_every_cell_points_at(ann, predicted="emptied")

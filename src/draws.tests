@@ -1,0 +1,56 @@
+// Random exercises, with every kind of edit to each row, that several modules' tests share.
+import random
+import ./edits { Edit, Step }
+import ./rows { Action, Cell, Link, Name, Row, RowId, Value }
+import ./samples { delete_of, key_change_of }
+
+// An edit that was made to a drawn exercise. `rows` are as they were before it.
+pub data Drawn { rows: List<Row>, change: Edit, steps: List<Step> }
+
+const table_names: List<Name> = ["a", "b", "c"]
+
+fn draw_link(edit rng: random.Rng, actions: [Action]) -> Link {
+  Link {
+    table: table_names[rng.below(table_names.size)],
+    on_delete: actions[rng.below(actions.size)],
+    on_key_change: actions[rng.below(actions.size)],
+  }
+}
+
+// Every table has the keys 0 to 2. Links may be empty, be keys, or lead back to their own row.
+fn draw_rows(edit rng: random.Rng) -> List<Row> {
+  var drawn = List<Row>()
+  for table in table_names {
+    key_link: Link? = if rng.chance(0.3) { draw_link(edit rng, [:cascade, :block]) } else { none }
+    links = ["x", "y"].map(column => (column, draw_link(edit rng, Action.all)))
+    for key in 0..3 {
+      var cells = List<Cell>()
+      cells.push(Cell { column: "id", value: :number(key), link: key_link, is_key: true })
+      for (column, link) in links {
+        value: Value? = if rng.chance(0.4) { none } else { :number(rng.below(3)) }
+        cells.push(Cell { column, value, link, is_key: false })
+      }
+
+      drawn.push(Row { id: RowId { table, key: :number(key) }, cells })
+    }
+  }
+
+  drawn
+}
+
+// Deletes each row, and changes its key to one that's free and one that's taken.
+pub fn draw_edits(edit rng: random.Rng) -> List<Drawn> {
+  before = draw_rows(edit rng)
+  var drawn = List<Drawn>()
+  for table in table_names {
+    for key in 0..3 {
+      free = key_change_of(table, key, 9)
+      for change in [delete_of(table, key), free, key_change_of(table, key, (key + 1) % 3)] {
+        var lab = copy before
+        drawn.push(Drawn { rows: before, change, steps: edits.apply(edit lab, change) })
+      }
+    }
+  }
+
+  drawn
+}

@@ -189,3 +189,118 @@ test "rows that I expect to go, and that are left alone, count against just the 
 fn verdict_on(action: Action, found: [Verdict]) -> Bool? {
   found.first_where(verdict => verdict.action == action)?.is_right
 }
+
+fn Drawn.wrong_kinds(self, prediction: [RowEffect]) -> Set<Action> {
+  Set.of(
+    @verdicts(prediction).filter(verdict => not verdict.is_right).map(verdict => verdict.action)
+  )
+}
+
+// Returns the links that acted on the way from the edit to this step, as its explanation has them.
+fn Drawn.chain_to(self, step: Step) -> List<Step> {
+  :link(reference) = step.cause else return []
+  cause = @steps.first_where(other => other.row == reference.target and moves(effect_of(other)))
+    else panic("a link only acts if its target goes or gets another key")
+  if cause.cause is :asked { [] } else { @chain_to(cause) + [cause] }
+}
+
+fn moves(effect: RowEffect) -> Bool {
+  effect.effect is :deleted or (effect.effect is :updated and effect.column == "id")
+}
+
+fn kinds_of(steps: [Step]) -> Set<Action> {
+  Set.of(steps.filter_map(step => if step.cause is :link(link) { some(link.action) } else { none }))
+}
+
+// Returns what's left of the edit for a student who doesn't expect this step, or those behind it.
+fn Drawn.without(self, missed: Step) -> List<Step> {
+  @steps.filter(step => step != missed and not @chain_to(step).has(missed))
+}
+
+test "if my one mistake is to overlook a link, it counts against that kind and no other" (
+  seed: Int,
+) {
+  var rng = random.new(seed)
+  for drawn in draw_edits(edit rng) {
+    for missed in drawn.steps.filter(step => step.cause is :link(_)) {
+      believed = drawn.without(missed)
+      prediction = predictions.actual_effects(believed)
+      if not edits.is_blocked(believed) {
+        expect drawn.wrong_kinds(prediction) == kinds_of([missed])
+        judged = Set.of(drawn.verdicts(prediction).map(verdict => verdict.action))
+        expect judged == kinds_of(believed + [missed])
+      } else if prediction != predictions.actual_effects(drawn.steps) {
+        // A list of blockers doesn't show why one is missing.
+        expect drawn.wrong_kinds(prediction) == Set.of([Action.block])
+      }
+    }
+  }
+}
+
+test "if my one mistake is to take a link for another kind, it counts against its real kind" (
+  seed: Int,
+) {
+  var rng = random.new(seed)
+  for drawn in draw_edits(edit rng) {
+    for real in drawn.steps {
+      :link(reference) = real.cause else continue
+      for effect in edits.Effect.all.filter(effect => effect != real.effect) {
+        column: Name? = if effect is :deleted { none } else { reference.column }
+        mistaken = Step { ..real, column, effect }
+
+        // The links behind it still act if I expect its row to go, or to get another key.
+        others = if moves(effect_of(mistaken)) {
+          drawn.steps.filter(step => step != real)
+        } else {
+          drawn.without(real)
+        }
+
+        // To expect a row to go is also to be wrong about the other links that act on it.
+        lost = others.filter(step => effect is :deleted and step.row == real.row)
+        believed = others.filter(step => not lost.has(step)) + [mistaken]
+
+        // If it's still blocked by something else, the prediction doesn't show this mistake.
+        if edits.is_blocked(believed) and effect is not :blocks { continue }
+        expect drawn.wrong_kinds(predictions.actual_effects(believed)) == kinds_of(lost + [real])
+      }
+    }
+  }
+}
+
+fn Drawn.kind_of(self, link: Link) -> Action {
+  if @change is :delete(_) { link.on_delete } else { link.on_key_change }
+}
+
+// Returns a guess that each link has this effect, with the link's kind, for those that do nothing.
+fn Drawn.idle_links(self, effect: edits.Effect) -> List<(RowEffect, Action)> {
+  var found = List<(RowEffect, Action)>()
+  for row in @rows {
+    for cell in row.cells {
+      guess = RowEffect { table: row.id.table, key: row.id.key, column: cell.column, effect }
+      if @steps[1..].any(step => is_same_place(effect_of(step), guess)) { continue }
+      if cell.link is some(link) { found.push((guess, @kind_of(link))) }
+    }
+  }
+
+  found
+}
+
+fn is_same_place(a: RowEffect, b: RowEffect) -> Bool {
+  a.key == b.key
+    and a.table == b.table
+    and (a.effect is :deleted or b.effect is :deleted or a.column == b.column)
+}
+
+test "a wrong blocker counts against its kind, and against `block` if I miss a real one" (
+  seed: Int,
+) {
+  var rng = random.new(seed)
+  for drawn in draw_edits(edit rng) {
+    if drawn.steps.any(step => step.cause is :key_taken) { continue }
+    blockers = drawn.steps.filter(step => step.effect is :blocks)
+    for (guess, kind) in drawn.idle_links(:blocks) {
+      expect drawn.wrong_kinds(blockers.map(effect_of) + [guess]) == Set.of([kind])
+      expect drawn.wrong_kinds([guess]) == kinds_of(blockers).union(Set.of([kind]))
+    }
+  }
+}

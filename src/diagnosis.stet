@@ -24,6 +24,7 @@ pub fn diagnose(
   // A key that's taken stops the edit before any link can act.
   if steps.any(step => step.cause is :key_taken) { return [] }
 
+  reached = rows_reached(change, steps.map(effect_of), rows)
   trial = Trial {
     change,
     guesses: EffectIndex(prediction),
@@ -34,7 +35,8 @@ pub fn diagnose(
     expected_to_go: Set.of(
       prediction.filter(guess => guess.effect is :deleted).map(guess => guess.row())
     ),
-    reached_tables: Set.of(rows_reached(change, steps.map(effect_of), rows).map(row => row.table)),
+    reached_tables: Set.of(reached.map(row => row.table)),
+    reached,
   }
 
   var right = Set<Action>(), wrong = Set<Action>()
@@ -69,7 +71,8 @@ type Trial {
   rows: [Row],
   foreseen: Set<RowId>,  // The rows that the student expected to be deleted, or to get another key.
   expected_to_go: Set<RowId>,
-  reached_tables: Set<Name>,  // Where the edit deletes a row or changes a key, or would.
+  reached: Set<RowId>,  // The rows that the edit deletes or gives another key, or would.
+  reached_tables: Set<Name>,
 }
 
 // Returns the rows that are deleted, or get another key, if the edit has these effects.
@@ -121,8 +124,12 @@ fn Trial.actions_behind(self, guess: RowEffect) -> List<Action> {
   column = guess.column else return @actions_behind_deletion(row)
   cell = row.cell(column) else panic("a valid prediction names real columns")
   link = cell.link else return []
-  follows_from_mistake =
-    cell.target() is some(target) and @foreseen.has(target) and target != @change.row()
+
+  // A key that points at its own row is the mistake itself, so it doesn't follow from one.
+  follows_from_mistake = cell.target() is some(target)
+    and @foreseen.has(target)
+    and not @reached.has(target)
+    and not (cell.is_key and target == row.id)
   if follows_from_mistake { [] } else { [@change.action_of(link)] }
 }
 

@@ -304,3 +304,32 @@ test "a wrong blocker counts against its kind, and against `block` if I miss a r
     }
   }
 }
+
+test "if my one mistake is to expect a link to change when it doesn't, it counts against its kind" (
+  seed: Int,
+) {
+  var rng = random.new(seed)
+  for drawn in draw_edits(edit rng) {
+    if edits.is_blocked(drawn.steps) { continue }
+    for (guess, kind) in drawn.idle_links(:emptied) + drawn.idle_links(:updated) {
+      if guess == effect_of(drawn.steps[0]) { continue }
+      expect (guess, drawn.wrong_kinds(drawn.changes()[1..] + [guess])) == (guess, Set.of([kind]))
+    }
+  }
+}
+
+test "a mistake doesn't follow from a deletion that I was right to expect" {
+  expect verdicts(delete_of("staff", 0), "deleted staff 1, emptied staff 0 boss", staff_rows([
+    1, 0,
+  ])) == "cascade wrong"
+}
+
+test "a wrong key doesn't follow from itself, but the row's other links follow from it" {
+  var lab = staff_rows([none, 1])
+  for edit row in lab {
+    row.cells[0].link = Link { table: "staff", on_delete: :block, on_key_change: :block }
+  }
+
+  prediction = "updated staff 1 id" + each("", ", updated staff 1 boss")
+  expect verdicts(key_change_of("staff", 0, 9), prediction, lab) == "block wrong"
+}

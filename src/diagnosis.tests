@@ -4,6 +4,7 @@ import ./rows { Cell, Link, Name, Value }
 import ./samples { delete_of, effects, key_change_of, library_rows }
 
 fn verdicts(change: Edit, prediction: Str, before: [Row] = library_rows()) -> Text {
+  predictions.validate(effects(prediction), before)
   var lab = copy before
   steps = edits.apply(edit lab, change)
   diagnose(change, effects(prediction), steps, before)
@@ -277,6 +278,7 @@ fn Drawn.idle_links(self, effect: edits.Effect) -> List<(RowEffect, Action)> {
   for row in @rows {
     for cell in row.cells {
       guess = RowEffect { table: row.id.table, key: row.id.key, column: cell.column, effect }
+      if guess == effect_of(@steps[0]) { continue }
       if @steps[1..].any(step => is_same_place(effect_of(step), guess)) { continue }
       if cell.link is some(link) { found.push((guess, @kind_of(link))) }
     }
@@ -312,7 +314,6 @@ test "if my one mistake is to expect a link to change when it doesn't, it counts
   for drawn in draw_edits(edit rng) {
     if edits.is_blocked(drawn.steps) { continue }
     for (guess, kind) in drawn.idle_links(:emptied) + drawn.idle_links(:updated) {
-      if guess == effect_of(drawn.steps[0]) { continue }
       expect (guess, drawn.wrong_kinds(drawn.changes()[1..] + [guess])) == (guess, Set.of([kind]))
     }
   }
@@ -332,4 +333,99 @@ test "a wrong key doesn't follow from itself, but the row's other links follow f
 
   prediction = "updated staff 1 id" + each("", ", updated staff 1 boss")
   expect verdicts(key_change_of("staff", 0, 9), prediction, lab) == "block wrong"
+}
+
+// Starts from what the edit does, and drops, alters and makes up some of its effects.
+fn Drawn.draw_prediction(self, edit rng: random.Rng) -> List<RowEffect> {
+  expects_block = rng.chance(0.3)
+  choices = edits.Effect.all.filter(effect => (effect is :blocks) == expects_block)
+  var guesses = @steps.map(effect_of).filter(real => choices.has(real.effect) and rng.chance(0.8))
+  for _ in 0..rng.below(4) {
+    row = if rng.chance(0.5) {
+      @steps[rng.below(@steps.size)].row
+    } else {
+      @rows[rng.below(@rows.size)].id
+    }
+
+    effect = choices[rng.below(choices.size)]
+    column: Name? = if effect is :deleted { none } else { @rows[0].cells[rng.below(3)].column }
+    guess = RowEffect { table: row.table, key: row.key, column, effect }
+    guesses.retain(other => not is_same_place(other, guess))
+    guesses.push(guess)
+  }
+
+  rng.shuffle(edit guesses)
+  guesses
+}
+
+// All of NOTES.md's rules, as a kind and whether it was right for each link that can be judged.
+fn Drawn.model(self, prediction: [RowEffect]) -> List<(Action, Bool)> {
+  if @steps.any(step => step.cause is :key_taken) { return [] }
+
+  expected_to_move = prediction.filter(moves).map(guess => guess.row()) + [@change.row()]
+  var judged = List<(Action, Bool)>()
+  for step in @steps {
+    :link(link) = step.cause else continue
+    if prediction.any(guess => is_same_place(guess, effect_of(step))) {
+      judged.push((link.action, prediction.has(effect_of(step))))
+    } else if prediction.any(guess => guess.effect is :blocks) {
+      is_behind_mistake = @chain_to(step)
+        .any(cause => prediction.any(guess => is_same_place(guess, effect_of(cause))))
+      if step.effect is :blocks and not is_behind_mistake { judged.push((:block, false)) }
+    } else if expected_to_move.has(link.target) {
+      judged.push((link.action, false))
+    }
+  }
+
+  wrongly_moved = @rows.filter(row => {
+    expected_to_move.has(row.id)
+      and not @changes().any(real => moves(real) and real.row() == row.id)
+  })
+
+  for effect in [edits.Effect.updated, :emptied, :blocks] {
+    for (guess, kind) in @idle_links(effect) {
+      if not prediction.has(guess) { continue }
+      row = @rows.first_where(row => row.id == guess.row()) else panic("it's one of the rows")
+      cell = Row { id: row.id, cells: row.cells.filter(cell => cell.column == guess.column) }
+      others = wrongly_moved.filter(other => other != row or guess.column != "id")
+      if others.all(other => links_between(cell, other).is_empty()) { judged.push((kind, false)) }
+    }
+  }
+
+  expected = @rows.filter(row => prediction.has(deletion_of(row)))
+  for survivor in expected.filter(row => not @touches(row)) {
+    for kind in @kinds_to_blame(survivor, expected) { judged.push((kind, false)) }
+  }
+
+  judged
+}
+
+test "any mix of mistakes gets the verdicts that a model of the rules gives" (seed: Int) {
+  var rng = random.new(seed)
+  for drawn in draw_edits(edit rng) {
+    prediction = drawn.draw_prediction(edit rng)
+    judged = drawn.model(prediction)
+    event: Event = if drawn.change is :delete(_) { :delete } else { :key_change }
+    expect drawn.verdicts(prediction)
+      == Action.all
+        .filter(action => judged.has((action, true)) or judged.has((action, false)))
+        .map(action => Verdict { event, action, is_right: not judged.has((action, false)) })
+  }
+}
+
+// These two pin what NOTES.md leaves as open questions.
+test "a blocker is only behind the cascades that its explanation goes through" {
+  var lab = staff_rows([none, 0, 0, 1, 3])
+  lab[3].cells.push(Cell { ..lab[3].cells[1], column: "mentor", value: :number(2) })
+  lab[4].cells[1].link = Link { table: "staff", on_delete: :block, on_key_change: :block }
+  expect verdicts(delete_of("staff", 0), "blocks staff 1 boss", lab) == "cascade wrong"
+  expect verdicts(delete_of("staff", 0), "blocks staff 2 boss", lab) == "cascade wrong, block wrong"
+}
+
+test "a wrong entry for a link that acts counts, even if another mistake could explain it" {
+  var lab = staff_rows([none, none, 1])
+  link = Link { table: "staff", on_delete: :set_null, on_key_change: :set_null }
+  lab[2].cells.push(Cell { column: "mentor", value: :number(0), link, is_key: false })
+  expect verdicts(delete_of("staff", 0), "deleted staff 1, deleted staff 2", lab)
+    == "cascade wrong, set_null wrong"
 }

@@ -2,6 +2,9 @@
 part edits_proofs
 
 import json { Json }
+import ./edit_rules {
+  Hops, cascades_to, effect_on, follows, is_key_taken, is_reached, is_within, must_block,
+}
 import ./rows {
   Action, Cell, Link, Name, Row, RowId, Value, dangles, has_row, keys_match_cells, nothing_dangles,
   points_at,
@@ -72,6 +75,9 @@ pub fn apply(edit rows: List<Row>, change: Edit) -> List<Step> {
   // A blocked edit leaves every row exactly as it was.
   claim if fails or is_blocked(result) { rows == old rows }
 
+  // An edit is blocked just when the rules say so, whether it's a delete or a key change.
+  claim if succeeds { is_blocked(result) == must_block(old rows, change) }
+
   // No edit leaves a dangling reference.
   claim if nothing_dangles(old rows) and keys_match_cells(old rows) { nothing_dangles(rows) }
 
@@ -110,7 +116,11 @@ pub fn apply(edit rows: List<Row>, change: Edit) -> List<Step> {
 
   spread = spread_from(edited, rows, change)
   reached = spread.map(step => step.row)
+  proof closed_tree_is_exact(spread, reached, rows, change)
+  proof blocks_as_ruled(reached, rows, change)
+  prove not is_blocked(spread)
   steps = spread + reactions(rows, reached, change)
+  prove is_blocked(steps) == not nothing_blocks(rows, reached, change)
   if is_blocked(steps) { return steps }
 
   rows = rewritten(rows, reached, change)

@@ -1,21 +1,8 @@
-// The terms and the lemma that the claims in edits.stet use.
+// The terms and the lemmas that the claims in edits.stet use.
 part of edits
-
-spec fn cascades_to(target: RowId, row: Row, change: Edit) -> Bool {
-  any cell in row.cells {
-    points_at(cell, target) and cell.link is some(link) and match change {
-      :delete(_) => link.on_delete is :cascade
-      :key_change(_) => link.on_key_change is :cascade and cell.is_key
-    }
-  }
-}
 
 spec fn deletes(steps: [Step], row: RowId) -> Bool {
   any step in steps { step.effect is :deleted and step.row == row }
-}
-
-spec fn follows(id: RowId, target: RowId, rows: [Row], change: Edit) -> Bool {
-  any row in rows { row.id == id and cascades_to(target, row, change) }
 }
 
 spec fn deletions_have_causes(steps: [Step], rows: [Row], change: Edit) -> Bool {
@@ -31,7 +18,7 @@ spec fn deletions_have_causes(steps: [Step], rows: [Row], change: Edit) -> Bool 
 // No row has two steps, and each step but the first follows from an earlier one.
 spec fn is_tree(steps: [Step], rows: [Row], change: Edit) -> Bool {
   every at, step in steps {
-    (step.effect is :deleted) == (change is :delete(_))
+    step.effect == (if change is :delete(_) { Effect.deleted } else { Effect.updated })
       and every before in 0..at { steps[before].row != step.row }
       and (at == 0 or any before in 0..at { follows(step.row, steps[before].row, rows, change) })
   }
@@ -96,5 +83,105 @@ proof fn row_keeps_its_targets(
   id = id_after(row.id, reached, change) else return
   prove every cell in row.cells {
     not dangles(cell_after(cell, id.key, reached, change), after)
+  }
+}
+
+spec fn lists_reached(reached: [RowId], rows: [Row], change: Edit) -> Bool {
+  every id: RowId { reached.has(id) == is_reached(id, rows, change) }
+}
+
+// A list that has the edited row, and that no cascade leads out of, has the end of every chain.
+proof fn chains_stay_inside(hops: Int, id: RowId, reached: [RowId], rows: [Row], change: Edit) {
+  require reached.has(change.row()), is_closed(reached, rows, change)
+  claim if is_within(hops, id, rows, change) { reached.has(id) }
+  decreases hops
+
+  if hops <= 0 { return }
+  prove every target in rows {
+    if is_within(hops - 1, target.id, rows, change) { reached.has(target.id) }
+  } by {
+    chains_stay_inside(hops - 1, target.id, reached, rows, change)
+  }
+}
+
+proof fn chain_reaches(hops: Hops, id: RowId, rows: [Row], change: Edit) {
+  require is_within(hops.count, id, rows, change)
+  claim is_reached(id, rows, change)
+}
+
+proof fn chain_grows(id: RowId, target: RowId, rows: [Row], change: Edit) {
+  require has_row(rows, target), is_reached(target, rows, change), follows(id, target, rows, change)
+  claim is_reached(id, rows, change)
+
+  prove every hops: Hops {
+    if is_within(hops.count, target, rows, change) { is_reached(id, rows, change) }
+  } by {
+    chain_reaches(Hops { count: max(hops.count, 0) + 1 }, id, rows, change)
+  }
+}
+
+proof fn tree_is_reached(at: Int, steps: [Step], rows: [Row], change: Edit) {
+  require 0 <= at < steps.size, is_tree(steps, rows, change)
+  require steps[0].row == change.row(), has_row(rows, change.row())
+  claim is_reached(steps[at].row, rows, change) and has_row(rows, steps[at].row)
+  decreases at
+
+  if at == 0 { chain_reaches(Hops { count: 0 }, steps[0].row, rows, change) }
+  prove every before in 0..at {
+    if follows(steps[at].row, steps[before].row, rows, change) {
+      is_reached(steps[at].row, rows, change)
+    }
+  } by {
+    tree_is_reached(before, steps, rows, change)
+    chain_grows(steps[at].row, steps[before].row, rows, change)
+  }
+}
+
+proof fn closed_tree_is_exact(steps: [Step], reached: [RowId], rows: [Row], change: Edit) {
+  require reached == steps.map(step => step.row), is_closed(reached, rows, change)
+  require is_tree(steps, rows, change), steps.size > 0 and steps[0].row == change.row()
+  require has_row(rows, change.row())
+  claim lists_reached(reached, rows, change)
+
+  prove every at in 0..steps.size { is_reached(reached[at], rows, change) } by {
+    tree_is_reached(at, steps, rows, change)
+  }
+
+  prove reached[0] == change.row()
+  prove every id: RowId {
+    if is_reached(id, rows, change) { reached.has(id) }
+  } by {
+    prove every hops: Hops {
+      if is_within(hops.count, id, rows, change) { reached.has(id) }
+    } by {
+      chains_stay_inside(hops.count, id, reached, rows, change)
+    }
+  }
+}
+
+proof fn cell_blocks_as_ruled(row: RowId, cell: Cell, reached: [RowId], rows: [Row], change: Edit) {
+  require lists_reached(reached, rows, change)
+  claim blocks(row, cell, rows, reached, change)
+    == (effect_on(cell, row, rows, change) == Effect.blocks)
+
+  prove reached.has(row) == is_reached(row, rows, change)
+
+  link = cell.link else return
+  key = cell.value else return
+  target = RowId { table: link.table, key }
+  prove reached.has(target) == is_reached(target, rows, change)
+}
+
+proof fn blocks_as_ruled(reached: [RowId], rows: [Row], change: Edit) {
+  require lists_reached(reached, rows, change), not is_key_taken(rows, change)
+  claim nothing_blocks(rows, reached, change) == not must_block(rows, change)
+
+  prove every row in rows {
+    every cell in row.cells {
+      blocks(row.id, cell, rows, reached, change)
+        == (effect_on(cell, row.id, rows, change) == Effect.blocks)
+    }
+  } by {
+    cell_blocks_as_ruled(row.id, cell, reached, rows, change)
   }
 }

@@ -1,0 +1,88 @@
+// What an edit has to do, in terms of the exercise alone. Only claims use this. It's written apart
+// from edits.stet, so that the two can't share a mistake. `rows` are as they were before the edit.
+import ./edits { Edit, Effect }
+import ./rows { Cell, Row, RowId, has_row, points_at }
+
+pub spec fn cascades_to(target: RowId, row: Row, change: Edit) -> Bool {
+  any cell in row.cells {
+    points_at(cell, target) and cell.link is some(link) and match change {
+      :delete(_) => link.on_delete is :cascade
+      :key_change(_) => link.on_key_change is :cascade and cell.is_key
+    }
+  }
+}
+
+pub spec fn follows(id: RowId, target: RowId, rows: [Row], change: Edit) -> Bool {
+  any row in rows { row.id == id and cascades_to(target, row, change) }
+}
+
+pub spec fn is_edited(id: RowId, change: Edit) -> Bool {
+  match change {
+    :delete(asked) => id == asked
+    :key_change(asked) => id.table == asked.table and id.key == asked.key
+  }
+}
+
+pub spec fn is_within(hops: Int, id: RowId, rows: [Row], change: Edit) -> Bool {
+  decreases hops
+
+  if hops <= 0 { return is_edited(id, change) }
+  any target in rows {
+    is_within(hops - 1, target.id, rows, change) and follows(id, target.id, rows, change)
+  }
+}
+
+pub spec data Hops { count: Int }
+
+// A row is deleted, or gets the new key, just if a chain of cascades leads to it from the edit.
+pub spec fn is_reached(id: RowId, rows: [Row], change: Edit) -> Bool {
+  opaque
+  any hops: Hops { is_within(hops.count, id, rows, change) }
+}
+
+spec fn loses_target(cell: Cell, rows: [Row], change: Edit) -> Bool {
+  cell.link is some(link)
+    and cell.value is some(key)
+    and is_reached(RowId { table: link.table, key }, rows, change)
+}
+
+// Returns what happens to a cell of that row, or would if nothing else blocked the edit.
+pub spec fn effect_on(cell: Cell, row: RowId, rows: [Row], change: Edit) -> Effect? {
+  match change {
+    :delete(_) => {
+      if is_reached(row, rows, change) or not loses_target(cell, rows, change) { return none }
+      match (try cell.link).on_delete {
+        :cascade => none
+        :block => :blocks
+        :set_null => :emptied
+      }
+    }
+    :key_change(asked) => {
+      if cell.is_key and is_reached(row, rows, change) {
+        // A key that's a link too needs a row to point at. Its target may change along with it.
+        would_dangle = cell.link is some(link)
+          and cell.value is not none
+          and not loses_target(cell, rows, change)
+          and not has_row(rows, RowId { table: link.table, key: asked.new_key })
+        return if would_dangle { :blocks } else { :updated }
+      }
+
+      if not loses_target(cell, rows, change) { return none }
+      match (try cell.link).on_key_change {
+        :cascade => :updated
+        :block => :blocks
+        :set_null => :emptied
+      }
+    }
+  }
+}
+
+pub spec fn is_key_taken(rows: [Row], change: Edit) -> Bool {
+  change is :key_change(asked) and has_row(rows, RowId { table: asked.table, key: asked.new_key })
+}
+
+pub spec fn must_block(rows: [Row], change: Edit) -> Bool {
+  is_key_taken(rows, change) or any row in rows {
+    any cell in row.cells { effect_on(cell, row.id, rows, change) == Effect.blocks }
+  }
+}

@@ -86,3 +86,24 @@ pub spec fn must_block(rows: [Row], change: Edit) -> Bool {
     any cell in row.cells { effect_on(cell, row.id, rows, change) == Effect.blocks }
   }
 }
+
+pub spec fn ruled_cell(cell: Cell, row: RowId, rows: [Row], change: Edit) -> Cell {
+  match (effect_on(cell, row, rows, change), change) {
+    (some(:updated), :key_change(asked)) => Cell { ..cell, value: asked.new_key }
+    (some(:emptied), _) => Cell { ..cell, value: none }
+    else => cell
+  }
+}
+
+// Returns none if the row is deleted.
+pub spec fn ruled_row(row: Row, rows: [Row], change: Edit) -> Row? {
+  cells = row.cells.map(cell => ruled_cell(cell, row.id, rows, change))
+  if not is_reached(row.id, rows, change) { return Row { id: row.id, cells } }
+  :key_change(asked) = change else return none
+  Row { id: RowId { table: row.id.table, key: asked.new_key }, cells }
+}
+
+// Returns the rows that an edit has to leave, if nothing blocks it.
+pub spec fn ruled_rows(rows: [Row], change: Edit) -> [Row] {
+  rows.filter_map(row => ruled_row(row, rows, change))
+}

@@ -4,6 +4,7 @@ part edits_proofs
 import json { Json }
 import ./edit_rules {
   Hops, cascades_to, effect_on, follows, is_key_taken, is_reached, is_within, must_block,
+  ruled_cell, ruled_row, ruled_rows,
 }
 import ./rows {
   Action, Cell, Link, Name, Row, RowId, Value, dangles, has_row, keys_match_cells, nothing_dangles,
@@ -77,6 +78,16 @@ pub fn apply(edit rows: List<Row>, change: Edit) -> List<Step> {
 
   // An edit is blocked just when the rules say so, whether it's a delete or a key change.
   claim if succeeds { is_blocked(result) == must_block(old rows, change) }
+
+  // Any other changes just the rows and cells that the rules say, and keeps their order.
+  claim if succeeds and not is_blocked(result) and keys_match_cells(old rows) {
+    rows == ruled_rows(old rows, change)
+  }
+
+  // Whatever those rules say, no edit alters a plain column, or empties a link that isn't set_null.
+  claim every row in rows {
+    any before in old rows { keeps_data(before, row, change) }
+  }
 
   // No edit leaves a dangling reference.
   claim if nothing_dangles(old rows) and keys_match_cells(old rows) { nothing_dangles(rows) }
@@ -231,6 +242,12 @@ fn missing_target(key: Cell, rows: [Row], reached: [RowId], change: Edit) -> Row
 // Returns the rows as they are after an edit that nothing blocks.
 fn rewritten(rows: [Row], reached: [RowId], change: Edit) -> List<Row> {
   proved require is_closed(reached, rows, change), nothing_blocks(rows, reached, change)
+  proved require lists_reached(reached, rows, change)
+  claim if keys_match_cells(rows) { result == ruled_rows(rows, change) }
+  claim every row in result {
+    any before in rows { keeps_data(before, row, change) }
+  }
+
   claim if nothing_dangles(rows) and keys_match_cells(rows) { nothing_dangles(result) }
   claim if change is :delete(_) {
     every row in rows { has_row(result, row.id) == not reached.has(row.id) }
@@ -239,6 +256,20 @@ fn rewritten(rows: [Row], reached: [RowId], change: Edit) -> List<Row> {
   claim if change is :key_change(_) { result.size == rows.size }
 
   after = rows.filter_map(row => row_after(row, reached, change))
+
+  prove every row in rows {
+    if keys_match_cells(rows) {
+      row_after(row, reached, change) == ruled_row(row, rows, change)
+    }
+  } by {
+    row_is_as_ruled(row, reached, rows, change)
+  }
+
+  prove every row in rows {
+    if row_after(row, reached, change) is some(kept) { keeps_data(row, kept, change) }
+  } by {
+    row_keeps_its_data(row, reached, rows, change)
+  }
 
   // Each link that's left has followed its target, or points at a row that hasn't changed.
   prove if nothing_dangles(rows) and keys_match_cells(rows) {

@@ -15,6 +15,19 @@ spec fn deletions_have_causes(steps: [Step], rows: [Row], change: Edit) -> Bool 
   }
 }
 
+spec fn keeps_data(before: Row, after: Row, change: Edit) -> Bool {
+  before.id.table == after.id.table
+    and (after.id.key == before.id.key or after.id.key == change.new_key())
+    and before.cells.size == after.cells.size
+    and every at, cell in before.cells { keeps_value(cell, after.cells[at], change) }
+}
+
+spec fn keeps_value(before: Cell, after: Cell, change: Edit) -> Bool {
+  if after == before { return true }
+  if after.value is not none { return before.is_key or before.link is not none }
+  before.link is some(link) and change.action_of(link) is :set_null
+}
+
 // No row has two steps, and each step but the first follows from an earlier one.
 spec fn is_tree(steps: [Step], rows: [Row], change: Edit) -> Bool {
   every at, step in steps {
@@ -183,5 +196,47 @@ proof fn blocks_as_ruled(reached: [RowId], rows: [Row], change: Edit) {
     }
   } by {
     cell_blocks_as_ruled(row.id, cell, reached, rows, change)
+  }
+}
+
+proof fn cell_is_as_ruled(row: Row, cell: Cell, reached: [RowId], rows: [Row], change: Edit) {
+  require rows.has(row), row.cells.has(cell), keys_match_cells(rows)
+  require lists_reached(reached, rows, change), is_closed(reached, rows, change)
+  require not blocks(row.id, cell, rows, reached, change)
+  claim if id_after(row.id, reached, change) is some(id) {
+    cell_after(cell, id.key, reached, change) == ruled_cell(cell, row.id, rows, change)
+  }
+
+  prove reached.has(row.id) == is_reached(row.id, rows, change)
+  prove if cell.is_key { cell.value == row.id.key }
+
+  target = cell.target() else return
+  prove reached.has(target) == is_reached(target, rows, change)
+  prove if reached.has(target) and cascades_to(target, row, change) { reached.has(row.id) }
+  prove points_at(cell, target)
+}
+
+proof fn row_is_as_ruled(row: Row, reached: [RowId], rows: [Row], change: Edit) {
+  require rows.has(row), keys_match_cells(rows), lists_reached(reached, rows, change)
+  require is_closed(reached, rows, change), nothing_blocks(rows, reached, change)
+  claim row_after(row, reached, change) == ruled_row(row, rows, change)
+
+  prove reached.has(row.id) == is_reached(row.id, rows, change)
+
+  id = id_after(row.id, reached, change) else return
+  prove every cell in row.cells {
+    cell_after(cell, id.key, reached, change) == ruled_cell(cell, row.id, rows, change)
+  } by {
+    cell_is_as_ruled(row, cell, reached, rows, change)
+  }
+}
+
+proof fn row_keeps_its_data(row: Row, reached: [RowId], rows: [Row], change: Edit) {
+  require rows.has(row), is_closed(reached, rows, change), nothing_blocks(rows, reached, change)
+  claim if row_after(row, reached, change) is some(kept) { keeps_data(row, kept, change) }
+
+  id = id_after(row.id, reached, change) else return
+  prove every cell in row.cells {
+    keeps_value(cell, cell_after(cell, id.key, reached, change), change)
   }
 }

@@ -1,7 +1,7 @@
 // What an edit has to do, in terms of the exercise alone. Only claims use this. It's written apart
 // from edits.stet, so that the two can't share a mistake. `rows` are as they were before the edit.
 import ./edits { Edit, Effect }
-import ./rows { Cell, Row, RowId, has_row, points_at }
+import ./rows { Cell, Name, Row, RowId, has_row, points_at }
 
 pub spec fn cascades_to(target: RowId, row: Row, change: Edit) -> Bool {
   any cell in row.cells {
@@ -106,4 +106,27 @@ pub spec fn ruled_row(row: Row, rows: [Row], change: Edit) -> Row? {
 // Returns the rows that an edit has to leave, if nothing blocks it.
 pub spec fn ruled_rows(rows: [Row], change: Edit) -> [Row] {
   rows.filter_map(row => ruled_row(row, rows, change))
+}
+
+// Returns whether the edit has this effect, or would if nothing else blocked it.
+pub spec fn happens(effect: Effect, id: RowId, column: Name?, rows: [Row], change: Edit) -> Bool {
+  any row in rows {
+    row.id == id and happens_in(row, effect, column, rows, change)
+  }
+}
+
+pub spec fn happens_in(row: Row, effect: Effect, column: Name?, rows: [Row], change: Edit) -> Bool {
+  if change is :key_change(asked) and is_key_taken(rows, change) {
+    return effect is :blocks
+      and row.id == RowId { table: asked.table, key: asked.new_key }
+      and any cell in row.cells { cell.is_key and column == cell.column }
+  }
+
+  if effect is :deleted {
+    return change is :delete(_) and column is none and is_reached(row.id, rows, change)
+  }
+
+  any cell in row.cells {
+    column == cell.column and effect_on(cell, row.id, rows, change) == effect
+  }
 }

@@ -3,12 +3,12 @@ part edits_proofs
 
 import json { Json }
 import ./edit_rules {
-  Hops, cascades_to, effect_on, follows, is_key_taken, is_reached, is_within, must_block,
-  ruled_cell, ruled_row, ruled_rows,
+  Hops, cascades_to, effect_on, follows, happens, happens_in, is_key_taken, is_reached, is_within,
+  must_block, ruled_cell, ruled_row, ruled_rows,
 }
 import ./rows {
-  Action, Cell, Link, Name, Row, RowId, Value, dangles, has_row, keys_match_cells, nothing_dangles,
-  points_at,
+  Action, Cell, Link, Name, Row, RowId, Value, dangles, has_row, keys_identify_rows,
+  keys_match_cells, nothing_dangles, points_at,
 }
 
 pub data KeyChange { table: Name, key: Value, new_key: Value }
@@ -89,6 +89,17 @@ pub fn apply(edit rows: List<Row>, change: Edit) -> List<Step> {
     any before in old rows { keeps_data(before, row, change) }
   }
 
+  // The steps have all that happens and nothing else, or for a blocked edit, just what blocks it.
+  claim if succeeds and keys_identify_rows(old rows) {
+    every step in result {
+      if step.effect is :blocks or not is_blocked(result) {
+        happens(step.effect, step.row, step.column, old rows, change)
+      }
+    }
+  }
+
+  claim if succeeds and keys_identify_rows(old rows) { omits_nothing(result, old rows, change) }
+
   // No edit leaves a dangling reference.
   claim if nothing_dangles(old rows) and keys_match_cells(old rows) { nothing_dangles(rows) }
 
@@ -130,7 +141,9 @@ pub fn apply(edit rows: List<Row>, change: Edit) -> List<Step> {
   proof closed_tree_is_exact(spread, reached, rows, change)
   proof blocks_as_ruled(reached, rows, change)
   prove not is_blocked(spread)
-  steps = spread + reactions(rows, reached, change)
+  others = reactions(rows, reached, change)
+  proof if keys_identify_rows(rows) { steps_are_exact(spread, others, reached, rows, change) }
+  steps = spread + others
   prove is_blocked(steps) == not nothing_blocks(rows, reached, change)
   if is_blocked(steps) { return steps }
 
@@ -154,9 +167,11 @@ fn reference_into(reached: [RowId], cell: Cell, change: Edit) -> Reference? {
 // Returns a step for each row that the edit reaches, nearest first. A row that already
 // has a step doesn't get another, which is what ends a cycle.
 fn spread_from(edited: Row, rows: [Row], change: Edit) -> List<Step> {
+  proved require rows.has(edited)
   claim every step in result { has_followed(result, step.row, rows, change) }
   claim result.size > 0 and result[0].row == edited.id
   claim is_tree(result, rows, change)
+  claim every step in result { moves_row(step, rows, change) }
 
   var steps: List<Step> = [change.step_reaching(edited, :asked)]
   var done = 0
@@ -173,6 +188,7 @@ fn spread_from(edited: Row, rows: [Row], change: Edit) -> List<Step> {
       invariant has_followed(steps, target, rows[..position], change)
 
       invariant steps[0].row == edited.id and is_tree(steps, rows, change)
+      invariant every step in steps { moves_row(step, rows, change) }
 
       reference = cascade_to(target, row, change) else continue
       if steps.any(step => step.row == row.id) { continue }
@@ -202,13 +218,25 @@ fn cascade_to(target: RowId, row: Row, change: Edit) -> Reference? {
 // Returns a step for each other link that points at a reached row. These wait until the cascades
 // have ended, so that a link in a row that's deleted too has no effect, whatever the rows' order.
 fn reactions(rows: [Row], reached: [RowId], change: Edit) -> List<Step> {
+  proved require lists_reached(reached, rows, change), is_closed(reached, rows, change)
+  claim are_reactions(result, rows, change)
   claim is_blocked(result) == not nothing_blocks(rows, reached, change)
   claim every step in result { step.effect is not :deleted }
+
+  prove every row in rows {
+    every cell in row.cells {
+      reaction(row.id, cell, rows, reached, change)?.effect
+        == ruled_reaction(cell, row.id, rows, change)
+    }
+  } by {
+    reaction_is_as_ruled(row, cell, reached, rows, change)
+  }
 
   rows.flat_map(row => row.cells.filter_map(cell => reaction(row.id, cell, rows, reached, change)))
 }
 
 fn reaction(row: RowId, cell: Cell, rows: [Row], reached: [RowId], change: Edit) -> Step? {
+  claim if result is some(step) { step.row == row and step.column == cell.column }
   claim (result?.effect == Effect.blocks) == blocks(row, cell, rows, reached, change)
 
   if change.carries(cell) and reached.has(row) {

@@ -240,3 +240,139 @@ proof fn row_keeps_its_data(row: Row, reached: [RowId], rows: [Row], change: Edi
     keeps_value(cell, cell_after(cell, id.key, reached, change), change)
   }
 }
+
+spec fn has_step(steps: [Step], effect: Effect, row: RowId, column: Name?) -> Bool {
+  any step in steps {
+    step.effect == effect and step.row == row and step.column == column
+  }
+}
+
+spec fn omits_nothing(steps: [Step], rows: [Row], change: Edit) -> Bool {
+  every row in rows {
+    every effect: Effect {
+      every column: Name? {
+        if happens_in(row, effect, column, rows, change) { has_step(steps, effect, row.id, column) }
+      }
+    }
+  }
+}
+
+// The step deletes its row, or changes its key.
+spec fn moves_row(step: Step, rows: [Row], change: Edit) -> Bool {
+  any row in rows {
+    row.id == step.row and match change {
+      :delete(_) => step.effect is :deleted and step.column is none
+      :key_change(_) => step.effect is :updated and step.column == row.key_column()
+    }
+  }
+}
+
+// What happens to a cell, unless it's a key that changes, which is for `spread_from` to report.
+spec fn ruled_reaction(cell: Cell, row: RowId, rows: [Row], change: Edit) -> Effect? {
+  effect = try effect_on(cell, row, rows, change)
+  if cell.is_key and effect is :updated and is_reached(row, rows, change) { none } else { effect }
+}
+
+spec fn is_reaction(step: Step, rows: [Row], change: Edit) -> Bool {
+  any row in rows {
+    row.id == step.row and any cell in row.cells {
+      step.column == cell.column and ruled_reaction(cell, row.id, rows, change) == step.effect
+    }
+  }
+}
+
+spec fn are_reactions(steps: [Step], rows: [Row], change: Edit) -> Bool {
+  every step in steps { is_reaction(step, rows, change) } and every row in rows {
+    every cell in row.cells {
+      if ruled_reaction(cell, row.id, rows, change) is some(effect) {
+        has_step(steps, effect, row.id, cell.column)
+      }
+    }
+  }
+}
+
+proof fn reaction_is_as_ruled(row: Row, cell: Cell, reached: [RowId], rows: [Row], change: Edit) {
+  require rows.has(row), row.cells.has(cell)
+  require lists_reached(reached, rows, change), is_closed(reached, rows, change)
+  claim reaction(row.id, cell, rows, reached, change)?.effect
+    == ruled_reaction(cell, row.id, rows, change)
+
+  prove reached.has(row.id) == is_reached(row.id, rows, change)
+
+  target = cell.target() else return
+  prove reached.has(target) == is_reached(target, rows, change)
+  prove if reached.has(target) and cascades_to(target, row, change) { reached.has(row.id) }
+  prove points_at(cell, target)
+}
+
+proof fn move_happens(step: Step, rows: [Row], change: Edit) {
+  require keys_identify_rows(rows), not must_block(rows, change)
+  require moves_row(step, rows, change), is_reached(step.row, rows, change)
+  claim happens(step.effect, step.row, step.column, rows, change)
+}
+
+proof fn reaction_happens(step: Step, rows: [Row], change: Edit) {
+  require not is_key_taken(rows, change), is_reaction(step, rows, change)
+  claim happens(step.effect, step.row, step.column, rows, change)
+}
+
+proof fn effect_has_step(
+  row: Row,
+  effect: Effect,
+  column: Name?,
+  spread: [Step],
+  others: [Step],
+  rows: [Row],
+  change: Edit,
+) {
+  require keys_identify_rows(rows), not is_key_taken(rows, change), rows.has(row)
+  require happens_in(row, effect, column, rows, change), are_reactions(others, rows, change)
+  require if is_reached(row.id, rows, change) {
+    any step in spread { step.row == row.id and moves_row(step, rows, change) }
+  }
+
+  claim has_step(spread, effect, row.id, column) or has_step(others, effect, row.id, column)
+}
+
+proof fn steps_are_exact(
+  spread: [Step],
+  others: [Step],
+  reached: [RowId],
+  rows: [Row],
+  change: Edit,
+) {
+  require keys_identify_rows(rows), not is_key_taken(rows, change)
+  require reached == spread.map(step => step.row), lists_reached(reached, rows, change)
+  require every step in spread { moves_row(step, rows, change) }
+  require are_reactions(others, rows, change)
+  claim omits_nothing(spread + others, rows, change)
+  claim every step in spread + others {
+    if step.effect is :blocks or not must_block(rows, change) {
+      happens(step.effect, step.row, step.column, rows, change)
+    }
+  }
+
+  prove every at, step in spread {
+    if not must_block(rows, change) { happens(step.effect, step.row, step.column, rows, change) }
+  } by {
+    prove reached[at] == step.row
+    move_happens(step, rows, change)
+  }
+
+  prove every step in others { happens(step.effect, step.row, step.column, rows, change) } by {
+    reaction_happens(step, rows, change)
+  }
+
+  prove every row in rows {
+    every effect: Effect {
+      every column: Name? {
+        if happens_in(row, effect, column, rows, change) {
+          has_step(spread + others, effect, row.id, column)
+        }
+      }
+    }
+  } by {
+    prove reached.has(row.id) == is_reached(row.id, rows, change)
+    effect_has_step(row, effect, column, spread, others, rows, change)
+  }
+}

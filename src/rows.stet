@@ -72,3 +72,16 @@ pub spec fn keys_match_cells(rows: [Row]) -> Bool {
     }
   }
 }
+
+// Each row has one key column, and no two rows have the same id.
+pub spec fn keys_identify_rows(rows: [Row]) -> Bool {
+  every row in rows {
+    any cell in row.cells { cell.is_key }
+      and every cell in row.cells {
+        if cell.is_key { row.key_column() == cell.column }
+      }
+      and every other in rows {
+        if other.id == row.id { other == row }
+      }
+  }
+}

@@ -11,11 +11,12 @@ import server/verbs { Verbs }
 import ./access { Attempts }
 import ./copies
 import ./diagnosis { Verdict }
+import ./edit_rules { happens, is_edited, moves_row, must_block, ruled_rows }
 import ./edits { Edit }
 import ./explanation { Line }
 import ./flaws { flaw }
-import ./predictions { Mark, RowEffect }
-import ./rows
+import ./predictions { Mark, RowEffect, deletes_none_twice, reports_deleted }
+import ./rows { has_row, keys_identify_rows, keys_match_cells }
 
 pub fn add_routes(edit router: http.Router<Text>) {
   router.change("POST /exercises/:exercise_id/attempts", submit)
@@ -65,33 +66,54 @@ fn submit(
   exercise_id: Int,
   sent: Submission,
 ) -> Created<Attempt> {
+  // The student is sent the report on their own edit of the copy that was locked.
+  claim before make_edit(start, asked) {
+    asked == sent and last copies.lock returned locked and start == locked.tables.rows()
+  }
+
+  claim if succeeds {
+    last make_edit returned made and made.report == result.value.report.value
+  }
+
+  // The rows that the edit leaves are saved, unless it was blocked. It's recorded once either way.
+  claim before copies.LockedCopy.save(_, _, saved) {
+    last make_edit returned made and made.report.outcome is :succeeded and saved == made.after
+  }
+
+  claim if succeeds and result.value.report.value.outcome is :succeeded {
+    copies.LockedCopy.save returned _
+  }
+
+  claim if succeeds { record.calls.size == 1 }
+
   locked = copies.lock(student, edit tx, exercise_id)
   check_quota(student, edit tx, exercise_id)
 
-  before = locked.tables.rows()
-  predictions.validate(sent.prediction, before) catch found { fail found.refusal() }
+  Made { report, after } = make_edit(locked.tables.rows(), sent) catch found {
+    fail found.refusal()
+  }
 
-  var after = copy before
-  steps = edits.apply(edit after, sent.change) catch reason { fail flaw_in_edit(reason).refusal() }
-  if not edits.is_blocked(steps) { locked.save(edit tx, after) }
+  if report.outcome is :succeeded { locked.save(edit tx, after) }
 
-  Created(record(student, edit tx, exercise_id, report_on(sent, steps, before)))
+  Created(record(student, edit tx, exercise_id, report))
 }
 
-fn record(student: SignedIn<Text>, edit tx: Tx, exercise_id: Int, report: Report) -> Attempt {
-  attempt = row.required(tx.execute_one<Attempt>("""
+data Recorded is Row { id: Id<Attempts>, student_id: Int, created_at: Moment }
+
+fn record(student: SignedIn<Text>, edit tx: Tx, exercise_id: Int, take report: Report) -> Attempt {
+  Recorded { id, student_id, created_at } = row.required(tx.execute_one<Recorded>("""
     insert into {access.own_attempts(student)} (exercise_id, outcome, is_correct, report)
     values ({exercise_id}, {report.outcome}, {report.mark.is_correct}, {json.AsText(report)})
-    returning *
+    returning id, student_id, created_at
     """))
   for verdict in report.links {
     tx.execute("""
       insert into {access.own_verdicts(student)} (attempt_id, event, action, is_right)
-      values ({attempt.id}, {verdict.event}, {verdict.action}, {verdict.is_right})
+      values ({id}, {verdict.event}, {verdict.action}, {verdict.is_right})
       """)
   }
 
-  attempt
+  Attempt { id, student_id, exercise_id, created_at, report: json.AsText(report) }
 }
 
 fn check_quota(student: SignedIn<Text>, edit tx: Tx, exercise_id: Int) {
@@ -115,9 +137,53 @@ fn flaw_in_edit(reason: edits.InvalidEdit) -> flaws.Flaw {
   }
 }
 
-fn report_on(sent: Submission, steps: [edits.Step], before: [rows.Row]) -> Report {
+data Made { report: Report, after: List<rows.Row> }
+
+// Fails with a Flaw if the edit or the prediction doesn't fit these rows.
+fn make_edit(before: [rows.Row], sent: Submission) -> Made {
+  // The report says that the edit was blocked just when it has to be, and then nothing has changed.
+  claim if succeeds {
+    (result.report.outcome is :blocked) == must_block(before, sent.change)
+  }
+
+  claim if succeeds and result.report.outcome is :blocked { result.after == before }
+  claim if succeeds and result.report.outcome is :succeeded and keys_match_cells(before) {
+    result.after == ruled_rows(before, sent.change)
+  }
+
+  // Each deleted row is reported once.
+  claim if succeeds and sent.change is :delete(_) {
+    every row in before {
+      reports_deleted(result.report.effects, row.id) == not has_row(result.after, row.id)
+    }
+  }
+
+  claim if succeeds { deletes_none_twice(result.report.effects) }
+
+  // Its effects are all that happened and nothing else, or for a blocked edit, all that blocked it.
+  claim if succeeds and keys_identify_rows(before) {
+    every found: RowEffect {
+      result.report.effects.has(found)
+        == (happens(found.effect, found.row(), found.column, before, sent.change)
+          and (found.effect is :blocks or not must_block(before, sent.change)))
+    }
+  }
+
+  // A prediction is correct just when it lists those effects, give or take the edit itself.
+  claim if succeeds and keys_identify_rows(before) {
+    result.report.mark.is_correct
+      == (every guess in sent.prediction { result.report.effects.has(guess) }
+        and every found in result.report.effects {
+          is_the_edit(found, before, sent.change) or sent.prediction.has(found)
+        })
+  }
+
+  predictions.validate(sent.prediction, before)
+
+  var after = copy before
+  steps = edits.apply(edit after, sent.change) catch reason { fail flaw_in_edit(reason) }
   effects = predictions.actual_effects(steps)
-  Report {
+  report = Report {
     change: sent.change,
     prediction: sent.prediction,
     outcome: if edits.is_blocked(steps) { :blocked } else { :succeeded },
@@ -126,6 +192,13 @@ fn report_on(sent: Submission, steps: [edits.Step], before: [rows.Row]) -> Repor
     mark: predictions.mark(sent.prediction, effects, predictions.effect_of(steps[0])),
     links: diagnosis.diagnose(sent.change, sent.prediction, steps, before),
   }
+
+  Made { report, after }
+}
+
+spec fn is_the_edit(found: RowEffect, before: [rows.Row], change: Edit) -> Bool {
+  is_edited(found.row(), change)
+    and moves_row(found.effect, found.row(), found.column, before, change)
 }
 
 data Filter is http.Query { student_id: Int? = none, exercise_id: Int? = none }

@@ -130,3 +130,13 @@ pub spec fn happens_in(row: Row, effect: Effect, column: Name?, rows: [Row], cha
     column == cell.column and effect_on(cell, row.id, rows, change) == effect
   }
 }
+
+// Returns whether this is the effect of the edit reaching that row: its deletion, or its new key.
+pub spec fn moves_row(effect: Effect, id: RowId, column: Name?, rows: [Row], change: Edit) -> Bool {
+  any row in rows {
+    row.id == id and match change {
+      :delete(_) => effect is :deleted and column is none
+      :key_change(_) => effect is :updated and column == row.key_column()
+    }
+  }
+}

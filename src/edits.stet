@@ -4,7 +4,7 @@ part edits_proofs
 import json { Json }
 import ./edit_rules {
   Hops, cascades_to, effect_on, follows, happens, happens_in, is_key_taken, is_reached, is_within,
-  must_block, ruled_cell, ruled_row, ruled_rows,
+  moves_row, must_block, ruled_cell, ruled_row, ruled_rows,
 }
 import ./rows {
   Action, Cell, Link, Name, Row, RowId, Value, dangles, has_row, keys_identify_rows,
@@ -100,6 +100,11 @@ pub fn apply(edit rows: List<Row>, change: Edit) -> List<Step> {
 
   claim if succeeds and keys_identify_rows(old rows) { omits_nothing(result, old rows, change) }
 
+  // The first step is the edit itself.
+  claim if succeeds {
+    result.size > 0 and result[0].row == change.row() and is_move(result[0], old rows, change)
+  }
+
   // No edit leaves a dangling reference.
   claim if nothing_dangles(old rows) and keys_match_cells(old rows) { nothing_dangles(rows) }
 
@@ -171,7 +176,7 @@ fn spread_from(edited: Row, rows: [Row], change: Edit) -> List<Step> {
   claim every step in result { has_followed(result, step.row, rows, change) }
   claim result.size > 0 and result[0].row == edited.id
   claim is_tree(result, rows, change)
-  claim every step in result { moves_row(step, rows, change) }
+  claim every step in result { is_move(step, rows, change) }
 
   var steps: List<Step> = [change.step_reaching(edited, :asked)]
   var done = 0
@@ -188,7 +193,7 @@ fn spread_from(edited: Row, rows: [Row], change: Edit) -> List<Step> {
       invariant has_followed(steps, target, rows[..position], change)
 
       invariant steps[0].row == edited.id and is_tree(steps, rows, change)
-      invariant every step in steps { moves_row(step, rows, change) }
+      invariant every step in steps { is_move(step, rows, change) }
 
       reference = cascade_to(target, row, change) else continue
       if steps.any(step => step.row == row.id) { continue }

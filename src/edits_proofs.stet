@@ -241,7 +241,7 @@ proof fn row_keeps_its_data(row: Row, reached: [RowId], rows: [Row], change: Edi
   }
 }
 
-spec fn has_step(steps: [Step], effect: Effect, row: RowId, column: Name?) -> Bool {
+pub spec fn has_step(steps: [Step], effect: Effect, row: RowId, column: Name?) -> Bool {
   any step in steps {
     step.effect == effect and step.row == row and step.column == column
   }
@@ -257,14 +257,8 @@ spec fn omits_nothing(steps: [Step], rows: [Row], change: Edit) -> Bool {
   }
 }
 
-// The step deletes its row, or changes its key.
-spec fn moves_row(step: Step, rows: [Row], change: Edit) -> Bool {
-  any row in rows {
-    row.id == step.row and match change {
-      :delete(_) => step.effect is :deleted and step.column is none
-      :key_change(_) => step.effect is :updated and step.column == row.key_column()
-    }
-  }
+spec fn is_move(step: Step, rows: [Row], change: Edit) -> Bool {
+  moves_row(step.effect, step.row, step.column, rows, change)
 }
 
 // What happens to a cell, unless it's a key that changes, which is for `spread_from` to report.
@@ -307,7 +301,7 @@ proof fn reaction_is_as_ruled(row: Row, cell: Cell, reached: [RowId], rows: [Row
 
 proof fn move_happens(step: Step, rows: [Row], change: Edit) {
   require keys_identify_rows(rows), not must_block(rows, change)
-  require moves_row(step, rows, change), is_reached(step.row, rows, change)
+  require is_move(step, rows, change), is_reached(step.row, rows, change)
   claim happens(step.effect, step.row, step.column, rows, change)
 }
 
@@ -328,7 +322,7 @@ proof fn effect_has_step(
   require keys_identify_rows(rows), not is_key_taken(rows, change), rows.has(row)
   require happens_in(row, effect, column, rows, change), are_reactions(others, rows, change)
   require if is_reached(row.id, rows, change) {
-    any step in spread { step.row == row.id and moves_row(step, rows, change) }
+    any step in spread { step.row == row.id and is_move(step, rows, change) }
   }
 
   claim has_step(spread, effect, row.id, column) or has_step(others, effect, row.id, column)
@@ -343,7 +337,7 @@ proof fn steps_are_exact(
 ) {
   require keys_identify_rows(rows), not is_key_taken(rows, change)
   require reached == spread.map(step => step.row), lists_reached(reached, rows, change)
-  require every step in spread { moves_row(step, rows, change) }
+  require every step in spread { is_move(step, rows, change) }
   require are_reactions(others, rows, change)
   claim omits_nothing(spread + others, rows, change)
   claim every step in spread + others {

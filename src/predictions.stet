@@ -32,8 +32,28 @@ pub fn effect_of(step: Step) -> RowEffect {
   RowEffect { table: step.row.table, key: step.row.key, column: step.column, effect: step.effect }
 }
 
+pub spec fn reports_deleted(effects: [RowEffect], row: RowId) -> Bool {
+  any found in effects {
+    found.effect is :deleted and found.table == row.table and found.key == row.key
+  }
+}
+
+pub spec fn deletes_none_twice(effects: [RowEffect]) -> Bool {
+  every at, found in effects {
+    if found.effect is :deleted {
+      not reports_deleted(effects[..at], RowId { table: found.table, key: found.key })
+    }
+  }
+}
+
 // Returns what really happened, which for a blocked edit is only that some rows blocked it.
 pub fn actual_effects(steps: [Step]) -> List<RowEffect> {
+  claim every found: RowEffect {
+    result.has(found)
+      == (edits.has_step(steps, found.effect, found.row(), found.column)
+        and (found.effect is :blocks or not edits.is_blocked(steps)))
+  }
+
   if not edits.is_blocked(steps) { return steps.map(effect_of) }
   steps.filter(step => step.effect is :blocks).map(effect_of)
 }

@@ -178,6 +178,12 @@ fn make_edit(before: [rows.Row], sent: Submission) -> Made {
         })
   }
 
+  // Each line of the explanation is `caused_by` the right one.
+  claim if succeeds {
+    last edits.apply returned taken
+      and explanation.gives_true_causes(result.report.explanation, taken, before, sent.change)
+  }
+
   predictions.validate(sent.prediction, before)
 
   var after = copy before

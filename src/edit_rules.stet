@@ -1,6 +1,6 @@
 // What an edit has to do, in terms of the exercise alone. Only claims use this. It's written apart
 // from edits.stet, so that the two can't share a mistake. `rows` are as they were before the edit.
-import ./edits { Edit, Effect }
+import ./edits { Edit, Effect, Reference, Step }
 import ./rows { Cell, Name, Row, RowId, has_row, points_at }
 
 pub spec fn cascades_to(target: RowId, row: Row, change: Edit) -> Bool {
@@ -138,5 +138,30 @@ pub spec fn moves_row(effect: Effect, id: RowId, column: Name?, rows: [Row], cha
       :delete(_) => effect is :deleted and column is none
       :key_change(_) => effect is :updated and column == row.key_column()
     }
+  }
+}
+
+// Returns whether that row really has this link, to this target, with this action.
+pub spec fn has_reference(id: RowId, reference: Reference, rows: [Row], change: Edit) -> Bool {
+  any row in rows {
+    row.id == id and any cell in row.cells { is_reference(cell, reference, change) }
+  }
+}
+
+pub spec fn is_reference(cell: Cell, reference: Reference, change: Edit) -> Bool {
+  cell.column == reference.column
+    and points_at(cell, reference.target)
+    and cell.link is some(link)
+    and reference.action == (if change is :delete(_) { link.on_delete } else { link.on_key_change })
+}
+
+// Returns whether `cause` deletes a row or changes its key, and `step` follows directly from that.
+pub spec fn leads_to(cause: Step, step: Step, rows: [Row], change: Edit) -> Bool {
+  moves_row(cause.effect, cause.row, cause.column, rows, change) and match step.cause {
+    :asked => false
+    :link(reference) =>
+      reference.target == cause.row and has_reference(step.row, reference, rows, change)
+    :key_taken => is_edited(cause.row, change) and is_key_taken(rows, change)
+    :no_target(missing) => cause.row == step.row and not has_row(rows, missing)
   }
 }

@@ -4,7 +4,7 @@ part edits_proofs
 import json { Json }
 import ./edit_rules {
   Hops, cascades_to, effect_on, follows, happens, happens_in, is_key_taken, is_reached, is_within,
-  moves_row, must_block, ruled_cell, ruled_row, ruled_rows,
+  has_reference, is_reference, leads_to, moves_row, must_block, ruled_cell, ruled_row, ruled_rows,
 }
 import ./rows {
   Action, Cell, Link, Name, Row, RowId, Value, dangles, has_row, keys_identify_rows,
@@ -105,6 +105,9 @@ pub fn apply(edit rows: List<Row>, change: Edit) -> List<Step> {
     result.size > 0 and result[0].row == change.row() and is_move(result[0], old rows, change)
   }
 
+  // Each of the others follows directly from the first step of some row, which comes before it.
+  claim if succeeds { have_causes(result, old rows, change) }
+
   // No edit leaves a dangling reference.
   claim if nothing_dangles(old rows) and keys_match_cells(old rows) { nothing_dangles(rows) }
 
@@ -148,6 +151,7 @@ pub fn apply(edit rows: List<Row>, change: Edit) -> List<Step> {
   prove not is_blocked(spread)
   others = reactions(rows, reached, change)
   proof if keys_identify_rows(rows) { steps_are_exact(spread, others, reached, rows, change) }
+  proof steps_have_causes(spread, others, reached, rows, change)
   steps = spread + others
   prove is_blocked(steps) == not nothing_blocks(rows, reached, change)
   if is_blocked(steps) { return steps }
@@ -176,6 +180,7 @@ fn spread_from(edited: Row, rows: [Row], change: Edit) -> List<Step> {
   claim every step in result { has_followed(result, step.row, rows, change) }
   claim result.size > 0 and result[0].row == edited.id
   claim is_tree(result, rows, change)
+  claim result[0].cause is :asked and cites_causes(result, rows, change)
   claim every step in result { is_move(step, rows, change) }
 
   var steps: List<Step> = [change.step_reaching(edited, :asked)]
@@ -193,6 +198,7 @@ fn spread_from(edited: Row, rows: [Row], change: Edit) -> List<Step> {
       invariant has_followed(steps, target, rows[..position], change)
 
       invariant steps[0].row == edited.id and is_tree(steps, rows, change)
+      invariant steps[0].cause is :asked and cites_causes(steps, rows, change)
       invariant every step in steps { is_move(step, rows, change) }
 
       reference = cascade_to(target, row, change) else continue
@@ -209,6 +215,9 @@ fn spread_from(edited: Row, rows: [Row], change: Edit) -> List<Step> {
 // Returns the row's first link by which the edit goes on to it from `target`.
 fn cascade_to(target: RowId, row: Row, change: Edit) -> Reference? {
   claim (result is not none) == cascades_to(target, row, change)
+  claim if result is some(found) {
+    found.target == target and any cell in row.cells { is_reference(cell, found, change) }
+  }
 
   for cell in row.cells {
     if not change.carries(cell) { continue }
@@ -224,6 +233,7 @@ fn cascade_to(target: RowId, row: Row, change: Edit) -> Reference? {
 // have ended, so that a link in a row that's deleted too has no effect, whatever the rows' order.
 fn reactions(rows: [Row], reached: [RowId], change: Edit) -> List<Step> {
   proved require lists_reached(reached, rows, change), is_closed(reached, rows, change)
+  claim every step in result { cites_reached(step, reached, rows, change) }
   claim are_reactions(result, rows, change)
   claim is_blocked(result) == not nothing_blocks(rows, reached, change)
   claim every step in result { step.effect is not :deleted }

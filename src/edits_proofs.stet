@@ -370,3 +370,57 @@ proof fn steps_are_exact(
     effect_has_step(row, effect, column, spread, others, rows, change)
   }
 }
+
+spec fn is_first_of_its_row(at: Int, steps: [Step]) -> Bool {
+  0 <= at < steps.size and every before in 0..at { steps[before].row != steps[at].row }
+}
+
+spec fn has_cause(at: Int, steps: [Step], rows: [Row], change: Edit) -> Bool {
+  at < steps.size and any before in 0..at {
+    is_first_of_its_row(before, steps) and leads_to(steps[before], steps[at], rows, change)
+  }
+}
+
+pub spec fn have_causes(steps: [Step], rows: [Row], change: Edit) -> Bool {
+  steps.size > 0
+    and steps[0].cause is :asked
+    and steps[0].row == change.row()
+    and every at in 1..steps.size { has_cause(at, steps, rows, change) }
+}
+
+spec fn cites_causes(steps: [Step], rows: [Row], change: Edit) -> Bool {
+  every at in 1..steps.size {
+    steps[at].cause is :link(reference)
+      and has_reference(steps[at].row, reference, rows, change)
+      and any before in 0..at { steps[before].row == reference.target }
+  }
+}
+
+spec fn cites_reached(step: Step, reached: [RowId], rows: [Row], change: Edit) -> Bool {
+  match step.cause {
+    :link(reference) =>
+      reached.has(reference.target) and has_reference(step.row, reference, rows, change)
+    :no_target(missing) => reached.has(step.row) and not has_row(rows, missing)
+    :asked | :key_taken => false
+  }
+}
+
+proof fn steps_have_causes(
+  spread: [Step],
+  others: [Step],
+  reached: [RowId],
+  rows: [Row],
+  change: Edit,
+) {
+  require reached == spread.map(step => step.row), is_tree(spread, rows, change)
+  require every step in spread { is_move(step, rows, change) }, cites_causes(spread, rows, change)
+  require every step in others { cites_reached(step, reached, rows, change) }
+  claim every at in 1..spread.size + others.size { has_cause(at, spread + others, rows, change) }
+
+  steps = spread + others
+  prove every at in 0..spread.size { steps[at] == spread[at] and is_first_of_its_row(at, steps) }
+  prove every at in 1..spread.size { has_cause(at, steps, rows, change) }
+  prove every step in others {
+    any cause in spread { leads_to(cause, step, rows, change) }
+  }
+}

@@ -1,12 +1,28 @@
 // Puts an edit's steps into words.
 import json { Json }
+import ./edit_rules { leads_to }
 import ./edits { Edit, Step }
-import ./rows { Action, RowId }
+import ./rows { Action, Row, RowId }
 
 // Steps are numbered from 1. Only the first, which is the edit itself, has no `caused_by`.
 pub data Line is Json { step: Int, caused_by: Int?, text: Text }
 
+// There's a line for each step, and its `caused_by` is an earlier one that it follows directly
+// from.
+pub spec fn gives_true_causes(lines: [Line], steps: [Step], rows: [Row], change: Edit) -> Bool {
+  lines.size == steps.size and every at, line in lines {
+    line.step == at + 1 and match line.caused_by {
+      none => at == 0
+      some(number) => 1 <= number <= at and leads_to(steps[number - 1], steps[at], rows, change)
+    }
+  }
+}
+
 pub fn explain(change: Edit, steps: [Step]) -> List<Line> {
+  claim every rows: List<Row> {
+    if edits.have_causes(steps, rows, change) { gives_true_causes(result, steps, rows, change) }
+  }
+
   is_blocked = edits.is_blocked(steps)
   List.filled_by(steps.size, at => Line {
     step: at + 1,

@@ -4,6 +4,7 @@
 - **Should wrongly deleted rows that point at each other count against a kind?** Here they don't. If a student wrongly expects a whole cycle of rows to go, each follows from the next by the second rule below, so none of them counts. The student may then still be shown as getting cascades right.
 - **If two cascades lead to a blocker, is it behind both?** Here it's only behind the one that the explanation goes through. A student who names the other as the blocker is marked down for `block` too.
 - **Should a wrong entry for a link that acts be excused, if another mistake could explain it?** Here it isn't, since the prediction doesn't show which the student meant. So a row that should have a link emptied, and is expected to go along with a wrongly deleted row, counts against `set_null`.
+- **May a student learn how busy the class is?** Here they can. Attempts are numbered in one series, so a gap between their own ids shows how many attempts others made meanwhile, though not who made them or what they were. To hide that, ids would have to be random.
 
 ## Rules that must always hold
 1. A blocked edit leaves every row of my copy exactly as it was.

@@ -117,6 +117,8 @@ pub fn own_attempts(student: SignedIn<Text>) -> sql.Writable<Attempts> {
 
 // Staff see everyone's attempts, and a student only their own.
 pub fn visible_attempts(user: MaybeStaff<Text>) -> sql.Rows<Attempts> {
+  claim if user.staff is none { tables.OfMember.whole never called }
+
   if user.staff is some(staff) { return Attempts.whole().for_staff(staff).read_only() }
   Attempts.readable(user.caller.owner())
 }

@@ -8,6 +8,7 @@ import system
 import server/config
 import server/db { Db, Tx }
 import server/http
+import server/tables
 import ./access { Role }
 import ./accounts
 import ./attempts
@@ -15,6 +16,30 @@ import ./copies
 import ./database
 import ./exercises
 import ./students
+
+// A statement on one person's rows is on those of the person who signed in to that request.
+claim before tables.OfMember.writable(owner, _) inside access.own_account,
+    access.own_copies,
+    access.own_attempts,
+    access.own_verdicts {
+  last http.SignedIn<Text>.owner returned caller and owner.id == caller.id
+}
+
+claim before tables.OfMember.readable(owner, _) inside access.visible_attempts {
+  last http.SignedIn<Text>.owner returned caller and owner.id == caller.id
+}
+
+// Only these can ask for everyone's rows. None of them is about copies, so don't add one that is.
+claim never uses tables.OfMember.whole except [
+  access.sign_in,
+  access.accounts_to_manage,
+  access.students,
+  access.visible_attempts,
+  access.all_verdicts,
+  access.Attempts.column,
+]
+
+claim never uses tables.OfMember.readable_of_members
 
 fn add_routes(edit router: http.Router<Text>) {
   accounts.add_routes(edit router)

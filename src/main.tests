@@ -8,6 +8,7 @@ import server/scenarios {
   Reply, TestClient, anonymous, as_user, becomes_true, day, kill, start, wait,
 }
 import server/test_db
+import server/two_worlds
 import ./diagnosis { Verdict }
 import ./edits { Edit, KeyChange }
 import ./rows { RowId }
@@ -349,4 +350,40 @@ test "each route keeps students apart" {
     :shared("GET /exercises/:id"),
     :shared_input("/exercises/:exercise_id/*", "exercise_id"),
   ])
+}
+
+// Attempts are numbered in one series, so the id of Bo's next one shows how many were made since
+// his last. That's an open question in NOTES.md. The next test has him make one.
+test "Bo can't tell that Ann has done any work, until he makes an attempt himself" {
+  set_time_limit(5m)
+  two_worlds.run(
+    with_library,
+    worlds => {
+      (ann, bo) = (add_account("ann"), add_account("bo"))
+      _ = submit(bo, delete_of("author", 2))
+      _ = worlds.secretly(
+        owner: ann,
+        outsiders: [bo, anonymous()],
+        () => submit(ann, delete_of("author", 1)),
+      )
+      worlds.also_get(["/attempts?limit=1", "/attempts?student_id=2", "/attempts?exercise_id=1"])
+    },
+    except: ["POST /exercises/:exercise_id/attempts"],
+  )
+}
+
+test "Bo can't tell what Ann did, even if he sends the same edit under her idempotency key" {
+  set_time_limit(5m)
+  two_worlds.run(with_library, worlds => {
+    (ann, bo) = (add_account("ann"), add_account("bo"))
+    _ = worlds.secretly_either(
+      owner: ann,
+      outsiders: [bo, anonymous()],
+      () => submit(ann.with_header("idempotency-key", "k"), delete_of("author", 1)),
+      () => submit(ann, delete_of("author", 2), "blocks loan L1 book_id"),
+    )
+
+    expect submit(bo.with_header("idempotency-key", "k"), delete_of("author", 1)).status() == 201
+    worlds.also_get(["/attempts?limit=1", "/attempts?student_id=2", "/attempts?exercise_id=1"])
+  })
 }

@@ -169,6 +169,52 @@ test "edits and resets only touch the caller's copy of that exercise, even when 
   })
 }
 
+type Person = ann | bo | tam
+type Move = delete_author | rename_author | blocked_rename | reset
+data Turn { who: Person, is_second_exercise: Bool, move: Move }
+type Turns = List<Turn> where it.size <= 8
+
+test "whatever anyone else does, each copy has just its owner's edits of that exercise" (
+  turns: Turns,
+) {
+  set_time_limit(5m)
+  with_library(() => {
+    _ = define(admin(), library_tables)
+    people = [add_account("ann"), add_account("bo"), add_account("tam", "assistant")]
+
+    // Austen's key in each person's copy of each exercise, or none once she's been deleted.
+    var austen = List.filled(3, List.filled(2, some(1)))
+    for at, turn in turns {
+      (client, exercise) = (people[Int(turn.who)], if turn.is_second_exercise { 2 } else { 1 })
+      key = austen[Int(turn.who)][exercise - 1]
+      (change, after): (Edit?, Int?) = match turn.move {
+        :delete_author => (delete_of("author", key else 1), none)
+        :rename_author => (key_change_of("author", key else 1, 30 + at), key.map(_ => 30 + at))
+        :blocked_rename => (key_change_of("author", key else 1, 2), key)
+        :reset => (none, 1)
+      }
+
+      if change is some(sent) {
+        body = json.object().put("edit", sent).put("prediction", effects("")).finish()
+        status = client.post("/exercises/{exercise}/attempts", body).status()
+        expect status == if key is none { 400 } else { 201 }
+      } else {
+        expect client.delete("/exercises/{exercise}/copy").status() == 204
+      }
+
+      austen[Int(turn.who)][exercise - 1] = after
+    }
+
+    for who, client in people {
+      for at, key in austen[who] {
+        first = if key is some(id) { `{"id":` + "{id}" + `,"name":"Austen"},` } else { "" }
+        expect client.get("/exercises/{at + 1}/copy").json_at("tables.0.rows")
+          == "[{first}" + `{"id":2,"name":"Borges"}]`
+      }
+    }
+  })
+}
+
 test "one student's edits take turns when they come at once" {
   with_library(() => {
     ann = add_account("ann")

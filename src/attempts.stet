@@ -141,6 +141,12 @@ data Made { report: Report, after: List<rows.Row> }
 
 // Fails with a Flaw if the edit or the prediction doesn't fit these rows.
 fn make_edit(before: [rows.Row], sent: Submission) -> Made {
+  claim if fails {
+    predictions.validate failed
+      or not has_row(before, sent.change.row())
+      or sent.change.new_key() == sent.change.row().key
+  }
+
   // The report says that the edit was blocked just when it has to be, and then nothing has changed.
   claim if succeeds {
     (result.report.outcome is :blocked) == must_block(before, sent.change)

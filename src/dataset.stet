@@ -2,7 +2,10 @@
 // keeps.
 import json { Json }
 import ./flaws { flaw }
-import ./rows { Cell, Link, Name, Row, RowId, Value }
+import ./rows {
+  Cell, Link, Name, Row, RowId, Value, has_row, keys_identify_rows, keys_match_cells,
+  nothing_dangles,
+}
 
 // Exercises are small enough to work out by hand, so these are generous.
 const max_tables = 20
@@ -22,8 +25,44 @@ pub data Table is Json {
 pub data Dataset { tables: List<Table> }
 pub Dataset is Json { is_saved = true }
 
+spec fn Table.has_row(self, id: RowId) -> Bool {
+  any record in @rows { @id_of(record) == id }
+}
+
+spec fn Table.has_unique_keys(self) -> Bool {
+  every at, record in @rows {
+    every before in 0..at { @id_of(@rows[before]) != @id_of(record) }
+  }
+}
+
+spec fn Dataset.has_valid_keys(self) -> Bool {
+  every at, table in @tables {
+    table.columns.has(table.key)
+      and table.has_unique_keys()
+      and every before in 0..at { @tables[before].name != table.name }
+  }
+}
+
+spec fn Dataset.has_valid_links(self) -> Bool {
+  every table in @tables {
+    every record in table.rows {
+      every column in table.columns {
+        if table.target_of(record, column) is some(target) {
+          any other in @tables { other.has_row(target) }
+        }
+      }
+    }
+  }
+}
+
+spec fn Table.target_of(self, record: Record, column: Name) -> RowId? {
+  RowId { table: (try @links.get(column)).table, key: try value_in(record, column) }
+}
+
 // Fails with the first Flaw that makes these tables unfit for an exercise.
 pub fn Dataset.validate(self) {
+  claim if succeeds { @has_valid_keys() and @has_valid_links() }
+
   if not (1 <= @tables.size <= max_tables) { fail flaw("tables", "must have 1 to 20 tables") }
   if @tables.sum(table => table.rows.size) > max_rows {
     fail flaw("tables", "must have at most 200 rows in all")
@@ -31,6 +70,16 @@ pub fn Dataset.validate(self) {
 
   var ids = Set<RowId>()
   for at, table in @tables {
+    invariant every id in ids {
+      any other in @tables { other.has_row(id) }
+    }
+
+    invariant every done in 0..at {
+      @tables[done].columns.has(@tables[done].key)
+        and @tables[done].has_unique_keys()
+        and every before in 0..done { @tables[before].name != @tables[done].name }
+    }
+
     if @tables[..at].any(earlier => earlier.name == table.name) {
       fail flaw("tables[{at}].name", "is another table's name")
     }
@@ -43,6 +92,8 @@ pub fn Dataset.validate(self) {
 }
 
 fn Table.validate_columns(self, path: Str, tables: [Table]) {
+  claim if succeeds { @columns.has(@key) }
+
   if @columns.size > max_columns { fail flaw("{path}.columns", "must have at most 16 columns") }
   if Set.of(@columns).size < @columns.size { fail flaw("{path}.columns", "has a name twice") }
   if not @columns.has(@key) { fail flaw("{path}.key", "isn't one of the columns") }
@@ -57,7 +108,17 @@ fn Table.validate_columns(self, path: Str, tables: [Table]) {
 
 // Adds each row's id to `ids`.
 fn Table.validate_rows(self, path: Str, edit ids: Set<RowId>) {
+  claim if succeeds { @has_unique_keys() }
+  claim every id in ids { (old ids).has(id) or @has_row(id) }
+
   for at, record in @rows {
+    invariant every id in ids { (old ids).has(id) or @has_row(id) }
+    invariant every done in 0..at {
+      @id_of(@rows[done]) is some(id)
+        and ids.has(id)
+        and every before in 0..done { @id_of(@rows[before]) != id }
+    }
+
     for column, _ in record {
       if not @columns.has(column) {
         fail flaw("{path}.rows[{at}].{column}", "isn't one of the columns")
@@ -72,6 +133,14 @@ fn Table.validate_rows(self, path: Str, edit ids: Set<RowId>) {
 }
 
 fn Table.validate_references(self, path: Str, ids: Set<RowId>) {
+  claim if succeeds {
+    every record in @rows {
+      every column in @columns {
+        if @target_of(record, column) is some(target) { ids.has(target) }
+      }
+    }
+  }
+
   for at, record in @rows {
     for cell in @cells_of(record) {
       if cell.target() is some(target) and not ids.has(target) {
@@ -88,7 +157,18 @@ fn Table.id_of(self, record: Record) -> RowId? {
   RowId { table: @name, key: try value_in(record, @key) }
 }
 
+spec fn Table.has_cells(self, record: Record, cells: [Cell]) -> Bool {
+  cells.size == @columns.size and every at, cell in cells {
+    cell.column == @columns[at]
+      and cell.value == value_in(record, cell.column)
+      and cell.link == @links.get(cell.column)
+      and cell.is_key == (cell.column == @key)
+  }
+}
+
 fn Table.cells_of(self, record: Record) -> List<Cell> {
+  claim @has_cells(record, result)
+
   @columns.map(column => Cell {
     column,
     value: value_in(record, column),
@@ -99,10 +179,30 @@ fn Table.cells_of(self, record: Record) -> List<Cell> {
 
 // Returns the rows of every table. The dataset has to be valid.
 pub fn Dataset.rows(self) -> List<Row> {
-  @tables.flat_map(table => table.rows.map(record => Row {
+  // These are what the claims about edits take for granted.
+  claim keys_match_cells(result)
+  claim if @has_valid_keys() { keys_identify_rows(result) }
+  claim if @has_valid_links() { nothing_dangles(result) }
+
+  all = @tables.flat_map(table => table.rows.map(record => Row {
     id: table.id_of(record) else panic("a valid row has a key"),
     cells: table.cells_of(record),
   }))
+
+  // Every record is among them, so each link's target is.
+  prove every table in @tables {
+    every record in table.rows { table.id_of(record) is some(id) and has_row(all, id) }
+  }
+
+  prove if @has_valid_links() {
+    every row in all {
+      every cell in row.cells {
+        if cell.target() is some(target) { has_row(all, target) }
+      }
+    }
+  }
+
+  all
 }
 
 // Returns the same tables, with these rows in place of their own.

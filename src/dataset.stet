@@ -74,12 +74,6 @@ pub fn Dataset.validate(self) {
       any other in @tables { other.has_row(id) }
     }
 
-    invariant every done in 0..at {
-      @tables[done].columns.has(@tables[done].key)
-        and @tables[done].has_unique_keys()
-        and every before in 0..done { @tables[before].name != @tables[done].name }
-    }
-
     if @tables[..at].any(earlier => earlier.name == table.name) {
       fail flaw("tables[{at}].name", "is another table's name")
     }
@@ -112,7 +106,6 @@ fn Table.validate_rows(self, path: Str, edit ids: Set<RowId>) {
   claim every id in ids { (old ids).has(id) or @has_row(id) }
 
   for at, record in @rows {
-    invariant every id in ids { (old ids).has(id) or @has_row(id) }
     invariant every done in 0..at {
       @id_of(@rows[done]) is some(id)
         and ids.has(id)

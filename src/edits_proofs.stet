@@ -99,6 +99,8 @@ proof fn row_keeps_its_targets(
   }
 }
 
+// ## The search finds just the rows that the rules reach
+
 spec fn lists_reached(reached: [RowId], rows: [Row], change: Edit) -> Bool {
   every id: RowId { reached.has(id) == is_reached(id, rows, change) }
 }
@@ -133,13 +135,13 @@ proof fn chain_grows(id: RowId, target: RowId, rows: [Row], change: Edit) {
   }
 }
 
+// Each step's causes, followed back to the first step, are a chain to its row.
 proof fn tree_is_reached(at: Int, steps: [Step], rows: [Row], change: Edit) {
   require 0 <= at < steps.size, is_tree(steps, rows, change)
   require steps[0].row == change.row(), has_row(rows, change.row())
   claim is_reached(steps[at].row, rows, change) and has_row(rows, steps[at].row)
   decreases at
 
-  if at == 0 { chain_reaches(Hops { count: 0 }, steps[0].row, rows, change) }
   prove every before in 0..at {
     if follows(steps[at].row, steps[before].row, rows, change) {
       is_reached(steps[at].row, rows, change)
@@ -160,7 +162,6 @@ proof fn closed_tree_is_exact(steps: [Step], reached: [RowId], rows: [Row], chan
     tree_is_reached(at, steps, rows, change)
   }
 
-  prove reached[0] == change.row()
   prove every id: RowId {
     if is_reached(id, rows, change) { reached.has(id) }
   } by {
@@ -172,17 +173,12 @@ proof fn closed_tree_is_exact(steps: [Step], reached: [RowId], rows: [Row], chan
   }
 }
 
+// ## The edit is blocked, or leaves its rows, as the rules say
+
 proof fn cell_blocks_as_ruled(row: RowId, cell: Cell, reached: [RowId], rows: [Row], change: Edit) {
   require lists_reached(reached, rows, change)
   claim blocks(row, cell, rows, reached, change)
     == (effect_on(cell, row, rows, change) == Effect.blocks)
-
-  prove reached.has(row) == is_reached(row, rows, change)
-
-  link = cell.link else return
-  key = cell.value else return
-  target = RowId { table: link.table, key }
-  prove reached.has(target) == is_reached(target, rows, change)
 }
 
 proof fn blocks_as_ruled(reached: [RowId], rows: [Row], change: Edit) {
@@ -206,22 +202,12 @@ proof fn cell_is_as_ruled(row: Row, cell: Cell, reached: [RowId], rows: [Row], c
   claim if id_after(row.id, reached, change) is some(id) {
     cell_after(cell, id.key, reached, change) == ruled_cell(cell, row.id, rows, change)
   }
-
-  prove reached.has(row.id) == is_reached(row.id, rows, change)
-  prove if cell.is_key { cell.value == row.id.key }
-
-  target = cell.target() else return
-  prove reached.has(target) == is_reached(target, rows, change)
-  prove if reached.has(target) and cascades_to(target, row, change) { reached.has(row.id) }
-  prove points_at(cell, target)
 }
 
 proof fn row_is_as_ruled(row: Row, reached: [RowId], rows: [Row], change: Edit) {
   require rows.has(row), keys_match_cells(rows), lists_reached(reached, rows, change)
   require is_closed(reached, rows, change), nothing_blocks(rows, reached, change)
   claim row_after(row, reached, change) == ruled_row(row, rows, change)
-
-  prove reached.has(row.id) == is_reached(row.id, rows, change)
 
   id = id_after(row.id, reached, change) else return
   prove every cell in row.cells {
@@ -234,12 +220,9 @@ proof fn row_is_as_ruled(row: Row, reached: [RowId], rows: [Row], change: Edit) 
 proof fn row_keeps_its_data(row: Row, reached: [RowId], rows: [Row], change: Edit) {
   require rows.has(row), is_closed(reached, rows, change), nothing_blocks(rows, reached, change)
   claim if row_after(row, reached, change) is some(kept) { keeps_data(row, kept, change) }
-
-  id = id_after(row.id, reached, change) else return
-  prove every cell in row.cells {
-    keeps_value(cell, cell_after(cell, id.key, reached, change), change)
-  }
 }
+
+// ## The steps have all that happens, and nothing else
 
 pub spec fn has_step(steps: [Step], effect: Effect, row: RowId, column: Name?) -> Bool {
   any step in steps {
@@ -290,13 +273,6 @@ proof fn reaction_is_as_ruled(row: Row, cell: Cell, reached: [RowId], rows: [Row
   require lists_reached(reached, rows, change), is_closed(reached, rows, change)
   claim reaction(row.id, cell, rows, reached, change)?.effect
     == ruled_reaction(cell, row.id, rows, change)
-
-  prove reached.has(row.id) == is_reached(row.id, rows, change)
-
-  target = cell.target() else return
-  prove reached.has(target) == is_reached(target, rows, change)
-  prove if reached.has(target) and cascades_to(target, row, change) { reached.has(row.id) }
-  prove points_at(cell, target)
 }
 
 proof fn move_happens(step: Step, rows: [Row], change: Edit) {
@@ -371,6 +347,9 @@ proof fn steps_are_exact(
   }
 }
 
+// ## Each step has a true cause
+
+// An explanation looks a cause up by its row, and finds that row's first step.
 spec fn is_first_of_its_row(at: Int, steps: [Step]) -> Bool {
   0 <= at < steps.size and every before in 0..at { steps[before].row != steps[at].row }
 }
@@ -417,9 +396,6 @@ proof fn steps_have_causes(
   require every step in others { cites_reached(step, reached, rows, change) }
   claim every at in 1..spread.size + others.size { has_cause(at, spread + others, rows, change) }
 
-  steps = spread + others
-  prove every at in 0..spread.size { steps[at] == spread[at] and is_first_of_its_row(at, steps) }
-  prove every at in 1..spread.size { has_cause(at, steps, rows, change) }
   prove every step in others {
     any cause in spread { leads_to(cause, step, rows, change) }
   }

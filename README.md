@@ -50,20 +50,26 @@ A **prediction** lists effects. Each has a `table`, the row's `key` from before 
 The **report** has the `outcome` (`succeeded` or `blocked`), the actual `effects`, an `explanation` whose steps each say which one they were `caused_by`, a `mark` with what was `missed` or `unexpected`, and a verdict on each kind of link in `links`. A wrong prediction may count against no kind, as when it deletes a row from a table that has nothing to do with the edit. NOTES.md says which kind each mistake counts against.
 
 ## What's proved, and what's tested
-These are proved of the function that makes an edit (`apply` in src/edits.stet), for any rows and links:
-- A blocked edit leaves every row exactly as it was.
-- If the rows were valid, no reference dangles after an edit.
-- A successful delete removes the row that it names, reports exactly the rows that have gone, and reports none twice. Every edit comes to an end, even when links form a cycle.
-- No other row is deleted unless it cascades from one that was, and a key change deletes none.
-- A delete is only blocked by a blocking link from a row that would stay to one that would go.
+src/edit_rules.stet says what an edit has to do, apart from the code that does it. The proofs show that the code follows those rules. That they're the rules of real foreign keys is tested, by comparing about a thousand random edits with Postgres. No proof rules out a panic, which fails the request and saves nothing.
 
-It's also proved that a prediction is marked correct just when it lists the same effects as the report, give or take the edit itself.
+**Proved of an edit** (`apply` in src/edits.stet), for any valid rows and links:
+- It deletes, or gives the new key to, just the rows that a chain of cascades leads to. It comes to an end, even when links form a cycle.
+- It's blocked just when a blocking link would be left dangling, the new key is taken, or a key that's also a link would point at no row. It then leaves every row exactly as it was.
+- Otherwise each link to one of those rows is emptied or follows the new key, as its action says. No other cell changes, and no reference dangles.
 
-An exercise is checked for valid keys and references when it's defined, and a copy is checked again each time it's saved.
+**Proved of the report** that the handler returns (`submit` and `make_edit` in src/attempts.stet), for any valid copy:
+- Its `outcome` is right, and its `effects` are just what happened, or for a blocked edit, just the cells that block it. Each deleted row is listed once.
+- The prediction is marked correct just when it lists those effects, give or take the edit itself.
+- Each step of the explanation but the first is `caused_by` an earlier one. For a link, that's the step which deletes the row that it points at, or changes that row's key.
+- The rows that the edit leaves are passed on to be saved, unless it's blocked, and the attempt is passed on to be recorded once.
+
+**Proved of an exercise:** if it's accepted, its keys are unique and none of its references dangles. A copy goes through the same check each time it's saved. The proofs trust the database to give back what was saved.
+
+**Proved of every route** (src/main.stet): when it asks for one person's copies, attempts or verdicts, they're the signed-in caller's. The compiler also checks that only six functions in src/access.stet ask for everyone's rows. None of those names the copies, and a student's request for attempts is proved not to ask for everyone's. The proofs stop at the SQL: they don't show that a token finds the right account, or that the library's statements keep to the rows that were asked for.
 
 The rest is only tested:
-- Which cells an edit changes, and when a key change is blocked. About a thousand random edits are compared with real foreign keys in Postgres.
-- Turning tables into rows and back, and an edit's steps into its report.
-- Which kinds of link a mistake counts against, and the counts that staff see. Tests on random exercises check that a correct prediction never counts against a student, and that expecting a link to delete a row which it leaves alone does, unless that follows from another mistake.
-- That students can't touch each other's copies or see each other's attempts. Each statement on a copy is limited to the caller's rows by src/access.stet, and tests try every route, and many students at once.
-- That a retry counts once, whatever failed the first time.
+- That students' copies and attempts really stay apart. Tests try every route as another student, compare three people's copies with a model, and run a class at once. Others check that a student is sent the very same bytes whatever a classmate did. The exception is an attempt's id, which shows how many attempts the class has made (see NOTES.md).
+- Which kinds of link a mistake counts against, and the counts that staff see. On random exercises, tests try a correct prediction, a link that's overlooked or taken for another kind, a wrong blocker, and a wrongly expected deletion or change. Random mixes of mistakes are compared with a model of the rules in NOTES.md.
+- The explanation's words, which are read back and checked against random exercises, and that a blocked edit's explanation has all that would have happened.
+- That a table's values survive being turned into rows and back, writing JSON, and which exercises and predictions are refused.
+- That one student's edits take turns, and that a retry counts once, whatever failed the first time.

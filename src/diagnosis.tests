@@ -63,6 +63,14 @@ test "expecting a row's target to get another key is no reason to expect the row
   ) == "cascade right, set_null wrong"
 }
 
+test "a link that's expected to block, though its own row goes too, counts against `block`" {
+  // The loan of book 20 now goes with that book's author, so it no longer blocks.
+  var lab = library_rows()
+  link = Link { table: "author", on_delete: :cascade, on_key_change: :cascade }
+  lab[6].cells.push(Cell { column: "lender", value: :number(2), link, is_key: false })
+  expect verdicts(delete_of("author", 2), "blocks loan L1 book_id", lab) == "block wrong"
+}
+
 // Each row's key is its position in `bosses`.
 fn staff_rows(bosses: [Int?]) -> List<Row> {
   link = Link { table: "staff", on_delete: :cascade, on_key_change: :cascade }

@@ -287,12 +287,28 @@ fn Drawn.idle_links(self, effect: edits.Effect) -> List<(RowEffect, Action)> {
     for cell in row.cells {
       guess = RowEffect { table: row.id.table, key: row.id.key, column: cell.column, effect }
       if guess == effect_of(@steps[0]) { continue }
-      if @steps[1..].any(step => is_same_place(effect_of(step), guess)) { continue }
-      if cell.link is some(link) { found.push((guess, @kind_of(link))) }
+      if @steps[1..].any(step => step.row == row.id and step.column == cell.column) { continue }
+      kind = @kind_of(cell.link else continue)
+      if not (kind is :cascade and @loses_target(guess)) { found.push((guess, kind)) }
     }
   }
 
   found
+}
+
+// Returns whether the guess names a link to a row that the edit deletes, or would.
+fn Drawn.loses_target(self, guess: RowEffect) -> Bool {
+  row = @rows.first_where(row => row.id == guess.row()) else panic("it's one of the rows")
+  row.cells.any(
+    cell => cell.column == guess.column and @steps.any(step => {
+      step.effect is :deleted and cell.link?.table == step.row.table and cell.value == step.row.key
+    })
+  )
+}
+
+// Returns the step in which a cascade deletes the guess's row.
+fn Drawn.cascade_into(self, guess: RowEffect) -> Step? {
+  @steps[1..].first_where(step => step.effect is :deleted and step.row == guess.row())
 }
 
 fn is_same_place(a: RowEffect, b: RowEffect) -> Bool {
@@ -322,7 +338,24 @@ test "if my one mistake is to expect a link to change when it doesn't, it counts
   for drawn in draw_edits(edit rng) {
     if edits.is_blocked(drawn.steps) { continue }
     for (guess, kind) in drawn.idle_links(:emptied) + drawn.idle_links(:updated) {
+      if drawn.cascade_into(guess) is not none { continue }  // That's two mistakes, as below.
       expect (guess, drawn.wrong_kinds(drawn.changes()[1..] + [guess])) == (guess, Set.of([kind]))
+    }
+  }
+}
+
+test "missing a cascade only excuses what its row's other links would have done without it" (
+  seed: Int,
+) {
+  var rng = random.new(seed)
+  for drawn in draw_edits(edit rng) {
+    if edits.is_blocked(drawn.steps) { continue }
+    for (guess, kind) in drawn.idle_links(:emptied) + drawn.idle_links(:updated) {
+      missed = drawn.cascade_into(guess) else continue
+      would_happen = drawn.loses_target(guess) and kind is :set_null and guess.effect is :emptied
+      blamed: List<Action> = if would_happen { [:cascade] } else { [:cascade, kind] }
+      prediction = drawn.without(missed).map(effect_of) + [guess]
+      expect (guess, drawn.wrong_kinds(prediction)) == (guess, Set.of(blamed))
     }
   }
 }
@@ -371,14 +404,19 @@ fn Drawn.model(self, prediction: [RowEffect]) -> List<(Action, Bool)> {
   if @steps.any(step => step.cause is :key_taken) { return [] }
 
   expected_to_move = prediction.filter(moves).map(guess => guess.row()) + [@change.row()]
+  idle = [edits.Effect.updated, :emptied, :blocks]
+    .flat_map(effect => @idle_links(effect))
+    .filter(((guess, _)) => prediction.has(guess))
+  rest = prediction.filter(guess => not idle.any(((other, _)) => other == guess))
+
   var judged = List<(Action, Bool)>()
   for step in @steps {
     :link(link) = step.cause else continue
-    if prediction.any(guess => is_same_place(guess, effect_of(step))) {
+    if rest.any(guess => is_same_place(guess, effect_of(step))) {
       judged.push((link.action, prediction.has(effect_of(step))))
     } else if prediction.any(guess => guess.effect is :blocks) {
-      is_behind_mistake = @chain_to(step)
-        .any(cause => prediction.any(guess => is_same_place(guess, effect_of(cause))))
+      is_behind_mistake =
+        @chain_to(step).any(cause => rest.any(guess => is_same_place(guess, effect_of(cause))))
       if step.effect is :blocks and not is_behind_mistake { judged.push((:block, false)) }
     } else if expected_to_move.has(link.target) {
       judged.push((link.action, false))
@@ -390,14 +428,14 @@ fn Drawn.model(self, prediction: [RowEffect]) -> List<(Action, Bool)> {
       and not @changes().any(real => moves(real) and real.row() == row.id)
   })
 
-  for effect in [edits.Effect.updated, :emptied, :blocks] {
-    for (guess, kind) in @idle_links(effect) {
-      if not prediction.has(guess) { continue }
-      row = @rows.first_where(row => row.id == guess.row()) else panic("it's one of the rows")
-      cell = Row { id: row.id, cells: row.cells.filter(cell => cell.column == guess.column) }
-      others = wrongly_moved.filter(other => other != row or guess.column != "id")
-      if others.all(other => links_between(cell, other).is_empty()) { judged.push((kind, false)) }
-    }
+  for (guess, kind) in idle {
+    is_behind_missed_cascade = @cascade_into(guess) is not none and @loses_target(guess)
+    if is_behind_missed_cascade and kind is :set_null and guess.effect is :emptied { continue }
+
+    row = @rows.first_where(row => row.id == guess.row()) else panic("it's one of the rows")
+    cell = Row { id: row.id, cells: row.cells.filter(cell => cell.column == guess.column) }
+    others = wrongly_moved.filter(other => other != row or guess.column != "id")
+    if others.all(other => links_between(cell, other).is_empty()) { judged.push((kind, false)) }
   }
 
   expected = @rows.filter(row => prediction.has(deletion_of(row)))

@@ -28,6 +28,7 @@
 - These get 400, and aren't recorded: an edit of a row that isn't there, a change to the same key, and a prediction that names no real row or column, names one twice, or mixes `blocks` with changes.
 - A mistake counts where it began. A student who misses a cascade isn't also marked down for the links behind it.
 - An attempt counts at most once for each kind of link. Expecting a link to act when it doesn't counts against its kind, unless another entry wrongly expects its target to go or to get another key. A taken key tests no link, and nor does a key that would point at no row. A recorded attempt keeps its verdicts.
+- If a cascade deletes a row, or would, an entry that names one of its other links counts against that link's kind. It's excused only if it says `emptied` of a link that would have been emptied had the row stayed. An entry that names a plain column of that row counts against the cascade.
 - If a prediction says `deleted` of a row that the edit doesn't touch, and wouldn't if it weren't blocked, the first of these that fits applies:
   1. A row that the edit deletes, or would, points at it. The student read that link backward, and it counts against that link's kind.
   2. It points at another row that the student wrongly expects to be deleted. That follows from the other mistake, and adds nothing.

@@ -25,9 +25,23 @@ pub fn diagnose(
   if steps.any(step => step.cause is :key_taken) { return [] }
 
   reached = rows_reached(change, steps.map(effect_of), rows)
+  acted = EffectIndex(steps.filter(step => step.cause is not :asked).map(effect_of))
+
+  // A guess is unfounded if it's about a place where no link acted.
+  var founded = List<RowEffect>(), unfounded = List<RowEffect>()
+  for guess in prediction {
+    if guess == effect_of(steps[0]) { continue }
+    if acted.overlapping(guess) is some(real)
+        and not (real.effect is :deleted and names_idle_link(guess, reached, rows)) {
+      founded.push(guess)
+    } else {
+      unfounded.push(guess)
+    }
+  }
+
   trial = Trial {
     change,
-    guesses: EffectIndex(prediction),
+    guesses: EffectIndex(founded),
     expects_block: prediction.any(guess => guess.effect is :blocks),
     steps,
     rows,
@@ -46,11 +60,7 @@ pub fn diagnose(
     if is_right { right.add(reference.action) } else { wrong.add(reference.action) }
   }
 
-  explained = EffectIndex(steps.filter(step => step.cause is not :asked).map(effect_of))
-  for guess in prediction {
-    if guess == effect_of(steps[0]) or explained.overlapping(guess) is not none { continue }
-    wrong.extend(trial.actions_behind(guess))
-  }
+  for guess in unfounded { wrong.extend(trial.actions_behind(guess)) }
 
   Action.all
     .filter(action => right.has(action) or wrong.has(action))
@@ -65,7 +75,7 @@ table event_of(change: Edit) -> Event {
 // A prediction, beside the edit that put it to the test.
 type Trial {
   change: Edit,
-  guesses: EffectIndex,
+  guesses: EffectIndex,  // Those about a place where a link acted.
   expects_block: Bool,
   steps: [Step],
   rows: [Row],
@@ -89,6 +99,14 @@ fn rows_reached(change: Edit, effects: [RowEffect], rows: [Row]) -> Set<RowId> {
 fn row_of(effect: RowEffect, rows: [Row]) -> read Row {
   id = effect.row()
   rows.first_where(row => row.id == id) else panic("steps and valid predictions name real rows")
+}
+
+// Returns whether a guess about a deleted row names a link that plays no part in deleting it.
+fn names_idle_link(guess: RowEffect, deleted: Set<RowId>, rows: [Row]) -> Bool {
+  guess.column is some(column)
+    and row_of(guess, rows).cell(column) is some(cell)
+    and cell.link is some(link)
+    and not (link.on_delete is :cascade and cell.target() is some(target) and deleted.has(target))
 }
 
 // Returns whether the student was right about a link that acted, or none if that can't be told.
@@ -124,6 +142,14 @@ fn Trial.actions_behind(self, guess: RowEffect) -> List<Action> {
   column = guess.column else return @actions_behind_deletion(row)
   cell = row.cell(column) else panic("a valid prediction names real columns")
   link = cell.link else return []
+
+  // This link would have been emptied, but for a cascade into its own row that the student missed.
+  follows_from_missed_cascade = guess.effect is :emptied
+    and link.on_delete is :set_null
+    and row.id != @change.row()
+    and cell.target() is some(target)
+    and @reached.has(target)
+  if follows_from_missed_cascade { return [] }
 
   // A key that points at its own row is the mistake itself, so it doesn't follow from one.
   follows_from_mistake = cell.target() is some(target)

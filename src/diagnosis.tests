@@ -289,7 +289,8 @@ fn Drawn.idle_links(self, effect: edits.Effect) -> List<(RowEffect, Action)> {
       if guess == effect_of(@steps[0]) { continue }
       if @steps[1..].any(step => step.row == row.id and step.column == cell.column) { continue }
       kind = @kind_of(cell.link else continue)
-      if not (kind is :cascade and @loses_target(guess)) { found.push((guess, kind)) }
+      deletes_its_row = kind is :cascade and row.id != @change.row() and @loses_target(guess)
+      if not deletes_its_row { found.push((guess, kind)) }
     }
   }
 
@@ -354,7 +355,15 @@ test "missing a cascade only excuses what its row's other links would have done 
       missed = drawn.cascade_into(guess) else continue
       would_happen = drawn.loses_target(guess) and kind is :set_null and guess.effect is :emptied
       blamed: List<Action> = if would_happen { [:cascade] } else { [:cascade, kind] }
-      prediction = drawn.without(missed).map(effect_of) + [guess]
+
+      // The links behind it still act if I expect its row to get another key.
+      others = if moves(guess) {
+        drawn.steps.filter(step => step != missed)
+      } else {
+        drawn.without(missed)
+      }
+
+      prediction = others.map(effect_of) + [guess]
       expect (guess, drawn.wrong_kinds(prediction)) == (guess, Set.of(blamed))
     }
   }

@@ -55,6 +55,21 @@ def change_the_key_that_every_cell_points_at(student, predicted):
     assert report["mark"]["is_correct"] == (predicted == "updated")
 
 
+def predict_every_blocker_in_russian(student):
+    """Python, like many clients, sends each of these letters as an escape of six bytes."""
+    name = "таблица_" * 4
+    key, *links = [f"{'колонка_' * 4}{at}" for at in range(16)]
+    others = [f"{'ж' * 98}{at}" for at in range(199)]
+    link = {"table": name, "on_delete": "block", "on_key_change": "block"}
+    rows = [{key: value, **dict.fromkeys(links, 0)} for value in [0, *others]]
+    table = dict(name=name, key=key, columns=[key, *links], links=dict.fromkeys(links, link), rows=rows)
+    prediction = [
+        dict(table=name, key=value, column=column, effect="blocks") for value in others for column in links
+    ]
+    edit = {"type": "delete", "table": name, "key": 0}
+    assert timed_attempt(student, lab.add_exercise([table]), edit, prediction)["mark"]["is_correct"]
+
+
 def a_class_works_at_once(size=100, edits_each=20):
     link = {"table": "staff", "on_delete": "set_null", "on_key_change": "cascade"}
     rows = [{"id": 0, "boss": None}, {"id": "clerk", "boss": 0}]
@@ -87,3 +102,4 @@ with lab.server():
     expect_one_row_to_take_all_the_others(ann)
     change_the_key_that_every_cell_points_at(ann, predicted="updated")
     change_the_key_that_every_cell_points_at(ann, predicted="emptied")
+    predict_every_blocker_in_russian(ann)

@@ -7,9 +7,15 @@ from concurrent.futures import ThreadPoolExecutor
 sys.dont_write_bytecode = True
 from support import lab
 
-TABLE = "t" * 63
-KEY, *LINKS = [f"{at:063}" for at in range(16)]
-KEYS = [f"{at:0200}" for at in range(200)]
+
+def longest_text(number, size):
+    """Spells a number in bytes that take six each in JSON, which is the most that any can."""
+    return "".join(chr(0x10 + int(digit)) for digit in f"{number:0{size}}")
+
+
+TABLE = longest_text(0, 63)
+KEY, *LINKS = [longest_text(at, 63) for at in range(16)]
+*KEYS, NEW_KEY = [longest_text(at, 200) for at in range(201)]
 
 
 def largest_exercise(target_of):
@@ -49,7 +55,7 @@ def change_the_key_that_every_cell_points_at(student, predicted):
     exercise = largest_exercise(lambda _: 0)
     cells = [(key, column) for key in KEYS for column in LINKS]
     prediction = [dict(table=TABLE, key=key, column=column, effect=predicted) for key, column in cells]
-    edit = {"type": "key_change", "table": TABLE, "key": KEYS[0], "new_key": "n" * 200}
+    edit = {"type": "key_change", "table": TABLE, "key": KEYS[0], "new_key": NEW_KEY}
     report = timed_attempt(student, exercise, edit, prediction)
     assert len(report["effects"]) == len(cells) + 1
     assert report["mark"]["is_correct"] == (predicted == "updated")

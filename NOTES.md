@@ -18,6 +18,7 @@
 
 ## Other rules
 - An exercise has 1 to 20 tables, up to 16 columns in each, and up to 200 rows in all. A name has up to 63 bytes. A value is an integer, a text of up to 200 bytes or null, and `1` isn't `"1"`. A column that a row leaves out is null.
+- An exercise or an attempt may be up to 8 MB of JSON, which is room for any valid one, however its text is escaped. A larger one gets 413.
 - An exercise can't be changed or removed. To correct one, define another.
 - A table has one key column, and a link points at that. The key may be a link too, so a key change can travel down a chain.
 - A link blocks only if it would be left dangling, like SQL's deferred NO ACTION and unlike RESTRICT. So it doesn't stop an edit that also deletes its own row.

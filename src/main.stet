@@ -41,11 +41,18 @@ claim never uses tables.OfMember.whole except [
 
 claim never uses tables.OfMember.readable_of_members
 
+// A byte of text can take six in JSON. So the largest exercise is 5 MB, its prediction 6.5 MB and
+// its report over 40 MB. test/at_full_size.py checks that they fit.
+const exercise_limits = http.Options { max_body: 8_000_000, cpu: 5s }
+
 fn add_routes(edit router: http.Router<Text>) {
   accounts.add_routes(edit router)
-  exercises.add_routes(edit router)
-  copies.add_routes(edit router)
-  attempts.add_routes(edit router)
+  router.with(exercise_limits, group => {
+    exercises.add_routes(edit group)
+    copies.add_routes(edit group)
+    attempts.add_routes(edit group)
+  })
+
   students.add_routes(edit router)
   router.health("/healthz", () => true)
 }

@@ -86,6 +86,10 @@ fn submit(
 
   claim if succeeds { record.calls.size == 1 }
 
+  // Both the copy and the record are those of the exercise that was asked for.
+  claim before copies.lock(_, _, id) { id == exercise_id }
+  claim before record(_, _, id, _) { id == exercise_id }
+
   locked = copies.lock(student, edit tx, exercise_id)
   check_quota(student, edit tx, exercise_id)
 
@@ -182,6 +186,23 @@ fn make_edit(before: [rows.Row], sent: Submission) -> Made {
         and every found in result.report.effects {
           is_the_edit(found, before, sent.change) or sent.prediction.has(found)
         })
+  }
+
+  // The student is told just what they missed, and just what didn't happen.
+  claim if succeeds and keys_identify_rows(before) {
+    every found: RowEffect {
+      result.report.mark.missed.has(found)
+        == (result.report.effects.has(found)
+          and not sent.prediction.has(found)
+          and not is_the_edit(found, before, sent.change))
+    }
+  }
+
+  claim if succeeds {
+    every guess: RowEffect {
+      result.report.mark.unexpected.has(guess)
+        == (sent.prediction.has(guess) and not result.report.effects.has(guess))
+    }
   }
 
   // Each line of the explanation is `caused_by` the right one.

@@ -255,6 +255,18 @@ test "staff see every attempt, and a student only their own, even after a reset"
   })
 }
 
+test "an attempt is listed under its own exercise" {
+  with_library(() => {
+    _ = define(admin(), library_tables)
+    ann = add_account("ann")
+    body = `{"edit":{"type":"delete","table":"author","key":1},"prediction":[]}`
+    made = ann.post("/exercises/2/attempts", body)
+    expect made.int_at("exercise_id") == 2
+    expect ann.get("/attempts?exercise_id=2").int_at("items.0.id") == made.int_at("id")
+    expect ann.get("/attempts?exercise_id=1").int_at("items.size") == 0
+  })
+}
+
 test "an assistant sees which kinds of link each student gets wrong" {
   with_library(() => {
     (ann, bo, tam) = (add_account("ann"), add_account("bo"), add_account("tam", "assistant"))

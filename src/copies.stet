@@ -32,6 +32,8 @@ pub fn lock(student: SignedIn<Text>, edit tx: Tx, exercise_id: Int) -> LockedCop
 }
 
 pub fn LockedCopy.save(self, edit tx: Tx, rows: [Row]) {
+  claim if succeeds { @tables.with_rows(rows).is_sound() }
+
   edited = @tables.with_rows(rows)
   edited.validate() catch _ { panic("an edit keeps a copy valid") }
   tx.execute("""

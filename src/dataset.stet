@@ -55,13 +55,16 @@ spec fn Dataset.has_valid_links(self) -> Bool {
   }
 }
 
+// Its keys are unique, and none of its references dangles.
+pub spec fn Dataset.is_sound(self) -> Bool { @has_valid_keys() and @has_valid_links() }
+
 spec fn Table.target_of(self, record: Record, column: Name) -> RowId? {
   RowId { table: (try @links.get(column)).table, key: try value_in(record, column) }
 }
 
 // Fails with the first Flaw that makes these tables unfit for an exercise.
 pub fn Dataset.validate(self) {
-  claim if succeeds { @has_valid_keys() and @has_valid_links() }
+  claim if succeeds { @is_sound() }
 
   if not (1 <= @tables.size <= max_tables) { fail flaw("tables", "must have 1 to 20 tables") }
   if @tables.sum(table => table.rows.size) > max_rows {

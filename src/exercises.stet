@@ -22,6 +22,8 @@ data NewExercise is Json { title: Title, tables: List<Table> }
 data Added is Json, Row { id: Int }
 
 fn add_exercise(instructor: Instructor, edit tx: Tx, new: NewExercise) -> Created<Added> {
+  claim if succeeds { Dataset { tables: new.tables }.is_sound() }
+
   start = Dataset { tables: new.tables }
   start.validate() catch flaw { fail flaw.refusal() }
   Created(row.required(tx.execute_one<Added>("""

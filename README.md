@@ -41,7 +41,7 @@ She's told that "book 10 has author_id emptied, because its author_id points at 
 | `GET /attempts`, `/attempts/:id` | Everyone | Shows a student's own attempts, or anyone's to staff. Filter by `student_id` or `exercise_id` |
 | `GET /students`, `/students/:id` | Assistants and instructors | Counts the attempts that tested each kind of link, and those that got it wrong |
 
-Each needs a bearer token, and `GET /healthz` doesn't. A list has up to 100 `items`, and a `next` to send as `?after=`. To retry an attempt safely, send it with an `idempotency-key` header.
+Each needs a bearer token, and `GET /healthz` doesn't. A list has up to 100 `items`, and a `next` to send as `?after=`. To retry an attempt safely, send it with an `idempotency-key` header. For a day, a repeat gets the first reply, or 409 `already_done` if that was over 1 MiB. The attempt is then in `GET /attempts`.
 
 An **edit** has a `table`, a `key` and a `type`, which is `delete`, or `key_change` with a `new_key`.
 
@@ -59,11 +59,11 @@ src/edit_rules.stet says what an edit has to do, apart from the code that does i
 
 **Proved of the report** that the handler returns (`submit` and `make_edit` in src/attempts.stet), for any valid copy:
 - Its `outcome` is right, and its `effects` are just what happened, or for a blocked edit, just the cells that block it. Each deleted row is listed once.
-- The prediction is marked correct just when it lists those effects, give or take the edit itself.
+- The prediction is marked correct just when it lists those effects, give or take the edit itself. `missed` has just the other effects that it left out, and `unexpected` just the entries that didn't happen.
 - Each step of the explanation but the first is `caused_by` an earlier one. For a link, that's the step which deletes the row that it points at, or changes that row's key.
-- The rows that the edit leaves are passed on to be saved, unless it's blocked, and the attempt is passed on to be recorded once.
+- The rows that the edit leaves are passed on to be saved, unless it's blocked, and the attempt is passed on to be recorded once, under the exercise that was asked for.
 
-**Proved of an exercise:** if it's accepted, its keys are unique and none of its references dangles. A copy goes through the same check each time it's saved. The proofs trust the database to give back what was saved.
+**Proved of an exercise:** if it's accepted, its keys are unique and none of its references dangles. A copy is checked for the same each time it's saved. That the tables which were checked are the ones that are stored, and read back, is only tested.
 
 **Proved of every route** (src/main.stet): when it asks for one person's copies, attempts or verdicts, they're the signed-in caller's. The compiler also checks that only six functions in src/access.stet ask for everyone's rows. None of those names the copies, and a student's request for attempts is proved not to ask for everyone's. The proofs stop at the SQL: they don't show that a token finds the right account, or that the library's statements keep to the rows that were asked for.
 
@@ -72,4 +72,5 @@ The rest is only tested:
 - Which kinds of link a mistake counts against, and the counts that staff see. On random exercises, tests try a correct prediction, a link that's overlooked or taken for another kind, a wrong blocker, and a wrongly expected deletion or change. Random mixes of mistakes are compared with a model of the rules in NOTES.md.
 - The explanation's words, which are read back and checked against random exercises, and that a blocked edit's explanation has all that would have happened.
 - That a table's values survive being turned into rows and back, writing JSON, and which exercises and predictions are refused.
+- That the largest exercise and its predictions fit the server's limits, however their text is escaped.
 - That one student's edits take turns, and that a retry counts once, whatever failed the first time.

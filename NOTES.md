@@ -3,12 +3,7 @@
 ## Open questions
 - **Should wrongly deleted rows that point at each other count against a kind?** Here they don't. If a student wrongly expects a whole cycle of rows to go, each follows from the next by the second rule below, so none of them counts. The student may then still be shown as getting cascades right. The same goes for a cycle of keys that are wrongly expected to change. The alternative is to count a cycle that follows from nothing outside it as one mistake.
 - **If two cascades lead to a blocker, is it behind both?** Here it's only behind the one that the explanation goes through, which can depend on the rows' order. A student who names the other as the blocker is marked down for `block` too.
-- **Should a wrong entry for a link that acts be excused, if another mistake could explain it?** Here it isn't, since the prediction doesn't show which the student meant. So a row that should have a link emptied, and is expected to go along with a wrongly deleted row, counts against `set_null`.
-- **If a student names a blocker whose own row is deleted too, which kind did they get wrong?** Here it's `block`, as for someone who expects RESTRICT. They may instead have missed the cascade that deletes the row, but a list of blockers doesn't show that.
 - **Should a key change that's read backward count?** Here it doesn't. To expect a new key to travel up to the plain key that the edited row points at counts against no kind, though the same slip with a delete counts against the link.
-- **Should there be a limit on how fast a student may send?** Here there's none. Attempts are capped, but resets aren't, and each one that has a new `idempotency-key` stores about 400 bytes for a day. A flood of the largest attempts can hold up classmates for a few seconds.
-- **May an instructor act as a student?** Here they can, since they hand out the tokens, and a student's token reaches that student's copy. To prevent it, students would need a sign-in of their own.
-- **May a student learn how busy the class is?** Here they can. Attempts are numbered in one series, so a gap between their own ids shows how many attempts others made meanwhile, though not who made them or what they were. To hide that, ids would have to be random.
 
 ## Rules that must always hold
 1. A blocked edit leaves every row of my copy exactly as it was.
@@ -33,7 +28,9 @@
 - These get 400, and aren't recorded: an edit of a row that isn't there, a change to the same key, and a prediction that names no real row or column, names one twice, or mixes `blocks` with changes.
 - A mistake counts where it began. A student who misses a cascade isn't also marked down for the links behind it.
 - An attempt counts at most once for each kind of link. Expecting a link to act when it doesn't counts against its kind, unless another entry wrongly expects its target to go or to get another key. A taken key tests no link. A key that would point at no row doesn't test its own link, but the links that point at its row are judged as usual. A recorded attempt keeps its verdicts.
+- A wrong entry for a link that acts counts, even if another mistake could explain it. So a row that should have a link emptied, and is expected to go along with a wrongly deleted row, counts against `set_null`.
 - If a cascade deletes a row, or would, an entry that names one of its other links counts against that link's kind. It's excused only if it says `emptied` of a link that would have been emptied had the row stayed. An entry that names a plain column of that row counts against the cascade.
+- Naming a `block` link as a blocker, when its own row is deleted too, counts against `block`, and not against the cascade that deletes the row.
 - If a prediction says `deleted` of a row that the edit doesn't touch, and wouldn't if it weren't blocked, the first of these that fits applies:
   1. A row that the edit deletes, or would, points at it. The student read that link backward, and it counts against that link's kind.
   2. It points at another row that the student wrongly expects to be deleted. That follows from the other mistake, and adds nothing.

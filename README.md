@@ -49,6 +49,11 @@ A **prediction** lists effects. Each has a `table`, the row's `key` from before 
 
 The **report** has the `outcome` (`succeeded` or `blocked`), the actual `effects`, an `explanation` whose steps each say which one they were `caused_by`, a `mark` with what was `missed` or `unexpected`, and a verdict on each kind of link in `links`. A wrong prediction may count against no kind, as when it deletes a row from a table that has nothing to do with the edit. NOTES.md says which kind each mistake counts against.
 
+## Limits
+- There's no limit on how fast a student may send. Attempts are capped, but resets aren't, and each one that has a new `idempotency-key` stores about 400 bytes for a day. A flood of the largest attempts can hold up classmates for a few seconds.
+- An instructor can act as a student, by handing out that student's token.
+- Attempt ids show how busy the class is. They're in one series, so a gap between a student's own shows how many attempts others made meanwhile, though not who made them or what they were.
+
 ## What's proved, and what's tested
 src/edit_rules.stet says what an edit has to do, apart from the code that does it. The proofs show that the code follows those rules. That they're the rules of real foreign keys is tested, by comparing about a thousand random edits with Postgres. No proof rules out a panic, which fails the request and saves nothing.
 
@@ -68,7 +73,7 @@ src/edit_rules.stet says what an edit has to do, apart from the code that does i
 **Proved of every route** (src/main.stet): when it asks for one person's copies, attempts or verdicts, they're the signed-in caller's. The compiler also checks that only six functions in src/access.stet ask for everyone's rows. None of those names the copies, and a student's request for attempts is proved not to ask for everyone's. The proofs stop at the SQL: they don't show that a token finds the right account, or that the library's statements keep to the rows that were asked for.
 
 The rest is only tested:
-- That students' copies and attempts really stay apart. Tests try every route as another student, compare three people's copies with a model, and run a class at once. Others check that a student is sent the very same bytes whatever a classmate did. The exception is an attempt's id, which shows how many attempts the class has made (see NOTES.md).
+- That students' copies and attempts really stay apart. Tests try every route as another student, compare three people's copies with a model, and run a class at once. Others check that a student is sent the very same bytes whatever a classmate did. The exception is an attempt's id, which shows how many attempts the class has made (see Limits).
 - Which kinds of link a mistake counts against, and the counts that staff see. On random exercises, tests try a correct prediction, a link that's overlooked or taken for another kind, a wrong blocker, and a wrongly expected deletion or change. Random mixes of mistakes are compared with a model of the rules in NOTES.md.
 - The explanation's words, which are read back and checked against random exercises, and that a blocked edit's explanation has all that would have happened.
 - That a table's values survive being turned into rows and back, writing JSON, and which exercises and predictions are refused.

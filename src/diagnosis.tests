@@ -468,7 +468,7 @@ test "any mix of mistakes gets the verdicts that a model of the rules gives" (se
   }
 }
 
-// These two pin what NOTES.md leaves as open questions.
+// This pins what NOTES.md leaves as an open question.
 test "a blocker is only behind the cascades that its explanation goes through" {
   var lab = staff_rows([none, 0, 0, 1, 3])
   lab[3].cells.push(Cell { ..lab[3].cells[1], column: "mentor", value: :number(2) })

@@ -411,7 +411,7 @@ test "each route keeps students apart" {
 }
 
 // Attempts are numbered in one series, so the id of Bo's next one shows how many were made since
-// his last. That's an open question in NOTES.md. The next test has him make one.
+// his last. README.md gives that as a limit. The next test has him make one.
 test "Bo can't tell that Ann has done any work, until he makes an attempt himself" {
   set_time_limit(5m)
   two_worlds.run(

@@ -1,4 +1,6 @@
+import json
 import random
+import ./dataset { Dataset, Table }
 import ./draws { Drawn, draw_edits }
 import ./rows { Cell, Link, Name, Value }
 import ./samples { delete_of, effects, key_change_of, library_rows }
@@ -103,6 +105,43 @@ test "a key that's taken tests no link" {
     key_change_of("author", 1, 2),
     each("", "blocks author 2 id", "updated book 10 author_id", "deleted book 20"),
   ) == ""
+}
+
+// Returns the verdicts in an exercise, which have to be the same with its tables in reverse order.
+fn verdicts_in(exercise: Str, change: Edit, prediction: Str) -> Text {
+  tables = json.decode<List<Table>>(exercise)
+  Dataset { tables }.validate()
+  found = verdicts(change, prediction, Dataset { tables }.rows())
+  expect verdicts(change, prediction, Dataset { tables: tables.reversed() }.rows()) == found
+  found
+}
+
+const passports: Str = `
+  [
+    {"name":"person","key":"id","columns":["id"],"rows":[{"id":1}]},
+    {"name":"passport","key":"id","columns":["id"],"rows":[{"id":1}],
+     "links":{"id":{"table":"person","on_delete":"cascade","on_key_change":"cascade"}}}
+  ]
+  `
+
+test "a new key that's expected to travel up a link counts against that link" {
+  expect verdicts_in(passports, key_change_of("passport", 1, 7), "updated person 1 id")
+    == "cascade wrong"
+}
+
+const visas: Str = `
+  [
+    {"name":"person","key":"id","columns":["id"],"rows":[{"id":1}]},
+    {"name":"passport","key":"id","columns":["id"],"rows":[{"id":1}],
+     "links":{"id":{"table":"person","on_delete":"block","on_key_change":"block"}}},
+    {"name":"visa","key":"id","columns":["id"],"rows":[{"id":1}],
+     "links":{"id":{"table":"passport","on_delete":"cascade","on_key_change":"cascade"}}}
+  ]
+  `
+
+test "a key that's read backward doesn't count against its own link, however far it's taken" {
+  prediction = "updated passport 1 id" + each("", ", updated person 1 id")
+  expect verdicts_in(visas, key_change_of("visa", 1, 7), prediction) == "cascade wrong"
 }
 
 fn deletion_of(row: Row) -> RowEffect {

@@ -371,6 +371,46 @@ test "a wrong blocker counts against its kind, and against `block` if I miss a r
   }
 }
 
+fn rekeying_of(row: Row) -> RowEffect {
+  RowEffect { table: row.id.table, key: row.id.key, column: "id", effect: :updated }
+}
+
+// Returns the kinds of the links that point at the guess's row from those that get the new key, if
+// it expects that key to change, and nothing acts on it.
+fn Drawn.kinds_read_backward(self, guess: RowEffect) -> List<Action> {
+  if @change is :delete(_) or @steps.any(step => is_same_place(guess, effect_of(step))) {
+    return []
+  }
+
+  above = @rows.first_where(row => rekeying_of(row) == guess) else return []
+  @rows
+    .filter(row => @changes().has(rekeying_of(row)))
+    .flat_map(row => links_between(row, above))
+    .map(link => link.on_key_change)
+}
+
+test "if my one mistake is to expect an edit to travel up a link, it counts against each such link" (
+  seed: Int,
+) {
+  var rng = random.new(seed)
+  for drawn in draw_edits(edit rng) {
+    if drawn.steps.any(step => step.cause is :key_taken) { continue }
+    moved =
+      drawn.rows.filter(row => drawn.changes().any(real => moves(real) and real.row() == row.id))
+    without = drawn.wrong_kinds(drawn.changes())
+    for above in drawn.rows {
+      guess = if drawn.change is :delete(_) { deletion_of(above) } else { rekeying_of(above) }
+      kinds = moved.flat_map(row => links_between(row, above)).map(link => drawn.kind_of(link))
+      if kinds.is_empty() or drawn.steps.any(step => is_same_place(guess, effect_of(step))) {
+        continue
+      }
+
+      expect (guess, drawn.wrong_kinds(drawn.changes() + [guess]))
+        == (guess, Set.of(kinds).union(without))
+    }
+  }
+}
+
 test "if my one mistake is to expect a link to change when it doesn't, it counts against its kind" (
   seed: Int,
 ) {
@@ -379,7 +419,9 @@ test "if my one mistake is to expect a link to change when it doesn't, it counts
     if edits.is_blocked(drawn.steps) { continue }
     for (guess, kind) in drawn.idle_links(:emptied) + drawn.idle_links(:updated) {
       if drawn.cascade_into(guess) is not none { continue }  // That's two mistakes, as below.
-      expect (guess, drawn.wrong_kinds(drawn.changes()[1..] + [guess])) == (guess, Set.of([kind]))
+      backward = drawn.kinds_read_backward(guess)
+      blamed = Set.of(if backward.is_empty() { [kind] } else { backward })
+      expect (guess, drawn.wrong_kinds(drawn.changes()[1..] + [guess])) == (guess, blamed)
     }
   }
 }
@@ -476,7 +518,13 @@ fn Drawn.model(self, prediction: [RowEffect]) -> List<(Action, Bool)> {
       and not @changes().any(real => moves(real) and real.row() == row.id)
   })
 
+  for kind in prediction.flat_map(guess => @kinds_read_backward(guess)) {
+    judged.push((kind, false))
+  }
+
   for (guess, kind) in idle {
+    if not @kinds_read_backward(guess).is_empty() { continue }
+
     is_behind_missed_cascade = @cascade_into(guess) is not none and @loses_target(guess)
     if is_behind_missed_cascade and kind is :set_null and guess.effect is :emptied { continue }
 

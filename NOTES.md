@@ -3,7 +3,6 @@
 ## Open questions
 - **Should wrongly deleted rows that point at each other count against a kind?** Here they don't. If a student wrongly expects a whole cycle of rows to go, each follows from the next by the second rule below, so none of them counts. The student may then still be shown as getting cascades right. The same goes for a cycle of keys that are wrongly expected to change. The alternative is to count a cycle that follows from nothing outside it as one mistake.
 - **If two cascades lead to a blocker, is it behind both?** Here it's only behind the one that the explanation goes through, which can depend on the rows' order. A student who names the other as the blocker is marked down for `block` too.
-- **Should a key change that's read backward count?** Here it doesn't. To expect a new key to travel up to the plain key that the edited row points at counts against no kind, though the same slip with a delete counts against the link.
 
 ## Rules that must always hold
 1. A blocked edit leaves every row of my copy exactly as it was.
@@ -35,6 +34,7 @@
   1. A row that the edit deletes, or would, points at it. The student read that link backward, and it counts against that link's kind.
   2. It points at another row that the student wrongly expects to be deleted. That follows from the other mistake, and adds nothing.
   3. It counts against the kind of each of its link columns, even an empty one, that leads to a table in which the edit deletes a row or changes a key, or would. If it has none, it counts against no kind.
+- If a prediction for a key change says `updated` of another row's key, on which no link acts or would, and a row that gets the new key, or would, points at that row by any link, the student read that link backward. The entry counts against the kind of each such link, and no other. This comes before any other rule for the entry, except that a taken key tests no link.
 - A reset keeps the student's attempts. Each student has 1,000 attempts at each exercise, and then gets 409.
 - Staff can practice on copies of their own, and aren't listed among the students. They see students' attempts, but have no route to a student's copy.
 - A request that's already under way when its token is replaced may still go through.

@@ -89,11 +89,14 @@ type Trial {
 fn rows_reached(change: Edit, effects: [RowEffect], rows: [Row]) -> Set<RowId> {
   var reached = Set.of([change.row()])
   for effect in effects {
-    is_rekeyed = effect.effect is :updated and effect.column == row_of(effect, rows).key_column()
-    if effect.effect is :deleted or is_rekeyed { reached.add(effect.row()) }
+    if effect.effect is :deleted or changes_key(effect, rows) { reached.add(effect.row()) }
   }
 
   reached
+}
+
+fn changes_key(effect: RowEffect, rows: [Row]) -> Bool {
+  effect.effect is :updated and effect.column == row_of(effect, rows).key_column()
 }
 
 fn row_of(effect: RowEffect, rows: [Row]) -> read Row {
@@ -138,6 +141,9 @@ fn Trial.expects_stop_before(self, reached: RowId) -> Bool {
 // Returns the actions of the links that the student must have expected to act, to guess this about
 // a place where none did.
 fn Trial.actions_behind(self, guess: RowEffect) -> List<Action> {
+  backward = @actions_read_backward(guess)
+  if not backward.is_empty() { return backward }
+
   row = row_of(guess, @rows)
   column = guess.column else return @actions_behind_deletion(row)
   cell = row.cell(column) else panic("a valid prediction names real columns")
@@ -164,9 +170,6 @@ fn Trial.actions_behind_deletion(self, survivor: Row) -> List<Action> {
   // To expect a key change to delete its own row is to misread the edit, and not a link.
   if survivor.id == @change.row() { return [] }
 
-  backward = @actions_read_backward(survivor.id)
-  if not backward.is_empty() { return backward }
-
   // Its targets all stay, or a link would have acted on it. So to expect one to go is a mistake.
   follows_from_mistake = survivor.cells.any(
     cell => cell.target() is some(target) and target != survivor.id and @expected_to_go.has(target)
@@ -179,14 +182,23 @@ fn Trial.actions_behind_deletion(self, survivor: Row) -> List<Action> {
     .map(link => @change.action_of(link))
 }
 
-// It's a common mistake to think that deleting a row also deletes the one that it points at.
-fn Trial.actions_read_backward(self, survivor: RowId) -> List<Action> {
-  deleted = Set.of(@steps.filter(step => step.effect is :deleted).map(step => step.row))
+// It's a common mistake to think that an edit travels up a link, and so also deletes the row that
+// it points at, or changes that row's key. Returns the actions of the links that this guess reads
+// so.
+fn Trial.actions_read_backward(self, guess: RowEffect) -> List<Action> {
+  mirrors_edit = match @change {
+    :delete(_) => guess.effect is :deleted
+    :key_change(_) => changes_key(guess, @rows)
+  }
+
+  if not mirrors_edit { return [] }
+
+  above = guess.row()
   var actions = List<Action>()
   for row in @rows {
-    if not deleted.has(row.id) { continue }
+    if not @reached.has(row.id) { continue }
     for cell in row.cells {
-      if cell.link_to(survivor) is some(link) { actions.push(@change.action_of(link)) }
+      if cell.link_to(above) is some(link) { actions.push(@change.action_of(link)) }
     }
   }
 

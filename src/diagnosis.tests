@@ -90,10 +90,10 @@ fn staff_rows(bosses: [Int?]) -> List<Row> {
   })
 }
 
-test "a wrong deletion doesn't follow from itself, but those in a cycle follow from each other" {
+test "a wrong deletion doesn't follow from itself, even by way of another" {
   (change, both) = (delete_of("staff", 0), "deleted staff 1, deleted staff 2")
   expect verdicts(change, both, staff_rows([none, 1, 1])) == "cascade wrong"
-  expect verdicts(change, both, staff_rows([none, 2, 1])) == ""
+  expect verdicts(change, both, staff_rows([none, 2, 1])) == "cascade wrong"
 }
 
 test "expecting a key change to delete its own row counts against no kind" {
@@ -142,6 +142,54 @@ const visas: Str = `
 test "a key that's read backward doesn't count against its own link, however far it's taken" {
   prediction = "updated passport 1 id" + each("", ", updated person 1 id")
   expect verdicts_in(visas, key_change_of("visa", 1, 7), prediction) == "cascade wrong"
+}
+
+const departments: Str = `
+  [
+    {"name":"dept","key":"id","columns":["id","head"],
+     "links":{"head":{"table":"staff","on_delete":"cascade","on_key_change":"cascade"}},
+     "rows":[{"id":1,"head":10},{"id":2,"head":20}]},
+    {"name":"staff","key":"id","columns":["id","dept"],
+     "links":{"dept":{"table":"dept","on_delete":"cascade","on_key_change":"cascade"}},
+     "rows":[{"id":10,"dept":1},{"id":20,"dept":2},{"id":21,"dept":2}]}
+  ]
+  `
+
+const everyone_goes: Str = "deleted staff 10, deleted staff 20, deleted staff 21, deleted dept 2"
+
+test "a cycle of wrong deletions that has no cause counts" {
+  expect verdicts_in(departments, delete_of("dept", 1), everyone_goes) == "cascade wrong"
+}
+
+const departments_with_mentors: Str = `
+  [
+    {"name":"dept","key":"id","columns":["id","head"],
+     "links":{"head":{"table":"staff","on_delete":"cascade","on_key_change":"cascade"}},
+     "rows":[{"id":1,"head":10},{"id":2,"head":20}]},
+    {"name":"staff","key":"id","columns":["id","dept","mentor"],
+     "links":{"dept":{"table":"dept","on_delete":"cascade","on_key_change":"cascade"},
+              "mentor":{"table":"staff","on_delete":"set_null","on_key_change":"set_null"}},
+     "rows":[{"id":10,"dept":1},{"id":20,"dept":2,"mentor":10},{"id":21,"dept":2}]}
+  ]
+  `
+
+test "a cycle of wrong deletions that has a cause only counts where it began" {
+  expect verdicts_in(departments_with_mentors, delete_of("dept", 1), everyone_goes)
+    == "cascade right, set_null wrong"
+}
+
+const paired_keys: Str = `
+  [
+    {"name":"a","key":"id","columns":["id"],"rows":[{"id":1},{"id":2}],
+     "links":{"id":{"table":"b","on_delete":"cascade","on_key_change":"cascade"}}},
+    {"name":"b","key":"id","columns":["id"],"rows":[{"id":1},{"id":2}],
+     "links":{"id":{"table":"a","on_delete":"cascade","on_key_change":"cascade"}}}
+  ]
+  `
+
+test "a ring of keys that are wrongly expected to change counts" {
+  prediction = "updated b 1 id, updated a 2 id, updated b 2 id"
+  expect verdicts_in(paired_keys, key_change_of("a", 1, 7), prediction) == "cascade wrong"
 }
 
 fn deletion_of(row: Row) -> RowEffect {

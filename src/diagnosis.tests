@@ -243,8 +243,18 @@ fn Drawn.kinds_to_blame(self, survivor: Row, expected: [Row]) -> List<Action> {
   backward = deleted.flat_map(row => links_between(row, survivor))
   if not backward.is_empty() { return backward.map(link => link.on_delete) }
 
-  mistaken = expected.filter(row => row != survivor and not deleted.has(row))
-  if mistaken.any(row => not links_between(survivor, row).is_empty()) { return [] }
+  mistaken = expected.filter(row => not deleted.has(row))
+  cycle = cycle_through(survivor, mistaken)
+  has_cause = cycle.any(member => {
+    mistaken.any(row => not cycle.has(row) and is_linked(member, row))
+      or @touches(member)
+      or deleted.any(row => is_linked(row, member))
+  })
+
+  may_be_excused = cycle.size < 2 or has_cause
+  if may_be_excused and mistaken.any(row => row != survivor and is_linked(survivor, row)) {
+    return []
+  }
 
   survivor.cells
     .filter_map(cell => cell.link)
@@ -259,6 +269,22 @@ fn links_between(from: Row, to: Row) -> List<Link> {
     .filter(cell => cell.value == to.id.key)
     .filter_map(cell => cell.link)
     .filter(link => link.table == to.id.table)
+}
+
+fn is_linked(from: Row, to: Row) -> Bool { not links_between(from, to).is_empty() }
+
+// Returns the rows that `start` leads to, by one link or more, without leaving `among`.
+fn rows_ahead(start: Row, among: [Row]) -> List<Row> {
+  var ahead = among.filter(row => is_linked(start, row))
+  loop {
+    next = among.first_where(row => not ahead.has(row) and ahead.any(from => is_linked(from, row)))
+      else return ahead
+    ahead.push(next)
+  }
+}
+
+fn cycle_through(start: Row, among: [Row]) -> List<Row> {
+  rows_ahead(start, among).filter(row => rows_ahead(row, among).has(start))
 }
 
 test "rows that I expect to go, and that are left alone, count against just the kinds to blame" (
@@ -566,6 +592,9 @@ fn Drawn.model(self, prediction: [RowEffect]) -> List<(Action, Bool)> {
       and not @changes().any(real => moves(real) and real.row() == row.id)
   })
 
+  wrong_keys = @rows
+    .filter(row => prediction.has(rekeying_of(row)) and not @changes().has(rekeying_of(row)))
+    .map(row => Row { id: row.id, cells: row.cells.filter(cell => cell.is_key) })
   for kind in prediction.flat_map(guess => @kinds_read_backward(guess)) {
     judged.push((kind, false))
   }
@@ -579,7 +608,12 @@ fn Drawn.model(self, prediction: [RowEffect]) -> List<(Action, Bool)> {
     row = @rows.first_where(row => row.id == guess.row()) else panic("it's one of the rows")
     cell = Row { id: row.id, cells: row.cells.filter(cell => cell.column == guess.column) }
     others = wrongly_moved.filter(other => other != row or guess.column != "id")
-    if others.all(other => links_between(cell, other).is_empty()) { judged.push((kind, false)) }
+    ring = cycle_through(cell, wrong_keys)
+    is_in_ring_without_cause =
+      ring.size >= 2 and ring.all(key => @kinds_read_backward(rekeying_of(key)).is_empty())
+    if is_in_ring_without_cause or not others.any(other => is_linked(cell, other)) {
+      judged.push((kind, false))
+    }
   }
 
   expected = @rows.filter(row => prediction.has(deletion_of(row)))
@@ -590,16 +624,58 @@ fn Drawn.model(self, prediction: [RowEffect]) -> List<(Action, Bool)> {
   judged
 }
 
+fn Drawn.modeled_verdicts(self, prediction: [RowEffect]) -> List<Verdict> {
+  judged = @model(prediction)
+  event: Event = if @change is :delete(_) { :delete } else { :key_change }
+  Action.all
+    .filter(action => judged.has((action, true)) or judged.has((action, false)))
+    .map(action => Verdict { event, action, is_right: not judged.has((action, false)) })
+}
+
 test "any mix of mistakes gets the verdicts that a model of the rules gives" (seed: Int) {
   var rng = random.new(seed)
   for drawn in draw_edits(edit rng) {
     prediction = drawn.draw_prediction(edit rng)
-    judged = drawn.model(prediction)
-    event: Event = if drawn.change is :delete(_) { :delete } else { :key_change }
-    expect drawn.verdicts(prediction)
-      == Action.all
-        .filter(action => judged.has((action, true)) or judged.has((action, false)))
-        .map(action => Verdict { event, action, is_right: not judged.has((action, false)) })
+    expect drawn.verdicts(prediction) == drawn.modeled_verdicts(prediction)
+  }
+}
+
+// Expects so many rows to go, or to get another key, that they often form cycles.
+fn Drawn.draw_runaway(self, edit rng: random.Rng) -> List<RowEffect> {
+  deletions = [0.0, 0.5, 1.0][rng.below(3)]
+  @rows
+    .filter(_ => rng.chance(0.7))
+    .map(row => if rng.chance(deletions) { deletion_of(row) } else { rekeying_of(row) })
+}
+
+test "mistakes that would each count alone never all excuse each other" (seed: Int) {
+  var rng = random.new(seed)
+  for drawn in draw_edits(edit rng, linked_keys: 0.7) {
+    right = drawn.changes()
+    if not drawn.wrong_kinds(right).is_empty() { continue }
+
+    mistakes = drawn.draw_runaway(edit rng).filter(guess => {
+      not right.any(real => is_same_place(real, guess))
+        and not drawn.wrong_kinds(right + [guess]).is_empty()
+    })
+
+    if mistakes.is_empty() { continue }
+
+    // They began somewhere, and that one counts in full.
+    together = drawn.wrong_kinds(right + mistakes)
+    expect mistakes.any(guess => together.has_all(drawn.wrong_kinds(right + [guess])))
+  }
+}
+
+test "cycles of mistakes, with a cause or without, get the verdicts that the model gives" (
+  seed: Int,
+) {
+  var rng = random.new(seed)
+  for drawn in draw_edits(edit rng, linked_keys: 0.7) {
+    guesses = drawn.draw_runaway(edit rng)
+    prediction =
+      guesses + drawn.changes().filter(real => not guesses.any(guess => is_same_place(real, guess)))
+    expect drawn.verdicts(prediction) == drawn.modeled_verdicts(prediction)
   }
 }
 

@@ -18,10 +18,10 @@ fn draw_link(edit rng: random.Rng, actions: [Action]) -> Link {
 }
 
 // Every table has the keys 0 to 2. Links may be empty, be keys, or lead back to their own row.
-fn draw_rows(edit rng: random.Rng) -> List<Row> {
+fn draw_rows(edit rng: random.Rng, linked_keys: F64) -> List<Row> {
   var drawn = List<Row>()
   for table in table_names {
-    key_link: Link? = if rng.chance(0.3) { draw_link(edit rng, [:cascade, :block]) } else { none }
+    key_link: Link? = if rng.chance(linked_keys) { draw_link(edit rng, [:cascade, :block]) } else { none }
     links = ["x", "y"].map(column => (column, draw_link(edit rng, Action.all)))
     for key in 0..3 {
       var cells = List<Cell>()
@@ -38,9 +38,10 @@ fn draw_rows(edit rng: random.Rng) -> List<Row> {
   drawn
 }
 
-// Deletes each row, and changes its key to one that's free and one that's taken.
-pub fn draw_edits(edit rng: random.Rng) -> List<Drawn> {
-  before = draw_rows(edit rng)
+// Deletes each row, and changes its key to one that's free and one that's taken. `linked_keys` is
+// the chance that a table's key is a link.
+pub fn draw_edits(edit rng: random.Rng, linked_keys: F64 = 0.3) -> List<Drawn> {
+  before = draw_rows(edit rng, linked_keys)
   var drawn = List<Drawn>()
   for table in table_names {
     for key in 0..3 {

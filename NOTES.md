@@ -1,7 +1,6 @@
 # Notes
 
 ## Open questions
-- **Should wrongly deleted rows that point at each other count against a kind?** Here they don't. If a student wrongly expects a whole cycle of rows to go, each follows from the next by the second rule below, so none of them counts. The student may then still be shown as getting cascades right. The same goes for a cycle of keys that are wrongly expected to change. The alternative is to count a cycle that follows from nothing outside it as one mistake.
 - **If two cascades lead to a blocker, is it behind both?** Here it's only behind the one that the explanation goes through, which can depend on the rows' order. A student who names the other as the blocker is marked down for `block` too.
 
 ## Rules that must always hold
@@ -13,6 +12,7 @@
 6. My prediction is marked correct only if it's what happened, and each attempt counts once.
 7. If I expect a link to delete a row that it leaves alone, my assistant sees that against its kind, unless it follows from another of my mistakes.
 8. A correct prediction never counts against me.
+9. A mistake of mine is only excused by one that began somewhere else, never by mistakes that just lead back to it.
 
 ## Other rules
 - An exercise has 1 to 20 tables, up to 16 columns in each, and up to 200 rows in all. A name has up to 63 bytes. A value is an integer, a text of up to 200 bytes or null, and `1` isn't `"1"`. No text may have a NUL in it. A column that a row leaves out is null.
@@ -32,8 +32,10 @@
 - Naming a `block` link as a blocker, when its own row is deleted too, counts against `block`, and not against the cascade that deletes the row.
 - If a prediction says `deleted` of a row that the edit doesn't touch, and wouldn't if it weren't blocked, the first of these that fits applies:
   1. A row that the edit deletes, or would, points at it. The student read that link backward, and it counts against that link's kind.
-  2. It points at another row that the student wrongly expects to be deleted. That follows from the other mistake, and adds nothing.
+  2. It points at another row that the student wrongly expects to be deleted. That follows from the other mistake, and adds nothing, unless it's in a cycle that has no cause.
   3. It counts against the kind of each of its link columns, even an empty one, that leads to a table in which the edit deletes a row or changes a key, or would. If it has none, it counts against no kind.
+- A cycle is two or more wrongly deleted rows that all lead to each other by their links, taken as large as it goes. It has a cause if one of its rows points at a wrongly deleted row outside it, is touched by the edit or would be, or was read backward. If it has none, each of its rows is judged by the third rule. Rows that point into it from outside are still excused.
+- If keys that point at each other in a ring are all wrongly predicted `updated`, whatever the edit, each counts against its own link's kind, unless one of them was read backward. So does a key that points at its own row.
 - If a prediction for a key change says `updated` of another row's key, on which no link acts or would, and a row that gets the new key, or would, points at that row by any link, the student read that link backward. The entry counts against the kind of each such link, and no other. This comes before any other rule for the entry, except that a taken key tests no link.
 - A reset keeps the student's attempts. Each student has 1,000 attempts at each exercise, and then gets 409.
 - Staff can practice on copies of their own, and aren't listed among the students. They see students' attempts, but have no route to a student's copy.

@@ -1,5 +1,6 @@
 // Works out which kinds of link a prediction got right or wrong. A mistake counts against the link
 // where it began, and not against the links behind that one.
+import graph
 import json { Json }
 import sql
 import ./edits { Edit, Step }
@@ -46,9 +47,6 @@ pub fn diagnose(
     steps,
     rows,
     foreseen: rows_reached(change, prediction, rows),
-    expected_to_go: Set.of(
-      prediction.filter(guess => guess.effect is :deleted).map(guess => guess.row())
-    ),
     reached_tables: Set.of(reached.map(row => row.table)),
     reached,
   }
@@ -60,7 +58,8 @@ pub fn diagnose(
     if is_right { right.add(reference.action) } else { wrong.add(reference.action) }
   }
 
-  for guess in unfounded { wrong.extend(trial.actions_behind(guess)) }
+  uncaused = trial.uncaused_mistakes(prediction)
+  for guess in unfounded { wrong.extend(trial.actions_behind(guess, uncaused)) }
 
   Action.all
     .filter(action => right.has(action) or wrong.has(action))
@@ -80,8 +79,7 @@ type Trial {
   steps: [Step],
   rows: [Row],
   foreseen: Set<RowId>,  // The rows that the student expected to be deleted, or to get another key.
-  expected_to_go: Set<RowId>,
-  reached: Set<RowId>,  // The rows that the edit deletes or gives another key, or would.
+  reached: Set<RowId>,   // The rows that the edit deletes or gives another key, or would.
   reached_tables: Set<Name>,
 }
 
@@ -138,14 +136,61 @@ fn Trial.expects_stop_before(self, reached: RowId) -> Bool {
   }
 }
 
+// Returns the wrong deletions and wrong keys that nothing else accounts for. Those that all lead to
+// each other are taken together, so that a cycle can't excuse itself.
+fn Trial.uncaused_mistakes(self, prediction: [RowEffect]) -> Set<RowEffect> {
+  real = Set.of(@steps.map(effect_of))
+  touched = Set.of(@steps.map(step => step.row))
+  mistakes = prediction.filter(
+    guess => not real.has(guess) and (guess.effect is :deleted or changes_key(guess, @rows))
+  )
+
+  excuses = possible_excuses(mistakes, @rows)
+  edges = mistakes.flat_map(mistake => excuses[mistake].map(excuse => (mistake, excuse)))
+
+  var uncaused = Set<RowEffect>()
+  for group in graph.strongly_connected_components(mistakes, edges) {
+    members = Set.of(group)
+
+    // To delete a touched row is to misread a link that acts on it, or else the edit itself.
+    has_cause = group.any(mistake => {
+      not excuses[mistake].all(excuse => members.has(excuse))
+        or (mistake.effect is :deleted and touched.has(mistake.row()))
+        or not @actions_read_backward(mistake).is_empty()
+    })
+
+    if not has_cause { uncaused.add_all(members) }
+  }
+
+  uncaused
+}
+
+// Returns the mistakes that each one could follow from. A deletion can follow from that of any row
+// that it points at, and a new key from either mistake about the row that the key points at.
+fn possible_excuses(mistakes: [RowEffect], rows: [Row]) -> Map<RowEffect, List<RowEffect>> {
+  by_row = Map.of(mistakes, mistake => (mistake.row(), mistake))
+  Map.of(mistakes, mistake => {
+    excuses = row_of(mistake, rows).cells.filter_map(cell => {
+      other = try by_row.get(try cell.target())
+      can_follow = if mistake.effect is :deleted { other.effect is :deleted } else { cell.is_key }
+      if can_follow { some(other) } else { none }
+    })
+
+    (mistake, excuses)
+  })
+}
+
 // Returns the actions of the links that the student must have expected to act, to guess this about
 // a place where none did.
-fn Trial.actions_behind(self, guess: RowEffect) -> List<Action> {
+fn Trial.actions_behind(self, guess: RowEffect, uncaused: Set<RowEffect>) -> List<Action> {
   backward = @actions_read_backward(guess)
   if not backward.is_empty() { return backward }
 
   row = row_of(guess, @rows)
-  column = guess.column else return @actions_behind_deletion(row)
+  column = guess.column else {
+    return if uncaused.has(guess) { @actions_behind_deletion(row) } else { [] }
+  }
+
   cell = row.cell(column) else panic("a valid prediction names real columns")
   link = cell.link else return []
 
@@ -157,25 +202,15 @@ fn Trial.actions_behind(self, guess: RowEffect) -> List<Action> {
     and @reached.has(target)
   if follows_from_missed_cascade { return [] }
 
-  // A key that points at its own row is the mistake itself, so it doesn't follow from one.
   follows_from_mistake = cell.target() is some(target)
     and @foreseen.has(target)
     and not @reached.has(target)
-    and not (cell.is_key and target == row.id)
+    and not uncaused.has(guess)
   if follows_from_mistake { [] } else { [@change.action_of(link)] }
 }
 
-// Does the same for a row that was expected to be deleted, and that no link acted on.
+// Does the same for a row that was expected to be deleted, with no cause.
 fn Trial.actions_behind_deletion(self, survivor: Row) -> List<Action> {
-  // To expect a key change to delete its own row is to misread the edit, and not a link.
-  if survivor.id == @change.row() { return [] }
-
-  // Its targets all stay, or a link would have acted on it. So to expect one to go is a mistake.
-  follows_from_mistake = survivor.cells.any(
-    cell => cell.target() is some(target) and target != survivor.id and @expected_to_go.has(target)
-  )
-  if follows_from_mistake { return [] }
-
   survivor.cells
     .filter_map(cell => cell.link)
     .filter(link => @reached_tables.has(link.table))

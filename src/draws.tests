@@ -21,7 +21,12 @@ fn draw_link(edit rng: random.Rng, actions: [Action]) -> Link {
 fn draw_rows(edit rng: random.Rng, linked_keys: F64) -> List<Row> {
   var drawn = List<Row>()
   for table in table_names {
-    key_link: Link? = if rng.chance(linked_keys) { draw_link(edit rng, [:cascade, :block]) } else { none }
+    key_link: Link? = if rng.chance(linked_keys) {
+      draw_link(edit rng, [:cascade, :block])
+    } else {
+      none
+    }
+
     links = ["x", "y"].map(column => (column, draw_link(edit rng, Action.all)))
     for key in 0..3 {
       var cells = List<Cell>()

@@ -192,6 +192,37 @@ test "a ring of keys that are wrongly expected to change counts" {
   expect verdicts_in(paired_keys, key_change_of("a", 1, 7), prediction) == "cascade wrong"
 }
 
+// Two cascades lead to the sale, which the refund blocks.
+const shops: Str = `
+  [
+    {"name":"shop","key":"id","columns":["id"],"rows":[{"id":1}]},
+    {"name":"customer","key":"id","columns":["id","shop"],"rows":[{"id":1,"shop":1}],
+     "links":{"shop":{"table":"shop","on_delete":"cascade","on_key_change":"cascade"}}},
+    {"name":"product","key":"id","columns":["id","shop"],"rows":[{"id":1,"shop":1}],
+     "links":{"shop":{"table":"shop","on_delete":"cascade","on_key_change":"cascade"}}},
+    {"name":"sale","key":"id","columns":["id","customer","product"],
+     "rows":[{"id":1,"customer":1,"product":1}],
+     "links":{"customer":{"table":"customer","on_delete":"cascade","on_key_change":"cascade"},
+              "product":{"table":"product","on_delete":"cascade","on_key_change":"cascade"}}},
+    {"name":"refund","key":"id","columns":["id","sale"],"rows":[{"id":1,"sale":1}],
+     "links":{"sale":{"table":"sale","on_delete":"block","on_key_change":"block"}}}
+  ]
+  `
+
+test "a missed blocker counts if a cascade that I didn't stop would still reach it" {
+  prediction = each("blocks customer 1 shop", "blocks product 1 shop")
+  expect verdicts_in(shops, delete_of("shop", 1), prediction) == "cascade wrong, block wrong"
+}
+
+test "a missed blocker is excused if I stop every chain of cascades to it" {
+  prediction = each(
+    "blocks customer 1 shop, blocks product 1 shop",
+    "blocks sale 1 customer",
+    "blocks sale 1 product",
+  )
+  expect verdicts_in(shops, delete_of("shop", 1), prediction) == "cascade wrong"
+}
+
 fn deletion_of(row: Row) -> RowEffect {
   RowEffect { table: row.id.table, key: row.id.key, column: none, effect: :deleted }
 }
@@ -679,13 +710,12 @@ test "cycles of mistakes, with a cause or without, get the verdicts that the mod
   }
 }
 
-// This pins what NOTES.md leaves as an open question.
-test "a blocker is only behind the cascades that its explanation goes through" {
+test "a blocker is behind each cascade that leads to it, whichever its explanation goes through" {
   var lab = staff_rows([none, 0, 0, 1, 3])
   lab[3].cells.push(Cell { ..lab[3].cells[1], column: "mentor", value: :number(2) })
   lab[4].cells[1].link = Link { table: "staff", on_delete: :block, on_key_change: :block }
-  expect verdicts(delete_of("staff", 0), "blocks staff 1 boss", lab) == "cascade wrong"
-  expect verdicts(delete_of("staff", 0), "blocks staff 2 boss", lab) == "cascade wrong, block wrong"
+  prediction = each("blocks staff 1 boss", "blocks staff 2 boss")
+  expect verdicts(delete_of("staff", 0), prediction, lab) == "cascade wrong, block wrong"
 }
 
 test "a wrong entry for a link that acts counts, even if another mistake could explain it" {

@@ -1,7 +1,7 @@
 import json
 import random
 import ./dataset { Dataset, Table }
-import ./draws { Drawn, draw_edits }
+import ./draws { Drawn, draw_edits, draw_tangled_edits }
 import ./rows { Cell, Link, Name, Value }
 import ./samples { delete_of, effects, key_change_of, library_rows }
 
@@ -594,6 +594,19 @@ fn Drawn.draw_prediction(self, edit rng: random.Rng) -> List<RowEffect> {
   guesses
 }
 
+// Returns every chain of cascades from the edit to `end` that passes no row twice.
+fn Drawn.chains_to(self, end: RowId, after: [RowId] = []) -> List<List<RowId>> {
+  if after.has(end) { return [] }
+  chain = [end] + after
+  if end == @change.row() { return [chain] }
+
+  row = @rows.first_where(row => row.id == end) else panic("no link dangles")
+  carried = Row { id: end, cells: row.cells.filter(cell => @change is :delete(_) or cell.is_key) }
+  @rows
+    .filter(above => links_between(carried, above).any(link => @kind_of(link) is :cascade))
+    .flat_map(above => @chains_to(above.id, chain))
+}
+
 // All of NOTES.md's rules, as a kind and whether it was right for each link that can be judged.
 fn Drawn.model(self, prediction: [RowEffect]) -> List<(Action, Bool)> {
   if @steps.any(step => step.cause is :key_taken) { return [] }
@@ -610,9 +623,12 @@ fn Drawn.model(self, prediction: [RowEffect]) -> List<(Action, Bool)> {
     if rest.any(guess => is_same_place(guess, effect_of(step))) {
       judged.push((link.action, prediction.has(effect_of(step))))
     } else if prediction.any(guess => guess.effect is :blocks) {
-      is_behind_mistake =
-        @chain_to(step).any(cause => rest.any(guess => is_same_place(guess, effect_of(cause))))
-      if step.effect is :blocks and not is_behind_mistake { judged.push((:block, false)) }
+      if step.effect is not :blocks { continue }
+      stops = @steps[1..]
+        .filter(cause => moves(effect_of(cause)))
+        .filter(cause => rest.any(guess => is_same_place(guess, effect_of(cause))))
+      is_excused = @chains_to(link.target).all(chain => stops.any(stop => chain.has(stop.row)))
+      if not is_excused { judged.push((:block, false)) }
     } else if expected_to_move.has(link.target) {
       judged.push((link.action, false))
     }
@@ -707,6 +723,45 @@ test "cycles of mistakes, with a cause or without, get the verdicts that the mod
     prediction =
       guesses + drawn.changes().filter(real => not guesses.any(guess => is_same_place(real, guess)))
     expect drawn.verdicts(prediction) == drawn.modeled_verdicts(prediction)
+  }
+}
+
+// Names a blocker in some of the rows that the edit touches, rightly or not.
+fn Drawn.draw_blockers(self, edit rng: random.Rng) -> List<RowEffect> {
+  @rows.filter(row => @touches(row) and rng.chance(0.3)).map(row => RowEffect {
+    table: row.id.table,
+    key: row.id.key,
+    column: row.cells[rng.below(row.cells.size)].column,
+    effect: :blocks,
+  })
+}
+
+test "blockers that I name among the cascades get the verdicts that the model gives" (seed: Int) {
+  var rng = random.new(seed)
+  for drawn in draw_tangled_edits(edit rng) {
+    prediction = drawn.draw_blockers(edit rng)
+    expect drawn.verdicts(prediction) == drawn.modeled_verdicts(prediction)
+  }
+}
+
+// Makes the same edit with the rows in another order, even across tables, and their cells too.
+fn Drawn.shuffled(self, edit rng: random.Rng) -> Drawn {
+  var before = copy @rows
+  rng.shuffle(edit before)
+  for edit row in before { rng.shuffle(edit row.cells) }
+
+  var lab = copy before
+  Drawn { rows: before, change: @change, steps: edits.apply(edit lab, @change) }
+}
+
+test "the order of an exercise's tables, columns and rows never changes my verdicts" (seed: Int) {
+  var rng = random.new(seed)
+  for drawn in draw_edits(edit rng) + draw_tangled_edits(edit rng) {
+    shuffled = drawn.shuffled(edit rng)
+    mixed = drawn.draw_prediction(edit rng)
+    for prediction in [mixed, drawn.draw_runaway(edit rng), drawn.draw_blockers(edit rng)] {
+      expect shuffled.verdicts(prediction) == drawn.verdicts(prediction)
+    }
   }
 }
 

@@ -43,10 +43,29 @@ fn draw_rows(edit rng: random.Rng, linked_keys: F64) -> List<Row> {
   drawn
 }
 
-// Deletes each row, and changes its key to one that's free and one that's taken. `linked_keys` is
-// the chance that a table's key is a link.
+// `linked_keys` is the chance that a table's key is a link.
 pub fn draw_edits(edit rng: random.Rng, linked_keys: F64 = 0.3) -> List<Drawn> {
-  before = draw_rows(edit rng, linked_keys)
+  make_edits(draw_rows(edit rng, linked_keys))
+}
+
+// Tables a and b cascade into each other, and c blocks them, so several chains of cascades often
+// lead to one blocker. That's very rare in `draw_edits`.
+pub fn draw_tangled_edits(edit rng: random.Rng) -> List<Drawn> {
+  var before = draw_rows(edit rng, linked_keys: 0.5)
+  for edit row in before {
+    action: Action = if row.id.table == "c" { :block } else { :cascade }
+    for edit cell in row.cells {
+      link = cell.link else continue
+      table: Name = if link.table == "c" { "a" } else { link.table }
+      cell.link = Link { table, on_delete: action, on_key_change: action }
+    }
+  }
+
+  make_edits(before)
+}
+
+// Deletes each row, and changes its key to one that's free and one that's taken.
+fn make_edits(before: [Row]) -> List<Drawn> {
   var drawn = List<Drawn>()
   for table in table_names {
     for key in 0..3 {

@@ -1,7 +1,7 @@
 # Notes
 
 ## Open questions
-- **If two cascades lead to a blocker, is it behind both?** Here it's only behind the one that the explanation goes through, which can depend on the rows' order. A student who names the other as the blocker is marked down for `block` too.
+None.
 
 ## Rules that must always hold
 1. A blocked edit leaves every row of my copy exactly as it was.
@@ -13,6 +13,7 @@
 7. If I expect a link to delete a row that it leaves alone, my assistant sees that against its kind, unless it follows from another of my mistakes.
 8. A correct prediction never counts against me.
 9. A mistake of mine is only excused by one that began somewhere else, never by mistakes that just lead back to it.
+10. The order in which an exercise lists its tables, columns and rows never changes my verdicts.
 
 ## Other rules
 - An exercise has 1 to 20 tables, up to 16 columns in each, and up to 200 rows in all. A name has up to 63 bytes. A value is an integer, a text of up to 200 bytes or null, and `1` isn't `"1"`. No text may have a NUL in it. A column that a row leaves out is null.
@@ -26,6 +27,7 @@
 - The explanation of a blocked edit also says what would have happened. Its `effects` are only the blockers.
 - These get 400, and aren't recorded: an edit of a row that isn't there, a change to the same key, and a prediction that names no real row or column, names one twice, or mixes `blocks` with changes.
 - A mistake counts where it began. A student who misses a cascade isn't also marked down for the links behind it.
+- If a prediction lists blockers, one that it misses is excused only if every chain of cascades from the edit to the row that it points at passes through, or ends at, a row where the student named a blocker that counts against the cascade into that row. A blocker that's named in the edited row excuses nothing.
 - An attempt counts at most once for each kind of link. Expecting a link to act when it doesn't counts against its kind, unless another entry wrongly expects its target to go or to get another key. A taken key tests no link. A key that would point at no row doesn't test its own link, but the links that point at its row are judged as usual. A recorded attempt keeps its verdicts.
 - A wrong entry for a link that acts counts, even if another mistake could explain it. So a row that should have a link emptied, and is expected to go along with a wrongly deleted row, counts against `set_null`.
 - If a cascade deletes a row, or would, an entry that names one of its other links counts against that link's kind. It's excused only if it says `emptied` of a link that would have been emptied had the row stayed. An entry that names a plain column of that row counts against the cascade.

@@ -74,7 +74,7 @@ src/edit_rules.stet says what an edit has to do, apart from the code that does i
 
 The rest is only tested:
 - That students' copies and attempts really stay apart. Tests try every route as another student, compare three people's copies with a model, and run a class at once. Others check that a student is sent the very same bytes whatever a classmate did. The exception is an attempt's id, which shows how many attempts the class has made (see Limits).
-- Which kinds of link a mistake counts against, and the counts that staff see. On random exercises, tests try a correct prediction, a link that's overlooked or taken for another kind, a link that's read backward, a wrong blocker, and a wrongly expected deletion or change. They check that mistakes which would each count alone never all excuse each other. Random mixes and cycles of mistakes are compared with a model of the rules in NOTES.md.
+- Which kinds of link a mistake counts against, and the counts that staff see. On random exercises, tests try a correct prediction, a link that's overlooked or taken for another kind, a link that's read backward, a wrong blocker, and a wrongly expected deletion or change. They check that mistakes which would each count alone never all excuse each other, and that shuffling an exercise's tables, columns and rows changes no verdict. Random mixes and cycles of mistakes are compared with a model of the rules in NOTES.md.
 - The explanation's words, which are read back and checked against random exercises, and that a blocked edit's explanation has all that would have happened.
 - That a table's values survive being turned into rows and back, writing JSON, and which exercises and predictions are refused.
 - That the largest exercise and its predictions fit the server's limits, however their text is escaped.

@@ -40,13 +40,21 @@ pub fn diagnose(
     }
   }
 
+  guesses = EffectIndex(founded)
+  expects_block = prediction.any(guess => guess.effect is :blocks)
+  foreseen = if expects_block {
+    rows_reached_despite(guesses, change, steps, rows)
+  } else {
+    rows_reached(change, prediction, rows)
+  }
+
   trial = Trial {
     change,
-    guesses: EffectIndex(founded),
-    expects_block: prediction.any(guess => guess.effect is :blocks),
+    guesses,
+    expects_block,
     steps,
     rows,
-    foreseen: rows_reached(change, prediction, rows),
+    foreseen,
     reached_tables: Set.of(reached.map(row => row.table)),
     reached,
   }
@@ -78,7 +86,7 @@ type Trial {
   expects_block: Bool,
   steps: [Step],
   rows: [Row],
-  foreseen: Set<RowId>,  // The rows that the student expected to be deleted, or to get another key.
+  foreseen: Set<RowId>,  // The rows that the student expected the edit to reach.
   reached: Set<RowId>,   // The rows that the edit deletes or gives another key, or would.
   reached_tables: Set<Name>,
 }
@@ -87,10 +95,35 @@ type Trial {
 fn rows_reached(change: Edit, effects: [RowEffect], rows: [Row]) -> Set<RowId> {
   var reached = Set.of([change.row()])
   for effect in effects {
-    if effect.effect is :deleted or changes_key(effect, rows) { reached.add(effect.row()) }
+    if reaches_row(effect, rows) { reached.add(effect.row()) }
   }
 
   reached
+}
+
+// Returns the rows that the edit would still reach, if each cascade that's named as a blocker kept
+// it out of that row. The steps only have one chain to each row, so this follows the links again.
+fn rows_reached_despite(
+  blockers: EffectIndex,
+  change: Edit,
+  steps: [Step],
+  rows: [Row],
+) -> Set<RowId> {
+  stopped = Set.of(
+    steps.map(effect_of)
+      .filter(effect => blockers.overlapping(effect) is not none and reaches_row(effect, rows))
+      .map(effect => effect.row())
+  )
+
+  graph.reachable([change.row()], target => {
+    rows
+      .filter(row => edits.cascade_to(target, row, change) is not none and not stopped.has(row.id))
+      .map(row => row.id)
+  })
+}
+
+fn reaches_row(effect: RowEffect, rows: [Row]) -> Bool {
+  effect.effect is :deleted or changes_key(effect, rows)
 }
 
 fn changes_key(effect: RowEffect, rows: [Row]) -> Bool {
@@ -116,24 +149,8 @@ fn Trial.judge(self, step: Step, target: RowId) -> Bool? {
   if @guesses.overlapping(effect) is some(guess) { return guess == effect }
 
   // A student who expects a block only lists what blocks.
-  should_be_listed = if @expects_block {
-    step.effect is :blocks and not @expects_stop_before(target)
-  } else {
-    @foreseen.has(target)
-  }
-
+  should_be_listed = @foreseen.has(target) and (step.effect is :blocks or not @expects_block)
   if should_be_listed { false } else { none }
-}
-
-// Returns whether the student named a blocker in one of the cascades that lead to this row.
-fn Trial.expects_stop_before(self, reached: RowId) -> Bool {
-  var row = reached
-  loop {
-    step = @steps.first_where(step => step.row == row) else panic("each cause has a step")
-    :link(reference) = step.cause else return false
-    if @guesses.overlapping(effect_of(step)) is not none { return true }
-    row = reference.target
-  }
 }
 
 // Returns the wrong deletions and wrong keys that nothing else accounts for. Those that all lead to
@@ -141,9 +158,7 @@ fn Trial.expects_stop_before(self, reached: RowId) -> Bool {
 fn Trial.uncaused_mistakes(self, prediction: [RowEffect]) -> Set<RowEffect> {
   real = Set.of(@steps.map(effect_of))
   touched = Set.of(@steps.map(step => step.row))
-  mistakes = prediction.filter(
-    guess => not real.has(guess) and (guess.effect is :deleted or changes_key(guess, @rows))
-  )
+  mistakes = prediction.filter(guess => not real.has(guess) and reaches_row(guess, @rows))
 
   excuses = possible_excuses(mistakes, @rows)
   edges = mistakes.flat_map(mistake => excuses[mistake].map(excuse => (mistake, excuse)))
@@ -218,8 +233,7 @@ fn Trial.actions_behind_deletion(self, survivor: Row) -> List<Action> {
 }
 
 // It's a common mistake to think that an edit travels up a link, and so also deletes the row that
-// it points at, or changes that row's key. Returns the actions of the links that this guess reads
-// so.
+// it points at, or changes that row's key.
 fn Trial.actions_read_backward(self, guess: RowEffect) -> List<Action> {
   mirrors_edit = match @change {
     :delete(_) => guess.effect is :deleted

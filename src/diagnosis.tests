@@ -414,7 +414,18 @@ test "if my one mistake is to take a link for another kind, it counts against it
 
         // If it's still blocked by something else, the prediction doesn't show this mistake.
         if edits.is_blocked(believed) and effect is not :blocks { continue }
-        expect drawn.wrong_kinds(predictions.actual_effects(believed)) == kinds_of(lost + [real])
+
+        // To leave out a blocker that another chain of cascades still leads to is a second mistake.
+        missed = drawn.steps.filter(step => {
+          effect is :blocks
+            and step.effect is :blocks
+            and not believed.has(step)
+            and step.cause is :link(link)
+            and drawn.chains_to(link.target).any(chain => not chain.has(real.row))
+        })
+
+        blamed = kinds_of(lost + missed + [real])
+        expect drawn.wrong_kinds(predictions.actual_effects(believed)) == blamed
       }
     }
   }

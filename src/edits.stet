@@ -213,7 +213,7 @@ fn spread_from(edited: Row, rows: [Row], change: Edit) -> List<Step> {
 }
 
 // Returns the row's first link by which the edit goes on to it from `target`.
-fn cascade_to(target: RowId, row: Row, change: Edit) -> Reference? {
+pub fn cascade_to(target: RowId, row: Row, change: Edit) -> Reference? {
   claim (result is not none) == cascades_to(target, row, change)
   claim if result is some(found) {
     found.target == target and any cell in row.cells { is_reference(cell, found, change) }

@@ -51,6 +51,51 @@ def expect_one_row_to_take_all_the_others(student):
     assert report["links"] == [{"event": "delete", "action": "cascade", "is_right": False}]
 
 
+def expect_the_largest_cycle_to_go_for_no_reason(student):
+    exercise = largest_exercise(lambda at: at and at % (len(KEYS) - 1) + 1)
+    prediction = [{"table": TABLE, "key": key, "effect": "deleted"} for key in KEYS]
+    edit = {"type": "delete", "table": TABLE, "key": KEYS[0]}
+    report = timed_attempt(student, exercise, edit, prediction)
+    assert report["links"] == [{"event": "delete", "action": "cascade", "is_right": False}]
+
+
+def expect_the_longest_rings_of_keys_to_change(student):
+    names = [longest_text(at, 63) for at in range(20)]
+    rows = [dict.fromkeys([KEY, *LINKS], key) for key in KEYS[:10]]
+    tables = []
+    for name, target in zip(names, names[1:] + names[:1]):
+        link = {"table": target, "on_delete": "cascade", "on_key_change": "cascade"}
+        links = dict.fromkeys([KEY, *LINKS], link)
+        tables.append(dict(name=name, key=KEY, columns=[KEY, *LINKS], links=links, rows=rows))
+    prediction = [
+        dict(table=name, key=row[KEY], column=column, effect="updated")
+        for name in names for row in rows for column in row
+    ]
+    edit = {"type": "key_change", "table": names[0], "key": KEYS[0], "new_key": NEW_KEY}
+    report = timed_attempt(student, lab.add_exercise(tables), edit, prediction)
+    assert report["mark"]["missed"] == []
+    assert report["links"] == [{"event": "key_change", "action": "cascade", "is_right": False}]
+
+
+def miss_a_blocker_behind_the_most_chains(student):
+    """Each row points at the 15 before it, so it takes 15 stops in a row to cut every chain."""
+    link = {"table": TABLE, "on_delete": "cascade", "on_key_change": "cascade"}
+    rows = [
+        {KEY: key, **dict(zip(LINKS, reversed(KEYS[:at])))} for at, key in enumerate(KEYS[:-1])
+    ]
+    block = {KEY: {"table": TABLE, "on_delete": "block", "on_key_change": "block"}}
+    exercise = lab.add_exercise([
+        dict(name=TABLE, key=KEY, columns=[KEY, *LINKS], links=dict.fromkeys(LINKS, link), rows=rows),
+        dict(name="blocker", key=KEY, columns=[KEY], links=block, rows=[{KEY: KEYS[-2]}]),
+    ])
+    edit = {"type": "delete", "table": TABLE, "key": KEYS[0]}
+    for stops, wrong in [(14, ["cascade", "block"]), (15, ["cascade"])]:
+        stopped = KEYS[100 : 100 + stops]
+        prediction = [dict(table=TABLE, key=key, column=LINKS[0], effect="blocks") for key in stopped]
+        report = timed_attempt(student, exercise, edit, prediction)
+        assert report["links"] == [dict(event="delete", action=kind, is_right=False) for kind in wrong]
+
+
 def change_the_key_that_every_cell_points_at(student, predicted):
     exercise = largest_exercise(lambda _: 0)
     cells = [(key, column) for key in KEYS for column in LINKS]
@@ -106,6 +151,9 @@ with lab.server():
     ann = lab.add_student("ann")
     delete_around_the_longest_cycle(ann)
     expect_one_row_to_take_all_the_others(ann)
+    expect_the_largest_cycle_to_go_for_no_reason(ann)
+    expect_the_longest_rings_of_keys_to_change(ann)
+    miss_a_blocker_behind_the_most_chains(ann)
     change_the_key_that_every_cell_points_at(ann, predicted="updated")
     change_the_key_that_every_cell_points_at(ann, predicted="emptied")
     predict_every_blocker_in_russian(ann)

@@ -14,6 +14,9 @@ None.
 8. A correct prediction never counts against me.
 9. A mistake of mine is only excused by one that began somewhere else, never by mistakes that just lead back to it.
 10. The order in which an exercise lists its tables, columns and rows never changes my verdicts.
+11. I get one answer to each question, however many I send at once, and none is added once the instructor has been told that the assignment is closed.
+12. My answer is marked on the same rows as everyone else's, and leaves my copy exactly as it was.
+13. Results count each student's answer exactly once, and no student sees another's answers or results.
 
 ## Other rules
 - An exercise has 1 to 20 tables, up to 16 columns in each, and up to 200 rows in all. A name has up to 63 bytes. A value is an integer, a text of up to 200 bytes or null, and `1` isn't `"1"`. No text may have a NUL in it. A column that a row leaves out is null.
@@ -21,7 +24,7 @@ None.
 - An exercise can't be changed or removed. To correct one, define another.
 - A table has one key column, and a link points at that. The key may be a link too, so a key change can travel down a chain.
 - A link blocks only if it would be left dangling, like SQL's deferred NO ACTION and unlike RESTRICT. So it doesn't stop an edit that also deletes its own row.
-- A student's edits add up. Each starts from what the last one left, until the student resets the copy.
+- A student's practice edits add up. Each starts from what the last one left, until the student resets the copy.
 - A key can't be empty, so a link in a key column can't be `set_null`.
 - A key change is also blocked if the new key is taken, and the blocker is then the key cell of the row that has it. If the key is a link that would point at no row, the blocker is the edited row's own key cell.
 - The explanation of a blocked edit also says what would have happened. Its `effects` are only the blockers.
@@ -39,7 +42,18 @@ None.
 - A cycle is two or more wrongly deleted rows that all lead to each other by their links, taken as large as it goes. It has a cause if one of its rows points at a wrongly deleted row outside it, is touched by the edit or would be, or was read backward. If it has none, each of its rows is judged by the third rule. Rows that point into it from outside are still excused.
 - If keys that point at each other in a ring are all wrongly predicted `updated`, whatever the edit, each counts against its own link's kind, unless one of them was read backward. So does a key that points at its own row.
 - If a prediction for a key change says `updated` of another row's key, on which no link acts or would, and a row that gets the new key, or would, points at that row by any link, the student read that link backward. The entry counts against the kind of each such link, and no other. This comes before any other rule for the entry, except that a taken key tests no link.
-- A reset keeps the student's attempts. Each student has 1,000 attempts at each exercise, and then gets 409.
+- A reset keeps the student's attempts. Each student has 1,000 practice attempts at each exercise, and then gets 409. Answers don't count toward those, and that cap never refuses one.
 - Staff can practice on copies of their own, and aren't listed among the students. They see students' attempts, but have no route to a student's copy.
 - A request that's already under way when its token is replaced may still go through.
 - `ADMIN_TOKEN` signs in as account 1 until that setting changes, even if the account is also handed a token.
+
+### Assignments
+- An assignment has 1 to 50 different questions, each an edit of the exercise's starting rows. A blocked edit is a fair question. The 400 for an invalid or repeated one names it by its place in the JSON, so `questions[0]` is question 1.
+- An assignment's questions never change, and it can't be removed or reopened.
+- An answer is refused for the first of these that applies: an unknown assignment or question (404), `already_answered`, `closed`, and a prediction that doesn't fit the starting rows (400). A refusal uses nothing up. A retry under the same `idempotency-key` gets its first reply, even after closing.
+- Closing waits for the answers that are being marked, and those count.
+- A student's practice gets `answer_first` while they have an unanswered question in any open assignment on that exercise. That comes before `too_many_attempts`, and before a 400 for an edit or a prediction that doesn't fit their copy.
+- Staff may always practice. They get one answer to each question too, but appear in no results.
+- Results cover every student, even one who was added after the assignment closed, and count only that assignment's answers.
+- The summary counts the effects that each answer's `mark` lists. So a student who lists a blocked edit itself adds it to `unexpected`.
+- In results, kinds of link that tie are in alphabetical order of event and then action. Effects that tie are in the order of their JSON's bytes, so by table and then key, with 10 before 9.

@@ -10,6 +10,7 @@ import server/row_ids
 import server/tables
 import server/verbs
 import ./dataset { Dataset }
+import ./edits { Edit }
 
 // ## Callers
 
@@ -85,6 +86,36 @@ pub fn exercises() -> sql.Rows<Exercise> { Exercises.readable() }
 
 pub fn exercises_to_manage(instructor: Instructor) -> sql.Writable<Exercises, sql.Everyone> {
   Exercises.whole().for_staff(instructor.staff)
+}
+
+pub type Assignments {}
+pub data Assignment is Json, Row { id: Int, title: Text, exercise_id: Int, is_open: Bool }
+
+Assignments is tables.Unowned {
+  name = "assignment"
+  Public = Assignment
+  fixed = ["exercise_id"]
+}
+
+pub fn assignments() -> sql.Rows<Assignment> { Assignments.readable() }
+
+pub fn assignments_to_manage(instructor: Instructor) -> sql.Writable<Assignments, sql.Everyone> {
+  Assignments.whole().for_staff(instructor.staff)
+}
+
+pub type Questions {}
+pub data Question is Row { assignment_id: Int, number: Int, change: json.AsText<Edit> }
+
+Questions is tables.Unowned {
+  name = "question"
+  Public = Question
+  fixed = ["assignment_id", "number", "change"]
+}
+
+pub fn questions() -> sql.Rows<Question> { Questions.readable() }
+
+pub fn questions_to_manage(instructor: Instructor) -> sql.Writable<Questions, sql.Everyone> {
+  Questions.whole().for_staff(instructor.staff)
 }
 
 pub type Copies {}

@@ -14,7 +14,7 @@ import ./diagnosis { Verdict }
 import ./edit_rules { happens, is_edited, moves_row, must_block, ruled_rows }
 import ./edits { Edit }
 import ./explanation { Line }
-import ./flaws { flaw }
+import ./flaws { flaw_in_edit }
 import ./predictions { Mark, RowEffect, deletes_none_twice, reports_deleted }
 import ./rows { has_row, keys_identify_rows, keys_match_cells }
 
@@ -134,13 +134,6 @@ fn check_quota(student: SignedIn<Text>, edit tx: Tx, exercise_id: Int) {
   }
 }
 
-fn flaw_in_edit(reason: edits.InvalidEdit) -> flaws.Flaw {
-  match reason {
-    :no_such_row => flaw("edit", "names no row of your copy")
-    :same_key => flaw("edit.new_key", "is the key that the row already has")
-  }
-}
-
 data Made { report: Report, after: List<rows.Row> }
 
 // Fails with a Flaw if the edit or the prediction doesn't fit these rows.
@@ -214,7 +207,10 @@ fn make_edit(before: [rows.Row], sent: Submission) -> Made {
   predictions.validate(sent.prediction, before)
 
   var after = copy before
-  steps = edits.apply(edit after, sent.change) catch reason { fail flaw_in_edit(reason) }
+  steps = edits.apply(edit after, sent.change) catch reason {
+    fail flaw_in_edit("edit", reason, :own_copy)
+  }
+
   effects = predictions.actual_effects(steps)
   report = Report {
     change: sent.change,

@@ -64,5 +64,21 @@ pub Migrations is db.Schema {
           foreign key (student_id, attempt_id) references attempt (student_id, id))
         """,
     ),
+    db.step(
+      "create_assignment",
+      """
+        create table assignment (
+          id bigserial primary key,
+          title text not null,
+          exercise_id bigint not null references exercise,
+          is_open boolean not null default true,
+          unique (exercise_id, id));
+        create table question (
+          assignment_id bigint not null references assignment,
+          number bigint not null check (number >= 1),
+          change text not null,
+          primary key (assignment_id, number))
+        """,
+    ),
   ]
 }

@@ -16,7 +16,7 @@ pub fn add_routes(edit router: http.Router<Text>) {
   router.query("GET /exercises/:id", show_exercise)
 }
 
-type Title = Text where 1 <= it.char_count() <= 200
+pub type Title = Text where 1 <= it.char_count() <= 200
 
 data NewExercise is Json { title: Title, tables: List<Table> }
 data Added is Json, Row { id: Int }

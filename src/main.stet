@@ -11,6 +11,7 @@ import server/http
 import server/tables
 import ./access { Role }
 import ./accounts
+import ./assignments
 import ./attempts
 import ./copies
 import ./database
@@ -51,6 +52,7 @@ fn add_routes(edit router: http.Router<Text>) {
     exercises.add_routes(edit group)
     copies.add_routes(edit group)
     attempts.add_routes(edit group)
+    assignments.add_routes(edit group)
   })
 
   students.add_routes(edit router)

@@ -372,6 +372,98 @@ test "a student's thousandth attempt at an exercise is their last" {
   })
 }
 
+// ## Assignments
+
+// Author 1 has two books, one with a review, and author 2's book is on loan.
+const lent_books: Str = `
+  [
+    {"name":"author","key":"id","columns":["id"],"rows":[{"id":1},{"id":2}]},
+    {"name":"book","key":"id","columns":["id","author"],
+     "links":{"author":{"table":"author","on_delete":"cascade","on_key_change":"cascade"}},
+     "rows":[{"id":10,"author":1},{"id":11,"author":1},{"id":20,"author":2}]},
+    {"name":"review","key":"id","columns":["id","book"],
+     "links":{"book":{"table":"book","on_delete":"set_null","on_key_change":"set_null"}},
+     "rows":[{"id":100,"book":10}]},
+    {"name":"loan","key":"id","columns":["id","book"],
+     "links":{"book":{"table":"book","on_delete":"block","on_key_change":"block"}},
+     "rows":[{"id":200,"book":20}]}
+  ]
+  `
+
+// Their ids are 2 to 6. Tam is an assistant, and the others are students.
+data Class { ann: TestClient, bo: TestClient, cy: TestClient, di: TestClient, tam: TestClient }
+
+// Runs a scene in which exercise 1 is the lent books.
+fn with_class(scene: fn(Class)) {
+  with_server(() => {
+    expect define(admin(), lent_books).int_at("id") == 1
+    scene(Class {
+      ann: add_account("ann"),
+      bo: add_account("bo"),
+      cy: add_account("cy"),
+      di: add_account("di"),
+      tam: add_account("tam", "assistant"),
+    })
+  })
+}
+
+fn three_questions() -> List<Edit> {
+  [delete_of("author", 1), delete_of("author", 2), key_change_of("author", 1, 7)]
+}
+
+fn assign(client: TestClient, questions: List<Edit>, exercise: Int = 1) -> Reply {
+  body = json.object().text("title", "Week 1").put("exercise_id", exercise)
+  client.post("/assignments", body.put("questions", questions).finish())
+}
+
+test "everyone who's signed in reads an assignment, and only an instructor sets one" {
+  with_class(class => {
+    expect assign(admin(), three_questions()).int_at("id") == 1
+    for client in [class.ann, class.tam] {
+      expect assign(client, three_questions()).status() == 403
+      expect client.get("/assignments").json_at("items")
+        == `[{"id":1,"title":"Week 1","exercise_id":1,"is_open":true}]`
+
+      shown = client.get("/assignments/1")
+      expect shown.text_at("title") == "Week 1" and shown.int_at("questions.size") == 3
+      expect shown.json_at("questions.2")
+        == `{"number":3,"edit":{"type":"key_change","table":"author","key":1,"new_key":7}}`
+      expect client.get("/assignments/2").status() == 404
+    }
+
+    expect anonymous().get("/assignments").status() == 401
+  })
+}
+
+test "an assignment with a flaw isn't stored, and the reply names the question" {
+  with_class(_ => {
+    first = delete_of("author", 1)
+    with_nul: Edit =
+      :key_change(KeyChange { table: "author", key: :number(1), new_key: :text("\0") })
+    many = List.filled_by(51, at => key_change_of("author", 1, 3 + at))
+    for (reply, field) in [
+      (assign(admin(), []), "questions"),
+      (assign(admin(), many), "questions"),
+      (assign(admin(), [first, delete_of("author", 3)]), "questions[1]"),
+      (assign(admin(), [key_change_of("author", 1, 1)]), "questions[0].new_key"),
+      (assign(admin(), [first, delete_of("author", 2), first]), "questions[2]"),
+      (assign(admin(), [key_change_of("author", 1, 7), delete_of("author", 7)]), "questions[1]"),
+      (assign(admin(), [first, with_nul]), "questions[1].new_key"),
+    ] {
+      expect reply.status() == 400 and reply.text_at("field") == field
+    }
+
+    expect assign(admin(), [first], exercise: 2).status() == 404
+    expect admin().get("/assignments").int_at("items.size") == 0
+
+    // A blocked edit is a fair question.
+    expect assign(admin(), [key_change_of("author", 1, 2)]).status() == 201
+    expect assign(admin(), many[..50]).status() == 201
+  })
+}
+
+// ## Keeping students apart
+
 // The student's name goes into their copy, so that a leak of it is recognized.
 fn set_up_student(name: Str) -> Customer {
   student = add_account(name)
@@ -393,10 +485,11 @@ fn set_up_student(name: Str) -> Customer {
   _ = submit(student, delete_of("book", 20), "blocks loan L1 book_id")
   _ = student.get("/exercises/1/copy")
   _ = student.get("/attempts?after={student.get("/attempts?limit=1").text_at("next")}")
+  _ = assign(admin(), three_questions())
   Customer {
     people: [student],
     staff: [admin()],
-    staff_only: ["/accounts/*", "POST /exercises", "/students/*"],
+    staff_only: ["/accounts/*", "POST /exercises", "POST /assignments", "/students/*"],
   }
 }
 
@@ -406,6 +499,8 @@ test "each route keeps students apart" {
   access_test.run(with_library, set_up_student, [
     :shared("GET /exercises"),
     :shared("GET /exercises/:id"),
+    :shared("GET /assignments"),
+    :shared_input("GET /assignments/:id", "id"),
     :shared_input("/exercises/:exercise_id/*", "exercise_id"),
   ])
 }

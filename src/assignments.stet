@@ -1,0 +1,95 @@
+// Instructors set the whole class the same questions, each of which is an edit of an exercise's
+// starting rows.
+import error
+import format
+import json { Json }
+import sql { Row }
+import server/db { Page, Tx }
+import server/http { Created, SignedIn }
+import server/owned
+import server/row
+import server/verbs { Verbs }
+import ./access { Assignment, Instructor, Question }
+import ./edits { Edit }
+import ./exercises { Title }
+import ./flaws { flaw, flaw_in_edit }
+import ./rows { has_row }
+
+pub fn add_routes(edit router: http.Router<Text>) {
+  router.change("POST /assignments", add_assignment)
+  router.read("GET /assignments", list_assignments)
+  router.query("GET /assignments/:id", show_assignment)
+}
+
+const max_questions = 50
+
+data NewAssignment is Json { title: Title, exercise_id: Int, questions: List<Edit> }
+data Added is Json, Row { id: Int }
+
+fn add_assignment(instructor: Instructor, edit tx: Tx, new: NewAssignment) -> Created<Added> {
+  start = exercises.find(edit tx, new.exercise_id).dataset.value.rows()
+  validate(new.questions, start) catch found { fail found.refusal() }
+
+  added = row.required(tx.execute_one<Added>("""
+    insert into {access.assignments_to_manage(instructor)} (title, exercise_id)
+    values ({new.title}, {new.exercise_id}) returning id
+    """))
+  for at, change in new.questions {
+    question = Question { assignment_id: added.id, number: at + 1, change: json.AsText(change) }
+    tx.insert(access.questions_to_manage(instructor), question)
+  }
+
+  Created(added)
+}
+
+// Fails with the first Flaw that makes these questions unfit for an assignment.
+fn validate(questions: [Edit], start: [rows.Row]) {
+  claim succeeds
+    == (1 <= questions.size <= 50 and every at, change in questions {
+      has_row(start, change.row())
+        and change.new_key() != change.row().key
+        and not questions[..at].has(change)
+        and not has_nul(change)
+    })
+
+  if not (1 <= questions.size <= max_questions) {
+    fail flaw("questions", "must have 1 to 50 questions")
+  }
+
+  for at, change in questions {
+    field = "questions[{at}]"
+    if questions[..at].has(change) { fail flaw(field, "repeats an earlier question") }
+    if has_nul(change) { fail flaw("{field}.new_key", "has a NUL in it") }
+
+    var scratch = copy start
+    _ = edits.apply(edit scratch, change) catch reason {
+      fail flaw_in_edit(field, reason, :exercise)
+    }
+  }
+}
+
+// The database would refuse this too, but without naming the question.
+fn has_nul(change: Edit) -> Bool { change.new_key() is some(:text(key)) and key.has('\0') }
+
+fn list_assignments(_: SignedIn<Text>, paging: owned.Wanted<100>) -> Page<Assignment> {
+  db.page<Assignment>(access.assignments(), "id", paging.page())
+}
+
+data QuestionView { number: Int, change: json.AsText<Edit> }
+QuestionView is Json { change as "edit" }
+QuestionView is Row
+
+data AssignmentView is Json { assignment: format.Flat<Assignment>, questions: List<QuestionView> }
+
+fn show_assignment(_: SignedIn<Text>, edit tx: Tx, id: Int) -> AssignmentView {
+  assignment = find(edit tx, id)
+  questions = tx.all<QuestionView>(
+    "select number, change from {access.questions()} where assignment_id = {id} order by number"
+  )
+  AssignmentView { assignment: format.Flat(assignment), questions }
+}
+
+// Fails with 404 if there's no such assignment.
+fn find(edit tx: Tx, id: Int) -> Assignment {
+  error.found(tx.find<Assignment>(access.assignments(), id))
+}

@@ -41,7 +41,8 @@ She's told that "book 10 has author_id emptied, because its author_id points at 
 | `GET /attempts`, `/attempts/:id` | Everyone | Shows a student's own attempts, or anyone's to staff. Filter by `student_id` or `exercise_id` |
 | `GET /students`, `/students/:id` | Assistants and instructors | Counts the attempts that tested each kind of link, and those that got it wrong |
 | `POST /assignments` | Instructors | Sets an assignment, with a `title`, an `exercise_id` and 1 to 50 `questions`. Each is an edit of the starting rows |
-| `GET /assignments`, `/assignments/:id` | Everyone | Shows assignments, with `is_open`. The second adds the `questions`, each with its `number` and `edit` |
+| `GET /assignments`, `/assignments/:id` | Everyone | Shows assignments, with `is_open`. The second adds the `questions`, each with its `number` and `edit`, and the `attempt_id` and `is_correct` of the caller's answer |
+| `POST /assignments/:id/questions/:number/answer` | Everyone | Marks a `prediction` on the starting rows. A second gets 409 `already_answered` |
 
 Each needs a bearer token, and `GET /healthz` doesn't. A list has up to 100 `items`, and a `next` to send as `?after=`. To retry an attempt safely, send it with an `idempotency-key` header. For a day, a repeat gets the first reply, or 409 `already_done` if that was over 1 MiB. The attempt is then in `GET /attempts`.
 

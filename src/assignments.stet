@@ -75,21 +75,34 @@ fn list_assignments(_: SignedIn<Text>, paging: owned.Wanted<100>) -> Page<Assign
   db.page<Assignment>(access.assignments(), "id", paging.page())
 }
 
-data QuestionView { number: Int, change: json.AsText<Edit> }
+// It has an `attempt_id` and `is_correct` once the caller has answered it.
+data QuestionView { number: Int, change: json.AsText<Edit>, attempt_id: Int?, is_correct: Bool? }
 QuestionView is Json { change as "edit" }
 QuestionView is Row
 
 data AssignmentView is Json { assignment: format.Flat<Assignment>, questions: List<QuestionView> }
 
-fn show_assignment(_: SignedIn<Text>, edit tx: Tx, id: Int) -> AssignmentView {
+fn show_assignment(user: SignedIn<Text>, edit tx: Tx, id: Int) -> AssignmentView {
   assignment = find(edit tx, id)
-  questions = tx.all<QuestionView>(
-    "select number, change from {access.questions()} where assignment_id = {id} order by number"
-  )
+  questions = tx.all<QuestionView>("""
+    select number, change, attempt.id as attempt_id, is_correct
+    from {access.questions()} left join {access.own_attempts(user)}
+      on attempt.assignment_id = question.assignment_id and attempt.question = number
+    where question.assignment_id = {id} order by number
+    """)
   AssignmentView { assignment: format.Flat(assignment), questions }
 }
 
 // Fails with 404 if there's no such assignment.
-fn find(edit tx: Tx, id: Int) -> Assignment {
+pub fn find(edit tx: Tx, id: Int) -> Assignment {
   error.found(tx.find<Assignment>(access.assignments(), id))
+}
+
+// Fails with 404 if there's no such question.
+pub fn find_question(edit tx: Tx, id: Int, number: Int) -> Question {
+  error.found(
+    tx.one<Question>(
+      "select * from {access.questions()} where assignment_id = {id} and number = {number}"
+    )
+  )
 }

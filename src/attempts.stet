@@ -8,13 +8,13 @@ import server/owned
 import server/row
 import server/row_ids { Id }
 import server/verbs { Verbs }
-import ./access { Attempts }
+import ./access { Attempts, Question }
 import ./copies
 import ./diagnosis { Verdict }
 import ./edit_rules { happens, is_edited, moves_row, must_block, ruled_rows }
 import ./edits { Edit }
 import ./explanation { Line }
-import ./flaws { flaw_in_edit }
+import ./flaws { Source, flaw_in_edit }
 import ./predictions { Mark, RowEffect, deletes_none_twice, reports_deleted }
 import ./rows { has_row, keys_identify_rows, keys_match_cells }
 
@@ -24,17 +24,18 @@ pub fn add_routes(edit router: http.Router<Text>) {
   router.query("GET /attempts/:id", show_attempt)
 }
 
-// This limits how much one student can store.
+// This limits how much one student can store. Answers don't count, since their questions limit
+// them.
 const max_attempts_per_exercise = 1000
 
-data Submission { change: Edit, prediction: List<RowEffect> }
+pub data Submission { change: Edit, prediction: List<RowEffect> }
 Submission is Json { change as "edit" }
 
-type Outcome = succeeded | blocked
+pub type Outcome = succeeded | blocked
 Outcome is Json
 Outcome is Row
 
-data Report {
+pub data Report {
   change: Edit,
   prediction: List<RowEffect>,
   outcome: Outcome,
@@ -49,10 +50,13 @@ Report is Json {
   is_saved = true
 }
 
-data Attempt is Json, Row {
+// Only an answer has an `assignment_id` and a `question`. Any other attempt is practice.
+pub data Attempt is Json, Row {
   id: Id<Attempts>,
   student_id: Int,
   exercise_id: Int,
+  assignment_id: Int?,
+  question: Int?,
   created_at: Moment,
   report: json.AsText<Report>,
 }
@@ -67,7 +71,7 @@ fn submit(
   sent: Submission,
 ) -> Created<Attempt> {
   // The student is sent the report on their own edit of the copy that was locked.
-  claim before make_edit(start, asked) {
+  claim before make_edit(start, asked, _) {
     asked == sent and last copies.lock returned locked and start == locked.tables.rows()
   }
 
@@ -88,26 +92,35 @@ fn submit(
 
   // Both the copy and the record are those of the exercise that was asked for.
   claim before copies.lock(_, _, id) { id == exercise_id }
-  claim before record(_, _, id, _) { id == exercise_id }
+  claim before record(_, _, id, _, _) { id == exercise_id }
 
   locked = copies.lock(student, edit tx, exercise_id)
   check_quota(student, edit tx, exercise_id)
 
-  Made { report, after } = make_edit(locked.tables.rows(), sent) catch found {
+  Made { report, after } = make_edit(locked.tables.rows(), sent, :own_copy) catch found {
     fail found.refusal()
   }
 
   if report.outcome is :succeeded { locked.save(edit tx, after) }
 
-  Created(record(student, edit tx, exercise_id, report))
+  Created(record(student, edit tx, exercise_id, report, answered: none))
 }
 
 data Recorded is Row { id: Id<Attempts>, student_id: Int, created_at: Moment }
 
-fn record(student: SignedIn<Text>, edit tx: Tx, exercise_id: Int, take report: Report) -> Attempt {
+pub fn record(
+  student: SignedIn<Text>,
+  edit tx: Tx,
+  exercise_id: Int,
+  take report: Report,
+  answered: Question?,
+) -> Attempt {
+  (assignment_id, question) = (answered?.assignment_id, answered?.number)
   Recorded { id, student_id, created_at } = row.required(tx.execute_one<Recorded>("""
-    insert into {access.own_attempts(student)} (exercise_id, outcome, is_correct, report)
-    values ({exercise_id}, {report.outcome}, {report.mark.is_correct}, {json.AsText(report)})
+    insert into {access.own_attempts(student)}
+      (exercise_id, assignment_id, question, outcome, is_correct, report)
+    values ({exercise_id}, {assignment_id}, {question},
+      {report.outcome}, {report.mark.is_correct}, {json.AsText(report)})
     returning id, student_id, created_at
     """))
   for verdict in report.links {
@@ -117,15 +130,22 @@ fn record(student: SignedIn<Text>, edit tx: Tx, exercise_id: Int, take report: R
       """)
   }
 
-  Attempt { id, student_id, exercise_id, created_at, report: json.AsText(report) }
+  Attempt {
+    id,
+    student_id,
+    exercise_id,
+    assignment_id,
+    question,
+    created_at,
+    report: json.AsText(report),
+  }
 }
 
 fn check_quota(student: SignedIn<Text>, edit tx: Tx, exercise_id: Int) {
-  made = row.required(
-    tx.one<Int>(
-      "select count(*) from {access.own_attempts(student)} where exercise_id = {exercise_id}"
-    )
-  )
+  made = row.required(tx.one<Int>("""
+    select count(*) from {access.own_attempts(student)}
+    where exercise_id = {exercise_id} and assignment_id is null
+    """))
   if made >= max_attempts_per_exercise {
     fail error.conflict(
       "you've used all {max_attempts_per_exercise} attempts at this exercise",
@@ -134,10 +154,10 @@ fn check_quota(student: SignedIn<Text>, edit tx: Tx, exercise_id: Int) {
   }
 }
 
-data Made { report: Report, after: List<rows.Row> }
+pub data Made { report: Report, after: List<rows.Row> }
 
 // Fails with a Flaw if the edit or the prediction doesn't fit these rows.
-fn make_edit(before: [rows.Row], sent: Submission) -> Made {
+pub fn make_edit(before: [rows.Row], sent: Submission, source: Source) -> Made {
   claim if fails {
     predictions.validate failed
       or not has_row(before, sent.change.row())
@@ -204,11 +224,11 @@ fn make_edit(before: [rows.Row], sent: Submission) -> Made {
       and explanation.gives_true_causes(result.report.explanation, taken, before, sent.change)
   }
 
-  predictions.validate(sent.prediction, before)
+  predictions.validate(sent.prediction, before, source)
 
   var after = copy before
   steps = edits.apply(edit after, sent.change) catch reason {
-    fail flaw_in_edit("edit", reason, :own_copy)
+    fail flaw_in_edit("edit", reason, source)
   }
 
   effects = predictions.actual_effects(steps)
@@ -236,6 +256,8 @@ data Summary is Json, Row {
   id: Int,
   student_id: Int,
   exercise_id: Int,
+  assignment_id: Int?,
+  question: Int?,
   created_at: Moment,
   outcome: Outcome,
   is_correct: Bool,

@@ -3,9 +3,9 @@
 import json
 import server/db { Tx }
 import server/http { SignedIn }
-import server/row
 import server/verbs { Verbs }
 import ./access
+import ./accounts
 import ./dataset { Dataset }
 import ./exercises
 import ./rows { Row }
@@ -27,7 +27,7 @@ pub check LockedCopy { student: read SignedIn<Text>, exercise_id: Int, pub table
 
 // This locks the student's account, since the copy may not have a row of its own yet.
 pub fn lock(student: SignedIn<Text>, edit tx: Tx, exercise_id: Int) -> LockedCopy {
-  _ = row.required(tx.one<Int>("select id from {access.own_account(student)} for no key update"))
+  accounts.lock(student, edit tx)
   LockedCopy { student, exercise_id, tables: load(student, edit tx, exercise_id) }
 }
 

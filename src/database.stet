@@ -80,5 +80,17 @@ pub Migrations is db.Schema {
           primary key (assignment_id, number))
         """,
     ),
+    db.step(
+      "add_attempt_question",
+      """
+        alter table attempt
+          add assignment_id bigint,
+          add question bigint,
+          add foreign key (assignment_id, question) references question match full,
+          add foreign key (exercise_id, assignment_id) references assignment (exercise_id, id);
+        create unique index one_answer_each on attempt (assignment_id, student_id, question)
+          where assignment_id is not null
+        """,
+    ),
   ]
 }

@@ -11,6 +11,7 @@ import server/http
 import server/tables
 import ./access { Role }
 import ./accounts
+import ./answers
 import ./assignments
 import ./attempts
 import ./copies
@@ -53,6 +54,7 @@ fn add_routes(edit router: http.Router<Text>) {
     copies.add_routes(edit group)
     attempts.add_routes(edit group)
     assignments.add_routes(edit group)
+    answers.add_routes(edit group)
   })
 
   students.add_routes(edit router)
@@ -74,8 +76,8 @@ fn main() {
   // Check the settings first, since a migration can't be undone.
   http_config.validate(host)
 
-  // Each student's writes take turns, by `copies.lock`. If transactions were serializable instead,
-  // different students' would keep conflicting, though they share no rows.
+  // Each student's writes take turns, by `accounts.lock`. If transactions were serializable
+  // instead, different students' would keep conflicting, though they share no rows.
   var opened = db.open_from_settings(db.all_read_committed())
   opened.migrate<database.Migrations>()
 

@@ -353,18 +353,22 @@ test "an assistant sees when a student expects a link to delete too much" {
   })
 }
 
+// Sends one blocked edit, and copies its record for the rest.
+fn make_attempts(client: TestClient, count: Int) {
+  id = submit(client, delete_of("author", 2)).int_at("id")
+  with db.Pool = db.new_pool(), db.Db = test_db.of_scene() {
+    _ = db.execute("""
+      insert into attempt (student_id, exercise_id, outcome, is_correct, report)
+      select student_id, exercise_id, outcome, is_correct, report
+      from attempt, generate_series(2, {count}) where id = {id}
+      """)
+  }
+}
+
 test "a student's thousandth attempt at an exercise is their last" {
   with_library(() => {
     (ann, bo) = (add_account("ann"), add_account("bo"))
-    _ = submit(ann, delete_of("author", 2))
-    with db.Pool = db.new_pool(), db.Db = test_db.of_scene() {
-      _ = db.execute("""
-        insert into attempt (student_id, exercise_id, outcome, is_correct, report)
-        select student_id, exercise_id, outcome, is_correct, report
-        from attempt, generate_series(1, 998)
-        """)
-    }
-
+    make_attempts(ann, 999)
     expect submit(ann, delete_of("author", 2)).status() == 201
     expect submit(ann, delete_of("author", 1)).text_at("code") == "too_many_attempts"
     expect copy_of(ann) == starting_tables()
@@ -462,6 +466,134 @@ test "an assignment with a flaw isn't stored, and the reply names the question" 
   })
 }
 
+fn set_three_questions() { expect assign(admin(), three_questions()).status() == 201 }
+
+// These are the correct answers to the three questions.
+const solutions: [Str] = [
+  "deleted book 10, deleted book 11, emptied review 100 book",
+  "blocks loan 200 book",
+  "updated book 10 author, updated book 11 author",
+]
+
+fn answer(client: TestClient, question: Int, prediction: Str = "", assignment: Int = 1) -> Reply {
+  body = json.object().put("prediction", effects(prediction)).finish()
+  client.post("/assignments/{assignment}/questions/{question}/answer", body)
+}
+
+// Returns the status, and a conflict's code too.
+fn status_of(reply: Reply) -> Text {
+  if reply.status() == 409 { "409 {reply.text_at("code")}" } else { "{reply.status()}" }
+}
+
+test "an answer is marked on the starting rows, and leaves the copy as it was" {
+  with_class(class => {
+    Class { ann, bo, tam, .. } = class
+    _ = submit(ann, delete_of("book", 11))
+    edited = copy_of(ann)
+    expect edited == starting_tables().replace(`{"id":11,"author":1},`, "")
+
+    set_three_questions()
+    for question in [1, 3] {
+      reply = answer(ann, question, solutions[question - 1])
+      expect reply.status() == 201 and reply.json_at("report.mark.is_correct") == "true"
+      expect reply.int_at("assignment_id") == 1 and reply.int_at("question") == question
+      expect copy_of(ann) == edited
+
+      path = "/attempts/{reply.int_at("id")}"
+      expect ann.get(path).body == reply.body and tam.get(path).body == reply.body
+      expect bo.get(path).status() == 404
+
+      shown = ann.get("/assignments/1")
+      expect shown.int_at("questions.{question - 1}.attempt_id") == reply.int_at("id")
+      expect shown.json_at("questions.{question - 1}.is_correct") == "true"
+    }
+
+    listed = ann.get("/attempts")
+    expect listed.int_at("items.size") == 3
+    expect not ["assignment_id", "question"].any(name => listed.json_at("items.0").contains(name))
+    expect listed.json_at("items.1").contains(`"assignment_id":1,"question":1`)
+    expect listed.json_at("items.2").contains(`"assignment_id":1,"question":3`)
+    expect tam.get("/students/2").int_at("links.size") == 3
+
+    expect not ann.get("/assignments/1").json_at("questions.1").contains("attempt_id")
+    for other in [bo, tam] {
+      expect not other.get("/assignments/1").contains("attempt_id")
+    }
+  })
+}
+
+test "an answer belongs to its own assignment, and to that one's exercise" {
+  with_class(class => {
+    _ = define(admin(), library_tables)
+    for exercise in [1, 1, 2] { _ = assign(admin(), three_questions(), exercise) }
+
+    reply = answer(class.ann, 2, "blocks loan L1 book_id", assignment: 3)
+    expect reply.int_at("exercise_id") == 2 and reply.json_at("report.mark.is_correct") == "true"
+    expect answer(class.ann, 2, assignment: 2).int_at("assignment_id") == 2
+    expect not class.ann.get("/assignments/1").contains("attempt_id")
+
+    for (assignment, question) in [(1, 0), (1, 4), (4, 1), (Int.max_value(), Int.max_value())] {
+      expect answer(class.ann, question, "", assignment).status() == 404
+    }
+  })
+}
+
+test "a question takes one answer, which a refusal or a retry doesn't use up" {
+  with_class(class => {
+    set_three_questions()
+    refused = answer(class.bo, 1, "deleted book 99")
+    expect refused.status() == 400 and refused.text_at("field") == "prediction[0]"
+    expect refused.contains("starting rows")
+
+    keyed = class.bo.with_header("idempotency-key", "k")
+    first = answer(keyed, 1)
+    expect first.status() == 201 and first.json_at("report.mark.is_correct") == "false"
+    again = answer(keyed, 1)
+    expect again.status() == 201 and again.body == first.body
+
+    rekeyed = class.bo.with_header("idempotency-key", "new")
+    expect status_of(answer(rekeyed, 1, solutions[0])) == "409 already_answered"
+    expect class.bo.delete("/exercises/1/copy").status() == 204
+    expect status_of(answer(rekeyed, 1, solutions[0])) == "409 already_answered"
+  })
+}
+
+test "one of eight answers that come at once is taken" {
+  with_class(class => {
+    set_three_questions()
+    statuses = tasks.map_index(8, _ => status_of(answer(class.cy, 1)))
+    expect statuses.count(status => status == "201") == 1
+    expect statuses.count(status => status == "409 already_answered") == 7
+    expect class.cy.get("/attempts").int_at("items.size") == 1
+  })
+}
+
+test "a retry records an answer once, whatever failed the first time" {
+  set_time_limit(5m)
+  with_library(() => {
+    set_three_questions()
+    ann = add_account("ann").with_header("idempotency-key", "k")
+    _ = simulate(() => answer(ann, 1))
+    expect answer(ann, 1).status() == 201
+    expect test_db.rows("select id from attempt").size == 1
+    expect admin().get("/students/2").int_at("links.0.tested") == 1
+  })
+}
+
+test "answers don't count toward the thousand attempts, and that cap refuses none" {
+  with_class(class => {
+    make_attempts(class.di, 999)
+    make_attempts(class.cy, 1000)
+    set_three_questions()
+    for student in [class.di, class.cy] {
+      for question in 1..=3 { expect answer(student, question).status() == 201 }
+    }
+
+    expect submit(class.di, delete_of("author", 2)).status() == 201
+    expect status_of(submit(class.di, delete_of("author", 2))) == "409 too_many_attempts"
+  })
+}
+
 // ## Keeping students apart
 
 // The student's name goes into their copy, so that a leak of it is recognized.
@@ -485,7 +617,10 @@ fn set_up_student(name: Str) -> Customer {
   _ = submit(student, delete_of("book", 20), "blocks loan L1 book_id")
   _ = student.get("/exercises/1/copy")
   _ = student.get("/attempts?after={student.get("/attempts?limit=1").text_at("next")}")
-  _ = assign(admin(), three_questions())
+
+  assignment = assign(admin(), three_questions()).int_at("id")
+  _ = answer(student, 1, "emptied loan L1 book_id", assignment)
+  _ = answer(student, 3, "updated book 10 author_id", assignment)
   Customer {
     people: [student],
     staff: [admin()],
@@ -500,7 +635,8 @@ test "each route keeps students apart" {
     :shared("GET /exercises"),
     :shared("GET /exercises/:id"),
     :shared("GET /assignments"),
-    :shared_input("GET /assignments/:id", "id"),
+    :shared_input("/assignments/:id/*", "id"),
+    :shared_input("POST /assignments/:id/questions/:number/answer", "number"),
     :shared_input("/exercises/:exercise_id/*", "exercise_id"),
   ])
 }
@@ -538,5 +674,21 @@ test "Bo can't tell what Ann did, even if he sends the same edit under her idemp
 
     expect submit(bo.with_header("idempotency-key", "k"), delete_of("author", 1)).status() == 201
     worlds.also_get(["/attempts?limit=1", "/attempts?student_id=2", "/attempts?exercise_id=1"])
+  })
+}
+
+test "Bo can't tell what Ann answered, or which question" {
+  set_time_limit(5m)
+  two_worlds.run(with_library, worlds => {
+    (ann, bo) = (add_account("ann"), add_account("bo"))
+    set_three_questions()
+    _ = worlds.secretly_either(
+      owner: ann,
+      outsiders: [bo, anonymous()],
+      () => answer(ann.with_header("idempotency-key", "k"), 1),
+      () => answer(ann, 2, "blocks loan L1 book_id"),
+    )
+
+    expect answer(bo.with_header("idempotency-key", "k"), 1).status() == 201
   })
 }

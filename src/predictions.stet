@@ -1,7 +1,7 @@
 // Compares what a student predicted with what happened.
 import json { Json }
 import ./edits { Effect, Step }
-import ./flaws { flaw }
+import ./flaws { Source, flaw }
 import ./rows { Name, Row, RowId, Value }
 
 // One thing that happens to a row, which is named by the key that it had before the edit. A
@@ -61,12 +61,12 @@ pub fn actual_effects(steps: [Step]) -> List<RowEffect> {
 // Fails with a Flaw if the prediction contradicts itself or names something that isn't there, so
 // that a slip in typing isn't held against the student. It doesn't know the edit, so a refusal
 // can't give away the answer.
-pub fn validate(prediction: [RowEffect], rows: [Row]) {
+pub fn validate(prediction: [RowEffect], rows: [Row], source: Source = :own_copy) {
   var earlier = EffectIndex([])
   for at, guess in prediction {
     field = "prediction[{at}]"
     id = guess.row()
-    row = rows.first_where(row => row.id == id) else fail flaw(field, "names no row of your copy")
+    row = rows.first_where(row => row.id == id) else fail flaw(field, source.no_such_row)
     if (guess.effect is :deleted) != (guess.column is none) {
       fail flaw("{field}.column", "must be left out for a deleted row, and given otherwise")
     }

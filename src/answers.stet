@@ -1,0 +1,78 @@
+// An answer to an assignment's question is an attempt on the exercise's starting rows.
+import error
+import json { Json }
+import server/db { Tx }
+import server/http { Created, SignedIn }
+import server/verbs { Verbs }
+import ./access { Question }
+import ./accounts
+import ./assignments
+import ./attempts { Attempt, Submission }
+import ./exercises
+import ./predictions { RowEffect }
+
+pub fn add_routes(edit router: http.Router<Text>) {
+  router.change("POST /assignments/:id/questions/:number/answer", answer)
+}
+
+data NewAnswer is Json { prediction: List<RowEffect> }
+
+fn answer(
+  student: SignedIn<Text>,
+  edit tx: Tx,
+  id: Int,
+  number: Int,
+  sent: NewAnswer,
+) -> Created<Attempt> {
+  // It neither reads nor changes a copy.
+  claim never uses access.own_copies
+
+  // Whoever answers, it's marked on the question's edit, and on the starting rows of its exercise.
+  claim before assignments.find(_, found) { found == id }
+  claim before assignments.find_question(_, found, at) { found == id and at == number }
+  claim before exercises.find(_, exercise_id) {
+    last assignments.find returned assignment and exercise_id == assignment.exercise_id
+  }
+
+  claim before attempts.make_edit(start, asked, _) {
+    last exercises.find returned exercise
+      and start == exercise.dataset.value.rows()
+      and last assignments.find_question returned question
+      and asked.change == question.change.value
+      and asked.prediction == sent.prediction
+  }
+
+  // That report is the reply, and is recorded once, under the same question.
+  claim if succeeds {
+    last attempts.make_edit returned made and made.report == result.value.report.value
+  }
+
+  claim if succeeds { attempts.record.calls.size == 1 }
+  claim before attempts.record(_, _, _, _, answered) {
+    last assignments.find_question returned question and answered == question
+  }
+
+  // The look for an earlier answer comes after the lock, so another can't slip in behind it.
+  claim before has_answered(_, _, _) { accounts.lock returned _ }
+  claim before attempts.record(_, _, _, _, _) { last has_answered returned false }
+
+  accounts.lock(student, edit tx)
+  assignment = assignments.find(edit tx, id)
+  question = assignments.find_question(edit tx, id, number)
+  if has_answered(student, edit tx, question) {
+    fail error.conflict("you've already answered this question", code: "already_answered")
+  }
+
+  start = exercises.find(edit tx, assignment.exercise_id).dataset.value.rows()
+  asked = Submission { change: question.change.value, prediction: sent.prediction }
+  made = attempts.make_edit(start, asked, :exercise) catch found { fail found.refusal() }
+  Created(attempts.record(student, edit tx, assignment.exercise_id, made.report, question))
+}
+
+fn has_answered(student: SignedIn<Text>, edit tx: Tx, question: Question) -> Bool {
+  tx.one<Int>("""
+    select id from {access.own_attempts(student)}
+    where assignment_id = {question.assignment_id} and question = {question.number}
+    """)
+    is not none
+}

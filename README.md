@@ -41,6 +41,7 @@ She's told that "book 10 has author_id emptied, because its author_id points at 
 | `GET /attempts`, `/attempts/:id` | Everyone | Shows a student's own attempts, or anyone's to staff. Filter by `student_id` or `exercise_id` |
 | `GET /students`, `/students/:id` | Assistants and instructors | Counts the attempts that tested each kind of link, and those that got it wrong |
 | `POST /assignments` | Instructors | Sets an assignment, with a `title`, an `exercise_id` and 1 to 50 `questions`. Each is an edit of the starting rows |
+| `POST /assignments/:id/close` | Instructors | Closes one. A first answer to a question then gets 409 `closed` |
 | `GET /assignments`, `/assignments/:id` | Everyone | Shows assignments, with `is_open`. The second adds the `questions`, each with its `number` and `edit`, and the `attempt_id` and `is_correct` of the caller's answer |
 | `POST /assignments/:id/questions/:number/answer` | Everyone | Marks a `prediction` on the starting rows. A second gets 409 `already_answered` |
 

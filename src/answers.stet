@@ -28,10 +28,10 @@ fn answer(
   claim never uses access.own_copies
 
   // Whoever answers, it's marked on the question's edit, and on the starting rows of its exercise.
-  claim before assignments.find(_, found) { found == id }
+  claim before assignments.hold(_, found) { found == id }
   claim before assignments.find_question(_, found, at) { found == id and at == number }
   claim before exercises.find(_, exercise_id) {
-    last assignments.find returned assignment and exercise_id == assignment.exercise_id
+    last assignments.hold returned assignment and exercise_id == assignment.exercise_id
   }
 
   claim before attempts.make_edit(start, asked, _) {
@@ -56,11 +56,20 @@ fn answer(
   claim before has_answered(_, _, _) { accounts.lock returned _ }
   claim before attempts.record(_, _, _, _, _) { last has_answered returned false }
 
+  // Nothing is recorded unless the assignment is being held open.
+  claim before attempts.record(_, _, _, _, _) {
+    last assignments.hold returned assignment and assignment.is_open
+  }
+
   accounts.lock(student, edit tx)
-  assignment = assignments.find(edit tx, id)
+  assignment = assignments.hold(edit tx, id)
   question = assignments.find_question(edit tx, id, number)
   if has_answered(student, edit tx, question) {
     fail error.conflict("you've already answered this question", code: "already_answered")
+  }
+
+  if not assignment.is_open {
+    fail error.conflict("this assignment is closed", code: "closed")
   }
 
   start = exercises.find(edit tx, assignment.exercise_id).dataset.value.rows()

@@ -17,6 +17,7 @@ import ./rows { has_row }
 
 pub fn add_routes(edit router: http.Router<Text>) {
   router.change("POST /assignments", add_assignment)
+  router.change("POST /assignments/:id/close", close)
   router.read("GET /assignments", list_assignments)
   router.query("GET /assignments/:id", show_assignment)
 }
@@ -71,6 +72,27 @@ fn validate(questions: [Edit], start: [rows.Row]) {
 // The database would refuse this too, but without naming the question.
 fn has_nul(change: Edit) -> Bool { change.new_key() is some(:text(key)) and key.has('\0') }
 
+// Each assignment has an advisory lock. One on its row wouldn't do, since `for share` goes ahead of
+// an update that's waiting, so a stream of answers, even refused ones, could put off closing.
+const lock_name: Sql = "current_schema() || '.assignment'"
+
+data Closed is Json { id: Int, is_open: Bool }
+
+// This waits for the answers that are under way, and later ones wait for it.
+fn close(instructor: Instructor, edit tx: Tx, id: Int) -> Closed {
+  tx.execute("select pg_advisory_xact_lock(hashtextextended({lock_name}, {id}))")
+  tx.must_change(
+    "update {access.assignments_to_manage(instructor)} set is_open = false where id = {id}"
+  )
+  Closed { id, is_open: false }
+}
+
+// Like `find`, but if the assignment is open, it stays open until the transaction ends.
+pub fn hold(edit tx: Tx, id: Int) -> Assignment {
+  tx.execute("select pg_advisory_xact_lock_shared(hashtextextended({lock_name}, {id}))")
+  find(edit tx, id)
+}
+
 fn list_assignments(_: SignedIn<Text>, paging: owned.Wanted<100>) -> Page<Assignment> {
   db.page<Assignment>(access.assignments(), "id", paging.page())
 }
@@ -94,7 +116,7 @@ fn show_assignment(user: SignedIn<Text>, edit tx: Tx, id: Int) -> AssignmentView
 }
 
 // Fails with 404 if there's no such assignment.
-pub fn find(edit tx: Tx, id: Int) -> Assignment {
+fn find(edit tx: Tx, id: Int) -> Assignment {
   error.found(tx.find<Assignment>(access.assignments(), id))
 }
 

@@ -594,6 +594,60 @@ test "answers don't count toward the thousand attempts, and that cap refuses non
   })
 }
 
+fn close(client: TestClient, assignment: Int = 1) -> Reply {
+  client.post("/assignments/{assignment}/close", "")
+}
+
+test "only an instructor closes an assignment, and it then takes no more answers" {
+  with_class(class => {
+    for _ in 0..2 { set_three_questions() }
+    for client in [class.ann, class.tam] { expect close(client).status() == 403 }
+    expect close(admin(), 3).status() == 404
+
+    keyed = class.bo.with_header("idempotency-key", "k")
+    first = answer(keyed, 1)
+    for _ in 0..2 {
+      expect close(admin()).json_at("is_open") == "false"
+      expect class.bo.get("/assignments/1").json_at("is_open") == "false"
+      expect class.bo.get("/assignments").json_at("items.0.is_open") == "false"
+    }
+
+    for prediction in ["", "deleted book 99"] {
+      expect status_of(answer(class.bo, 2, prediction)) == "409 closed"
+      expect status_of(answer(class.tam, 2, prediction)) == "409 closed"
+      expect status_of(answer(class.bo, 1, prediction)) == "409 already_answered"
+      expect answer(class.bo, 4, prediction).status() == 404
+    }
+
+    expect first.status() == 201 and answer(keyed, 1).body == first.body
+    expect answer(class.bo, 2, assignment: 2).status() == 201
+  })
+}
+
+test "no answer is added once the instructor has been told that the assignment is closed" {
+  delay = each(0..8)
+  with_class(class => {
+    set_three_questions()
+    students = [class.ann, class.bo, class.cy, class.di]
+
+    // Each student counts the answers that were taken, and the instructor those there on closing.
+    counts = tasks.map_index(students.size + 1, who => {
+      if students.get(who) is some(student) {
+        statuses = [1, 2, 3].map(question => status_of(answer(student, question)))
+        expect statuses.all(status => status == "201" or status == "409 closed")
+        return statuses.count(status => status == "201")
+      }
+
+      for _ in 0..delay { _ = admin().get("/assignments") }
+      expect close(admin()).status() == 200
+      admin().get("/attempts").int_at("items.size")
+    })
+
+    expect counts[..students.size].sum() == counts[students.size]
+    expect admin().get("/attempts").int_at("items.size") == counts[students.size]
+  })
+}
+
 // ## Keeping students apart
 
 // The student's name goes into their copy, so that a leak of it is recognized.
@@ -624,7 +678,13 @@ fn set_up_student(name: Str) -> Customer {
   Customer {
     people: [student],
     staff: [admin()],
-    staff_only: ["/accounts/*", "POST /exercises", "POST /assignments", "/students/*"],
+    staff_only: [
+      "/accounts/*",
+      "POST /exercises",
+      "POST /assignments",
+      "POST /assignments/:id/close",
+      "/students/*",
+    ],
   }
 }
 

@@ -37,7 +37,7 @@ She's told that "book 10 has author_id emptied, because its author_id points at 
 | `POST /exercises` | Instructors | Defines an exercise. A link's actions are `cascade`, `block` and `set_null` |
 | `GET /exercises`, `/exercises/:id` | Everyone | Shows exercises, with their starting rows |
 | `GET /exercises/:id/copy` | Everyone | Shows the caller's own copy. `DELETE` resets it |
-| `POST /exercises/:id/attempts` | Everyone | Edits that copy, and marks the prediction |
+| `POST /exercises/:id/attempts` | Everyone | Edits that copy, and marks the prediction. This is practice |
 | `GET /attempts`, `/attempts/:id` | Everyone | Shows a student's own attempts, or anyone's to staff. Filter by `student_id` or `exercise_id` |
 | `GET /students`, `/students/:id` | Assistants and instructors | Counts the attempts that tested each kind of link, and those that got it wrong |
 | `POST /assignments` | Instructors | Sets an assignment, with a `title`, an `exercise_id` and 1 to 50 `questions`. Each is an edit of the starting rows |
@@ -53,7 +53,13 @@ A **prediction** lists effects. Each has a `table`, the row's `key` from before 
 
 The **report** has the `outcome` (`succeeded` or `blocked`), the actual `effects`, an `explanation` whose steps each say which one they were `caused_by`, a `mark` with what was `missed` or `unexpected`, and a verdict on each kind of link in `links`. A wrong prediction may count against no kind, as when it deletes a row from a table that has nothing to do with the edit. NOTES.md says which kind each mistake counts against.
 
+## Assignments
+Each question stands alone on the exercise's starting rows, and they can be answered in any order. An **answer** is an attempt that also has an `assignment_id` and a `question`, with the same report, tallies and safe retry. It neither reads nor changes the caller's copy.
+
+While a student has an unanswered question in an open assignment, their practice at that exercise gets 409 `answer_first`. Staff may always practice.
+
 ## Limits
+- Holding back practice doesn't keep the answers secret. A student's earlier work, a similar exercise or a classmate can still give one away.
 - There's no limit on how fast a student may send. Attempts are capped, but resets aren't, and each one that has a new `idempotency-key` stores about 400 bytes for a day. A flood of the largest attempts can hold up classmates for a few seconds.
 - An instructor can act as a student, by handing out that student's token.
 - Attempt ids show how busy the class is. They're in one series, so a gap between a student's own shows how many attempts others made meanwhile, though not who made them or what they were.

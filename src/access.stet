@@ -30,6 +30,8 @@ pub Instructor is verbs.Caller<Text> {
   }
 }
 
+pub fn may_always_practice(user: MaybeStaff<Text>) -> Bool { user.staff is not none }
+
 // The first migration adds this account, which is an instructor's.
 const admin_id: Str = "1"
 

@@ -128,3 +128,15 @@ pub fn find_question(edit tx: Tx, id: Int, number: Int) -> Question {
     )
   )
 }
+
+// Whether an open assignment on this exercise has a question that the student hasn't answered.
+pub fn owes_answer(student: SignedIn<Text>, edit tx: Tx, exercise_id: Int) -> Bool {
+  row.required(tx.one<Bool>("""
+    select exists (
+      select 1 from {access.assignments()}
+        join {access.questions()} on question.assignment_id = assignment.id
+      where assignment.exercise_id = {exercise_id} and assignment.is_open and not exists (
+        select 1 from {access.own_attempts(student)}
+        where attempt.assignment_id = assignment.id and attempt.question = question.number))
+    """))
+}

@@ -9,6 +9,7 @@ import server/row
 import server/row_ids { Id }
 import server/verbs { Verbs }
 import ./access { Attempts, Question }
+import ./assignments
 import ./copies
 import ./diagnosis { Verdict }
 import ./edit_rules { happens, is_edited, moves_row, must_block, ruled_rows }
@@ -65,7 +66,7 @@ pub data Attempt is Json, Row {
 Attempt is row_ids.Searchable { skip report }
 
 fn submit(
-  student: SignedIn<Text>,
+  user: MaybeStaff<Text>,
   edit tx: Tx,
   exercise_id: Int,
   sent: Submission,
@@ -94,7 +95,20 @@ fn submit(
   claim before copies.lock(_, _, id) { id == exercise_id }
   claim before record(_, _, id, _, _) { id == exercise_id }
 
+  // Practice is never recorded as an answer, and a student who owes one isn't shown any outcome.
+  claim before record(_, _, _, _, answered) { answered is none }
+  claim before assignments.owes_answer(_, _, id) { id == exercise_id and user.staff is none }
+  claim before make_edit(_, _, _) {
+    user.staff is not none or last assignments.owes_answer returned false
+  }
+
+  student = user.caller
   locked = copies.lock(student, edit tx, exercise_id)
+  if not access.may_always_practice(user)
+      and assignments.owes_answer(student, edit tx, exercise_id) {
+    fail error.conflict("answer this exercise's open assignments first", code: "answer_first")
+  }
+
   check_quota(student, edit tx, exercise_id)
 
   Made { report, after } = make_edit(locked.tables.rows(), sent, :own_copy) catch found {

@@ -586,6 +586,7 @@ test "answers don't count toward the thousand attempts, and that cap refuses non
     make_attempts(class.cy, 1000)
     set_three_questions()
     for student in [class.di, class.cy] {
+      expect practice(student) == "409 answer_first"
       for question in 1..=3 { expect answer(student, question).status() == 201 }
     }
 
@@ -621,6 +622,8 @@ test "only an instructor closes an assignment, and it then takes no more answers
 
     expect first.status() == 201 and answer(keyed, 1).body == first.body
     expect answer(class.bo, 2, assignment: 2).status() == 201
+    expect practice(class.bo) == "409 answer_first"
+    expect close(admin(), 2).status() == 200 and practice(class.bo) == "201"
   })
 }
 
@@ -648,6 +651,47 @@ test "no answer is added once the instructor has been told that the assignment i
   })
 }
 
+// This edit is blocked, so it can be sent again and again.
+fn practice(client: TestClient) -> Text { status_of(submit(client, delete_of("author", 2))) }
+
+test "a student can't practice while an open assignment on that exercise awaits their answer" {
+  with_class(class => {
+    Class { ann, bo, tam, .. } = class
+    _ = define(admin(), lent_books)
+    set_three_questions()
+    for question in [1, 3] { _ = answer(ann, question) }
+
+    expect status_of(submit(ann, delete_of("author", 1))) == "409 answer_first"
+    expect status_of(submit(ann, delete_of("author", 3))) == "409 answer_first"
+    expect ann.get("/attempts").int_at("items.size") == 2 and copy_of(ann) == starting_tables()
+
+    body = `{"edit":{"type":"delete","table":"author","key":1},"prediction":[]}`
+    expect ann.post("/exercises/2/attempts", body).status() == 201
+    expect practice(tam) == "201" and practice(admin()) == "201"
+
+    _ = answer(ann, 2, each("", solutions[1]))
+    expect practice(ann) == "201" and practice(bo) == "409 answer_first"
+
+    _ = assign(admin(), [delete_of("author", 1)])
+    expect practice(ann) == "409 answer_first"
+    _ = if each(true, false) { answer(ann, 1, assignment: 2) } else { close(admin(), 2) }
+    expect practice(ann) == "201" and practice(bo) == "409 answer_first"
+  })
+}
+
+test "a student who owes an answer still reads their earlier work, and resets their copy" {
+  with_class(class => {
+    earlier = submit(class.ann, delete_of("book", 11))
+    edited = copy_of(class.ann)
+    set_three_questions()
+
+    expect copy_of(class.ann) == edited
+    expect class.ann.get("/attempts/{earlier.int_at("id")}").body == earlier.body
+    expect class.ann.delete("/exercises/1/copy").status() == 204
+    expect copy_of(class.ann) == starting_tables() and practice(class.ann) == "409 answer_first"
+  })
+}
+
 // ## Keeping students apart
 
 // The student's name goes into their copy, so that a leak of it is recognized.
@@ -672,7 +716,8 @@ fn set_up_student(name: Str) -> Customer {
   _ = student.get("/exercises/1/copy")
   _ = student.get("/attempts?after={student.get("/attempts?limit=1").text_at("next")}")
 
-  assignment = assign(admin(), three_questions()).int_at("id")
+  // This is on another exercise, so that the test can still practice at the first.
+  assignment = assign(admin(), three_questions(), exercise: 2).int_at("id")
   _ = answer(student, 1, "emptied loan L1 book_id", assignment)
   _ = answer(student, 3, "updated book 10 author_id", assignment)
   Customer {
@@ -688,10 +733,17 @@ fn set_up_student(name: Str) -> Customer {
   }
 }
 
+fn with_two_libraries(scene: fn()) {
+  with_library(() => {
+    _ = define(admin(), library_tables)
+    scene()
+  })
+}
+
 // This finds each route by itself, including any that are added later.
 test "each route keeps students apart" {
   set_time_limit(5m)
-  access_test.run(with_library, set_up_student, [
+  access_test.run(with_two_libraries, set_up_student, [
     :shared("GET /exercises"),
     :shared("GET /exercises/:id"),
     :shared("GET /assignments"),
@@ -750,5 +802,7 @@ test "Bo can't tell what Ann answered, or which question" {
     )
 
     expect answer(bo.with_header("idempotency-key", "k"), 1).status() == 201
+    expect answer(bo, 3).status() == 201 and practice(bo) == "409 answer_first"
+    expect answer(bo, 2).status() == 201 and practice(bo) == "201"
   })
 }

@@ -44,6 +44,7 @@ She's told that "book 10 has author_id emptied, because its author_id points at 
 | `POST /assignments/:id/close` | Instructors | Closes one. A first answer to a question then gets 409 `closed` |
 | `GET /assignments`, `/assignments/:id` | Everyone | Shows assignments, with `is_open`. The second adds the `questions`, each with its `number` and `edit`, and the `attempt_id` and `is_correct` of the caller's answer |
 | `POST /assignments/:id/questions/:number/answer` | Everyone | Marks a `prediction` on the starting rows. A second gets 409 `already_answered` |
+| `GET /assignments/:id/students` | Assistants and instructors | Lists every student, with how many they `answered` and got `correct`, their `answers`, and the tallies for those in `links` |
 
 Each needs a bearer token, and `GET /healthz` doesn't. A list has up to 100 `items`, and a `next` to send as `?after=`. To retry an attempt safely, send it with an `idempotency-key` header. For a day, a repeat gets the first reply, or 409 `already_done` if that was over 1 MiB. The attempt is then in `GET /attempts`.
 
@@ -56,7 +57,7 @@ The **report** has the `outcome` (`succeeded` or `blocked`), the actual `effects
 ## Assignments
 Each question stands alone on the exercise's starting rows, and they can be answered in any order. An **answer** is an attempt that also has an `assignment_id` and a `question`, with the same report, tallies and safe retry. It neither reads nor changes the caller's copy.
 
-While a student has an unanswered question in an open assignment, their practice at that exercise gets 409 `answer_first`. Staff may always practice.
+While a student has an unanswered question in an open assignment, their practice at that exercise gets 409 `answer_first`. Staff may always practice. They may answer too, but appear in no results.
 
 ## Limits
 - Holding back practice doesn't keep the answers secret. A student's earlier work, a similar exercise or a classmate can still give one away.

@@ -156,6 +156,13 @@ pub fn visible_attempts(user: MaybeStaff<Text>) -> sql.Rows<Attempts> {
   Attempts.readable(user.caller.owner())
 }
 
+// These are all that an assignment's results count, so they leave out the answers of staff.
+pub fn class_answers(staff: Staff<Text>, assignment_id: Int) -> sql.Rows<Attempts> {
+  Attempts.whole().for_staff(staff).read_only().where("""
+    assignment_id = {assignment_id} and student_id in (select account.id from {students(staff)})
+    """)
+}
+
 pub type Verdicts {}
 
 Verdicts is tables.OfMember {
@@ -169,4 +176,11 @@ pub fn own_verdicts(student: SignedIn<Text>) -> sql.Writable<Verdicts> {
 
 pub fn all_verdicts(staff: Staff<Text>) -> sql.Rows<Verdicts> {
   Verdicts.whole().for_staff(staff).read_only()
+}
+
+pub fn class_verdicts(staff: Staff<Text>, assignment_id: Int) -> sql.Rows<Verdicts> {
+  all_verdicts(staff).where("""
+    (student_id, attempt_id) in
+      (select attempt.student_id, attempt.id from {class_answers(staff, assignment_id)})
+    """)
 }

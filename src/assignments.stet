@@ -116,7 +116,7 @@ fn show_assignment(user: SignedIn<Text>, edit tx: Tx, id: Int) -> AssignmentView
 }
 
 // Fails with 404 if there's no such assignment.
-fn find(edit tx: Tx, id: Int) -> Assignment {
+pub fn find(edit tx: Tx, id: Int) -> Assignment {
   error.found(tx.find<Assignment>(access.assignments(), id))
 }
 

@@ -17,6 +17,7 @@ import ./attempts
 import ./copies
 import ./database
 import ./exercises
+import ./results
 import ./students
 
 // A statement on one person's rows is on those of the person who signed in to that request.
@@ -37,6 +38,7 @@ claim never uses tables.OfMember.whole except [
   access.accounts_to_manage,
   access.students,
   access.visible_attempts,
+  access.class_answers,
   access.all_verdicts,
   access.Attempts.column,
 ]
@@ -55,6 +57,7 @@ fn add_routes(edit router: http.Router<Text>) {
     attempts.add_routes(edit group)
     assignments.add_routes(edit group)
     answers.add_routes(edit group)
+    results.add_routes(edit group)
   })
 
   students.add_routes(edit router)

@@ -13,6 +13,7 @@ import ./diagnosis { Verdict }
 import ./edits { Edit, KeyChange }
 import ./rows { RowId }
 import ./samples { delete_of, effects, key_change_of, library_tables }
+import ./students { Tally }
 
 with scenarios
 
@@ -624,6 +625,7 @@ test "only an instructor closes an assignment, and it then takes no more answers
     expect answer(class.bo, 2, assignment: 2).status() == 201
     expect practice(class.bo) == "409 answer_first"
     expect close(admin(), 2).status() == 200 and practice(class.bo) == "201"
+    expect class.tam.get("/assignments/1/students").int_at("items.1.answered") == 1
   })
 }
 
@@ -692,6 +694,68 @@ test "a student who owes an answer still reads their earlier work, and resets th
   })
 }
 
+// Runs a scene in which Ann has finished assignment 1, Bo and Cy have started, and Di hasn't.
+fn with_answers(scene: fn(Class)) {
+  with_class(class => {
+    set_three_questions()
+    for question in [3, 1, 2] { _ = answer(class.ann, question, solutions[question - 1]) }
+    _ = answer(class.bo, 1, "deleted book 10, deleted book 11, deleted review 100")
+    _ = answer(class.bo, 2, "deleted loan 200, deleted book 20")
+    _ = answer(class.cy, 1)
+
+    // None of these shows in its results.
+    expect answer(class.tam, 1).status() == 201 and practice(class.ann) == "201"
+    set_three_questions()
+    expect answer(class.di, 1, assignment: 2).status() == 201
+
+    if each(false, true) { _ = close(admin()) }
+    scene(class)
+  })
+}
+
+// Reads a list of tallies as "delete/cascade 0 of 2, delete/block 1 of 1".
+fn tallies_at(reply: Reply, path: Str) -> Text {
+  tallies = json.decode<List<Tally>>(reply.json_at(path))
+  tallies
+    .map(kind => "{kind.event.name}/{kind.action.name} {kind.wrong} of {kind.tested}")
+    .join(", ")
+}
+
+test "staff see each student's answers to an assignment, and the kinds of link that they got wrong" {
+  with_answers(class => {
+    results = class.tam.get("/assignments/1/students")
+    expect results.int_at("items.size") == 4
+    for at, (name, answered, correct, links) in [
+      (
+        "ann",
+        3,
+        3,
+        "delete/block 0 of 1, delete/cascade 0 of 1, delete/set_null 0 of 1, key_change/cascade 0 of 1",
+      ),
+      ("bo", 2, 0, "delete/block 1 of 1, delete/set_null 1 of 1, delete/cascade 0 of 2"),
+      ("cy", 1, 0, "delete/cascade 1 of 1"),
+    ] {
+      expect results.text_at("items.{at}.name") == name
+      expect results.int_at("items.{at}.answered") == answered
+      expect results.int_at("items.{at}.correct") == correct
+      expect tallies_at(results, "items.{at}.links") == links
+    }
+
+    expect results.json_at("items.3")
+      == `{"id":5,"name":"di","answered":0,"correct":0,"answers":[],"links":[]}`
+    expect results.json_at("items.0.answers")
+      == `[{"question":1,"attempt_id":2,"is_correct":true},`
+        + `{"question":2,"attempt_id":3,"is_correct":true},`
+        + `{"question":3,"attempt_id":1,"is_correct":true}]`
+
+    next = admin().get("/assignments/1/students?limit=1").text_at("next")
+    expect admin().get("/assignments/1/students?limit=1&after={next}").json_at("items")
+      == "[{results.json_at("items.1")}]"
+    expect class.ann.get("/assignments/1/students").status() == 403
+    expect class.tam.get("/assignments/3/students").status() == 404
+  })
+}
+
 // ## Keeping students apart
 
 // The student's name goes into their copy, so that a leak of it is recognized.
@@ -728,6 +792,7 @@ fn set_up_student(name: Str) -> Customer {
       "POST /exercises",
       "POST /assignments",
       "POST /assignments/:id/close",
+      "GET /assignments/:id/students",
       "/students/*",
     ],
   }

@@ -45,6 +45,7 @@ She's told that "book 10 has author_id emptied, because its author_id points at 
 | `GET /assignments`, `/assignments/:id` | Everyone | Shows assignments, with `is_open`. The second adds the `questions`, each with its `number` and `edit`, and the `attempt_id` and `is_correct` of the caller's answer |
 | `POST /assignments/:id/questions/:number/answer` | Everyone | Marks a `prediction` on the starting rows. A second gets 409 `already_answered` |
 | `GET /assignments/:id/students` | Assistants and instructors | Lists every student, with how many they `answered` and got `correct`, their `answers`, and the tallies for those in `links` |
+| `GET /assignments/:id/summary` | Assistants and instructors | Shows how far the class has got, and what to teach again |
 
 Each needs a bearer token, and `GET /healthz` doesn't. A list has up to 100 `items`, and a `next` to send as `?after=`. To retry an attempt safely, send it with an `idempotency-key` header. For a day, a repeat gets the first reply, or 409 `already_done` if that was over 1 MiB. The attempt is then in `GET /attempts`.
 
@@ -58,6 +59,8 @@ The **report** has the `outcome` (`succeeded` or `blocked`), the actual `effects
 Each question stands alone on the exercise's starting rows, and they can be answered in any order. An **answer** is an attempt that also has an `assignment_id` and a `question`, with the same report, tallies and safe retry. It neither reads nor changes the caller's copy.
 
 While a student has an unanswered question in an open assignment, their practice at that exercise gets 409 `answer_first`. Staff may always practice. They may answer too, but appear in no results.
+
+The **summary** counts the `students`, and those who have `started` and `finished`. Its `links` say how many students each kind `tested`, and how many got it `wrong` at least once, most wrong first. Each of its `questions` has a `number`, how many `answered` and were `correct`, and the five commonest `missed` and `unexpected` effects, such as `{"table":"book","key":10,"effect":"deleted","students":2}`.
 
 ## Limits
 - Holding back practice doesn't keep the answers secret. A student's earlier work, a similar exercise or a classmate can still give one away.

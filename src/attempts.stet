@@ -130,10 +130,18 @@ pub fn record(
   answered: Question?,
 ) -> Attempt {
   (assignment_id, question) = (answered?.assignment_id, answered?.number)
+
+  // An answer's mistakes have columns too, so that a summary needn't read the class's reports.
+  var missed = List<Text>(), unexpected = List<Text>()
+  if answered is not none {
+    missed = report.mark.missed.map(found => json.encode(found))
+    unexpected = report.mark.unexpected.map(guess => json.encode(guess))
+  }
+
   Recorded { id, student_id, created_at } = row.required(tx.execute_one<Recorded>("""
     insert into {access.own_attempts(student)}
-      (exercise_id, assignment_id, question, outcome, is_correct, report)
-    values ({exercise_id}, {assignment_id}, {question},
+      (exercise_id, assignment_id, question, missed, unexpected, outcome, is_correct, report)
+    values ({exercise_id}, {assignment_id}, {question}, {missed}::text[], {unexpected}::text[],
       {report.outcome}, {report.mark.is_correct}, {json.AsText(report)})
     returning id, student_id, created_at
     """))

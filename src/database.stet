@@ -92,5 +92,6 @@ pub Migrations is db.Schema {
           where assignment_id is not null
         """,
     ),
+    db.step("add_attempt_mistakes", "alter table attempt add missed text[], add unexpected text[]"),
   ]
 }

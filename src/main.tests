@@ -11,6 +11,7 @@ import server/test_db
 import server/two_worlds
 import ./diagnosis { Verdict }
 import ./edits { Edit, KeyChange }
+import ./predictions { RowEffect }
 import ./rows { RowId }
 import ./samples { delete_of, effects, key_change_of, library_tables }
 import ./students { Tally }
@@ -756,6 +757,71 @@ test "staff see each student's answers to an assignment, and the kinds of link t
   })
 }
 
+// Reads a list of a summary's effects as "deleted book 10 by 2, blocks loan 200 book by 1".
+fn mistakes_at(reply: Reply, path: Str) -> Text {
+  listed = json.parse(reply.json_at(path))
+  entries = listed.root().items().map(entry => {
+    found = entry.decode<RowEffect>()
+    column = found.column.map(name => " {name}") else ""
+    "{found.effect.name} {found.table} {json.encode(found.key)}{column} by {entry.at("students").int()}"
+  })
+
+  entries.join(", ")
+}
+
+test "the summary counts students, and lists each question's commonest mistakes" {
+  with_answers(class => {
+    summary = class.tam.get("/assignments/1/summary")
+    expect ["students", "started", "finished"].map(name => summary.int_at(name)) == [4, 3, 1]
+    expect tallies_at(summary, "links")
+      == "delete/block 1 of 2, delete/cascade 1 of 3, delete/set_null 1 of 2, key_change/cascade 0 of 1"
+
+    expect summary.int_at("questions.size") == 3
+    expect summary.json_at("questions.0").starts_with(`{"number":1,"answered":3,"correct":1,`)
+    expect mistakes_at(summary, "questions.0.missed")
+      == "emptied review 100 book by 2, deleted book 10 by 1, deleted book 11 by 1"
+    expect summary.json_at("questions.0.unexpected")
+      == `[{"table":"review","key":100,"effect":"deleted","students":1}]`
+
+    expect summary.json_at("questions.1").starts_with(`{"number":2,"answered":2,"correct":1,`)
+    expect mistakes_at(summary, "questions.1.missed") == "blocks loan 200 book by 1"
+    expect mistakes_at(summary, "questions.1.unexpected")
+      == "deleted book 20 by 1, deleted loan 200 by 1"
+    expect summary.json_at("questions.2")
+      == `{"number":3,"answered":1,"correct":1,"missed":[],"unexpected":[]}`
+
+    expect class.ann.get("/assignments/1/summary").status() == 403
+    expect class.tam.get("/assignments/3/summary").status() == 404
+  })
+}
+
+test "an assignment has results before there are any students" {
+  with_library(() => {
+    _ = assign(admin(), [delete_of("author", 1)])
+    expect answer(admin(), 1).status() == 201
+    expect admin().get("/assignments/1/students").body == `{"items":[]}`
+    expect admin().get("/assignments/1/summary").body
+      == `{"students":0,"started":0,"finished":0,"links":[],`
+        + `"questions":[{"number":1,"answered":0,"correct":0,"missed":[],"unexpected":[]}]}`
+  })
+}
+
+test "the summary keeps the same five mistakes, whoever answered first" {
+  with_class(class => {
+    set_three_questions()
+    var turns = [
+      (class.ann, "deleted review 100, deleted loan 200, deleted book 20"),
+      (class.bo, "deleted book 11, deleted book 10, deleted author 2, deleted review 100"),
+    ]
+    if each(false, true) { turns.reverse() }
+    for (student, prediction) in turns { _ = answer(student, 3, prediction) }
+
+    expect mistakes_at(admin().get("/assignments/1/summary"), "questions.2.unexpected")
+      == "deleted review 100 by 2, deleted author 2 by 1, deleted book 10 by 1, "
+        + "deleted book 11 by 1, deleted book 20 by 1"
+  })
+}
+
 // ## Keeping students apart
 
 // The student's name goes into their copy, so that a leak of it is recognized.
@@ -793,6 +859,7 @@ fn set_up_student(name: Str) -> Customer {
       "POST /assignments",
       "POST /assignments/:id/close",
       "GET /assignments/:id/students",
+      "GET /assignments/:id/summary",
       "/students/*",
     ],
   }

@@ -1,16 +1,20 @@
 // Staff see who has done an assignment, and what to teach again.
+import format
 import json { Json }
 import sql { Row }
 import server/db { Page, Tx }
 import server/http { Staff }
 import server/owned
+import server/row
 import server/verbs { Verbs }
-import ./access
+import ./access { Attempts }
 import ./assignments
+import ./predictions { RowEffect }
 import ./students { Student, Tally }
 
 pub fn add_routes(edit router: http.Router<Text>) {
   router.query("GET /assignments/:id/students", list_results)
+  router.query("GET /assignments/:id/summary", summarize)
 }
 
 data Answer is Json, Row { question: Int, attempt_id: Int, is_correct: Bool }
@@ -54,4 +58,87 @@ fn list_results(
   })
 
   Page { items, next: page.next }
+}
+
+data Summary is Json {
+  students: Int,
+  started: Int,
+  finished: Int,
+  links: List<Tally>,  // These count students, and not answers.
+  questions: List<QuestionSummary>,
+}
+
+fn summarize(staff: Staff<Text>, edit tx: Tx, id: Int) -> Summary {
+  _ = assignments.find(edit tx, id)
+  answers = access.class_answers(staff, id)
+  questions = summarize_questions(edit tx, id, answers)
+  answer_counts = tx.all<Int>("select count(*) from {answers} group by student_id")
+  links = tx.all<Tally>("""
+    select event, action, count(distinct student_id) as tested,
+      count(distinct student_id) filter (where not is_right) as wrong
+    from {access.class_verdicts(staff, id)}
+    group by event, action order by wrong desc, event, action
+    """)
+  Summary {
+    students: row.required(tx.one<Int>("select count(*) from {access.students(staff)}")),
+    started: answer_counts.size,
+    finished: answer_counts.count(answered => answered == questions.size),
+    links,
+    questions,
+  }
+}
+
+data Score is Row { number: Int, answered: Int, correct: Int }
+
+data QuestionSummary is Json {
+  score: format.Flat<Score>,
+  missed: List<Mistake>,
+  unexpected: List<Mistake>,
+}
+
+fn summarize_questions(edit tx: Tx, id: Int, answers: sql.Rows<Attempts>) -> List<QuestionSummary> {
+  scores = tx.all<Score>("""
+    select number, count(attempt.id) as answered, count(*) filter (where is_correct) as correct
+    from {access.questions()} left join {answers} on attempt.question = number
+    where question.assignment_id = {id} group by number order by number
+    """)
+  commonest = commonest_mistakes(edit tx, answers)
+  scores.map(score => {
+    own = commonest.filter(found => found.question == score.number)
+    QuestionSummary {
+      score: format.Flat(score),
+      missed: own.filter(found => found.is_missed).map(mistake_of),
+      unexpected: own.filter(found => not found.is_missed).map(mistake_of),
+    }
+  })
+}
+
+const mistakes_shown = 5
+
+data MistakeCount is Row {
+  question: Int,
+  is_missed: Bool,
+  effect: json.AsText<RowEffect>,
+  students: Int,
+}
+
+// Returns each question's commonest missed and unexpected effects, commonest first. A student has
+// one answer, whose mark lists no effect twice, so counting rows counts students.
+fn commonest_mistakes(edit tx: Tx, answers: sql.Rows<Attempts>) -> List<MistakeCount> {
+  tx.all<MistakeCount>("""
+    select question, is_missed, effect, students from (
+      select question, is_missed, effect, count(*) as students, row_number() over (
+        partition by question, is_missed order by count(*) desc, effect collate "C") as place
+      from {answers}, lateral (
+        select true as is_missed, unnest(attempt.missed) as effect
+        union all select false, unnest(attempt.unexpected)) mistake
+      group by question, is_missed, effect) ranked
+    where place <= {mistakes_shown} and question is not null and effect is not null order by place
+    """)
+}
+
+data Mistake { effect: format.Flat<RowEffect>, students: Int }
+
+fn mistake_of(found: MistakeCount) -> Mistake {
+  Mistake { effect: format.Flat(found.effect.value), students: found.students }
 }

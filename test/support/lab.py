@@ -38,6 +38,16 @@ def add_exercise(tables):
     return f"/exercises/{exercise['id']}"
 
 
+def add_assignment(exercise, questions):
+    """Takes an exercise's path, and returns the new assignment's."""
+    body = {"title": "Generated", "exercise_id": int(exercise.split("/")[-1]), "questions": questions}
+    return f"/assignments/{post(ADMIN, '/assignments', body)['id']}"
+
+
+def answer(token, assignment, number, prediction):
+    return post(token, f"{assignment}/questions/{number}/answer", {"prediction": prediction})
+
+
 @contextlib.contextmanager
 def server():
     with open("server.log", "w") as log:

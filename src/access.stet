@@ -157,9 +157,14 @@ pub fn visible_attempts(user: MaybeStaff<Text>) -> sql.Rows<Attempts> {
 }
 
 // These are all that an assignment's results count, so they leave out the answers of staff.
+//
+// Here and in `class_verdicts`, `is true` has Postgres run the subquery once, and not as a join.
+// Its statistics lag behind a new assignment's answers, and a join that's planned on them takes
+// seconds.
 pub fn class_answers(staff: Staff<Text>, assignment_id: Int) -> sql.Rows<Attempts> {
   Attempts.whole().for_staff(staff).read_only().where("""
-    assignment_id = {assignment_id} and student_id in (select account.id from {students(staff)})
+    assignment_id = {assignment_id}
+      and (student_id in (select account.id from {students(staff)})) is true
     """)
 }
 
@@ -180,7 +185,6 @@ pub fn all_verdicts(staff: Staff<Text>) -> sql.Rows<Verdicts> {
 
 pub fn class_verdicts(staff: Staff<Text>, assignment_id: Int) -> sql.Rows<Verdicts> {
   all_verdicts(staff).where("""
-    (student_id, attempt_id) in
-      (select attempt.student_id, attempt.id from {class_answers(staff, assignment_id)})
+    (attempt_id in (select attempt.id from {class_answers(staff, assignment_id)})) is true
     """)
 }

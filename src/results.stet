@@ -97,14 +97,18 @@ data QuestionSummary is Json {
 }
 
 fn summarize_questions(edit tx: Tx, id: Int, answers: sql.Rows<Attempts>) -> List<QuestionSummary> {
+  numbers = tx.all<Int>(
+    "select number from {access.questions()} where assignment_id = {id} order by number"
+  )
   scores = tx.all<Score>("""
-    select number, count(attempt.id) as answered, count(*) filter (where is_correct) as correct
-    from {access.questions()} left join {answers} on attempt.question = number
-    where question.assignment_id = {id} group by number order by number
+    select question as number, count(*) as answered, count(*) filter (where is_correct) as correct
+    from {answers} where question is not null group by question
     """)
   commonest = commonest_mistakes(edit tx, answers)
-  scores.map(score => {
-    own = commonest.filter(found => found.question == score.number)
+  numbers.map(number => {
+    score = scores.first_where(found => found.number == number)
+      else Score { number, answered: 0, correct: 0 }
+    own = commonest.filter(found => found.question == number)
     QuestionSummary {
       score: format.Flat(score),
       missed: own.filter(found => found.is_missed).map(mistake_of),

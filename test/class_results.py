@@ -1,7 +1,9 @@
 #!/usr/bin/env python3
 """Has 300 students answer 50 questions at once, and works out their results from the replies."""
 import json
+import os
 import random
+import subprocess
 import sys
 import time
 from collections import Counter
@@ -129,5 +131,9 @@ def check_results(students, exercise, counts):
 with lab.server():
     everyone = [lab.add_student(f"student {at}") for at in range(300)]
     library = lab.add_exercise(TABLES)
-    check_results(everyone, library, counts=([1, 49, 50] + [0] * 27) * 10)
+    check_results(everyone, library, counts=[3] + [0] * 299)
+
+    # Results have to be quick even while the database's statistics say that there are few answers.
+    subprocess.run(["psql", os.environ["DATABASE_URL"], "-Xqc", "analyze account, attempt, verdict"], check=True)
     check_results(everyone, library, counts=[50] * 300)
+    check_results(everyone, library, counts=([1, 49, 50] + [0] * 27) * 10)

@@ -1,5 +1,5 @@
 #!/usr/bin/env python3
-"""Runs the largest exercise through the built server, and then a whole class at once."""
+"""Runs the largest exercise and assignment through the built server, and then a whole class at once."""
 import sys
 import time
 from concurrent.futures import ThreadPoolExecutor
@@ -121,6 +121,37 @@ def predict_every_blocker_in_russian(student):
     assert timed_attempt(student, lab.add_exercise([table]), edit, prediction)["mark"]["is_correct"]
 
 
+def timed(what, action, *arguments):
+    started = time.monotonic()
+    result = action(*arguments)
+    print(f"{what} took {time.monotonic() - started:.2f} s")
+    return result
+
+
+def set_the_longest_cascades():
+    exercise = largest_exercise(lambda at: (at + 1) % len(KEYS))
+    questions = [{"type": "delete", "table": TABLE, "key": key} for key in KEYS[:50]]
+    timed("setting the longest cascades", lab.add_assignment, exercise, questions)
+
+
+def get_every_cell_wrong_in_the_largest_assignment(student):
+    questions = [
+        {"type": "key_change", "table": TABLE, "key": KEYS[0], "new_key": longest_text(at, 200)}
+        for at in range(200, 250)
+    ]
+    exercise = largest_exercise(lambda _: 0)
+    assignment = timed("setting the largest assignment", lab.add_assignment, exercise, questions)
+    assert [shown["edit"] for shown in lab.call(student, "GET", assignment)["questions"]] == questions
+
+    cells = [dict(table=TABLE, key=key, column=column) for key in KEYS for column in LINKS]
+    prediction = [dict(cell, effect="emptied") for cell in cells]
+    timed("the largest answer", lab.answer, student, assignment, 50, prediction)
+
+    last = timed("its summary", lab.call, lab.ADMIN, "GET", f"{assignment}/summary")["questions"][-1]
+    assert last["missed"] == [dict(cell, effect="updated", students=1) for cell in cells[:5]]
+    assert last["unexpected"] == [dict(cell, effect="emptied", students=1) for cell in cells[:5]]
+
+
 def a_class_works_at_once(size=100, edits_each=20):
     link = {"table": "staff", "on_delete": "set_null", "on_key_change": "cascade"}
     rows = [{"id": 0, "boss": None}, {"id": "clerk", "boss": 0}]
@@ -157,3 +188,5 @@ with lab.server():
     change_the_key_that_every_cell_points_at(ann, predicted="updated")
     change_the_key_that_every_cell_points_at(ann, predicted="emptied")
     predict_every_blocker_in_russian(ann)
+    set_the_longest_cascades()
+    get_every_cell_wrong_in_the_largest_assignment(ann)

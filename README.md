@@ -84,7 +84,12 @@ src/edit_rules.stet says what an edit has to do, apart from the code that does i
 
 **Proved of an exercise:** if it's accepted, its keys are unique and none of its references dangles. A copy is checked for the same each time it's saved. That the tables which were checked are the ones that are stored, and read back, is only tested.
 
-**Proved of every route** (src/main.stet): when it asks for one person's copies, attempts or verdicts, they're the signed-in caller's. The compiler also checks that only six functions in src/access.stet ask for everyone's rows. None of those names the copies, and a student's request for attempts is proved not to ask for everyone's. The proofs stop at the SQL: they don't show that a token finds the right account, or that the library's statements keep to the rows that were asked for.
+**Proved of assignments,** given what the database returns:
+- One is accepted only if it has 1 to 50 different questions, each of which edits a starting row, and none of which changes a key to itself.
+- An answer's report is the one above, for its question's edit on the exercise's starting rows. It's passed on to be recorded once, under that question, and only if the assignment was found open and no earlier answer was found. The compiler checks that answering never asks for a copy.
+- A student's practice is marked only if no unanswered question was found for that exercise, and staff are never checked for one. Practice is never passed on as an answer.
+
+**Proved of every route** (src/main.stet): when it asks for one person's copies, attempts or verdicts, they're the signed-in caller's. The compiler also checks that only seven functions in src/access.stet ask for everyone's rows. None of those names the copies, and a student's request for attempts is proved not to ask for everyone's. The proofs stop at the SQL: they don't show that a token finds the right account, or that the library's statements keep to the rows that were asked for.
 
 The rest is only tested:
 - That students' copies and attempts really stay apart. Tests try every route as another student, compare three people's copies with a model, and run a class at once. Others check that a student is sent the very same bytes whatever a classmate did. The exception is an attempt's id, which shows how many attempts the class has made (see Limits).
@@ -93,3 +98,5 @@ The rest is only tested:
 - That a table's values survive being turned into rows and back, writing JSON, and which exercises and predictions are refused.
 - That the largest exercise and its predictions fit the server's limits, however their text is escaped.
 - That one student's edits take turns, and that a retry counts once, whatever failed the first time.
+- Finding a student's answered and unanswered questions, that just one of several answers at once is taken, that none is added after closing, and that answers stay outside the cap on attempts.
+- An assignment's results. One test has 300 students answer 50 questions each, works out the results from their replies, and checks that the server's are the same and quick.

@@ -28,6 +28,15 @@ data NewAssignment is Json { title: Title, exercise_id: Int, questions: List<Edi
 data Added is Json, Row { id: Int }
 
 fn add_assignment(instructor: Instructor, edit tx: Tx, new: NewAssignment) -> Created<Added> {
+  // Its questions have been checked against the starting rows of its own exercise.
+  claim if succeeds { validate returned _ }
+  claim before exercises.find(_, id) { id == new.exercise_id }
+  claim before validate(questions, checked) {
+    questions == new.questions
+      and last exercises.find returned exercise
+      and checked == exercise.dataset.value.rows()
+  }
+
   start = exercises.find(edit tx, new.exercise_id).dataset.value.rows()
   validate(new.questions, start) catch found { fail found.refusal() }
 

@@ -1,6 +1,7 @@
 // These tests run the real server beside an empty database, on a simulated network and clock.
 import json
 import keys { FakeKeys }
+import sql
 import tasks
 import server/access_test { Customer }
 import server/db { Schema }
@@ -819,6 +820,26 @@ test "the summary keeps the same five mistakes, whoever answered first" {
     expect mistakes_at(admin().get("/assignments/1/summary"), "questions.2.unexpected")
       == "deleted review 100 by 2, deleted author 2 by 1, deleted book 10 by 1, "
         + "deleted book 11 by 1, deleted book 20 by 1"
+  })
+}
+
+test "an attempt from before there were assignments is still practice" {
+  earlier: Sql = `
+    insert into exercise (title, dataset) values
+      ('Old', '{"tables":[{"name":"author","key":"id","columns":["id"],"rows":[{"id":1}]}]}');
+    insert into attempt (student_id, exercise_id, outcome, is_correct, report) values
+      (1, 1, 'succeeded', true, '{"edit":{"type":"delete","table":"author","key":1},
+        "prediction":[],"outcome":"succeeded",
+        "effects":[{"table":"author","key":1,"effect":"deleted"}],
+        "explanation":[{"step":1,"text":"author 1 is deleted, because you asked for that."}],
+        "mark":{"is_correct":true,"missed":[],"unexpected":[]},"links":[]}')
+    `
+  test_db.run(main, database.Migrations.steps[..7], inserts: [earlier], () => {
+    attempt = admin().get("/attempts/1")
+    expect attempt.text_at("report.outcome") == "succeeded" and not attempt.contains("assignment")
+
+    _ = assign(admin(), [delete_of("author", 1)])
+    expect answer(admin(), 1).json_at("report") == attempt.json_at("report")
   })
 }
 

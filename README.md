@@ -86,7 +86,7 @@ src/edit_rules.stet says what an edit has to do, apart from the code that does i
 
 **Proved of assignments,** given what the database returns:
 - One is accepted only if it has 1 to 50 different questions, each of which edits a starting row, and none of which changes a key to itself.
-- An answer's report is the one above, for its question's edit on the exercise's starting rows. It's passed on to be recorded once, under that question, and only if the assignment was found open and no earlier answer was found. The compiler checks that answering never asks for a copy.
+- An answer's report comes from the same `make_edit`, given its question's edit and the exercise's starting rows. It's passed on to be recorded once, under that question, and only if the assignment was found open and no earlier answer was found. The compiler checks that answering never asks for a copy.
 - A student's practice is marked only if no unanswered question was found for that exercise, and staff are never checked for one. Practice is never passed on as an answer.
 
 **Proved of every route** (src/main.stet): when it asks for one person's copies, attempts or verdicts, they're the signed-in caller's. The compiler also checks that only seven functions in src/access.stet ask for everyone's rows. None of those names the copies, and a student's request for attempts is proved not to ask for everyone's. The proofs stop at the SQL: they don't show that a token finds the right account, or that the library's statements keep to the rows that were asked for.

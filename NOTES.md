@@ -1,7 +1,7 @@
 # Notes
 
 ## Open questions
-None.
+- What should a correction do to an assignment that's under way? Its ticket doesn't say, and marking later answers on the corrected rows would break rule 12. So the exercise is corrected, but an assignment that already has an answer keeps the rows that it had, mistake and all. To set its questions on the corrected rows, close it and set another. The other choice is to refuse such a correction until the assignment is closed.
 
 ## Rules that must always hold
 1. A blocked edit leaves every row of my copy exactly as it was.
@@ -17,11 +17,14 @@ None.
 11. I get one answer to each question, however many I send at once, and none is added once the instructor has been told that the assignment is closed.
 12. My answer is marked on the same rows as everyone else's, and leaves my copy exactly as it was.
 13. Results count each student's answer exactly once, and no student sees another's answers or results.
+14. A correction changes only the cell that I named, and a refused one changes nothing.
+15. No correction leaves a starting row pointing at a row that isn't there.
+16. A correction never touches a copy that I've edited, or an attempt that I've already made.
 
 ## Other rules
 - An exercise has 1 to 20 tables, up to 16 columns in each, and up to 200 rows in all. A name has up to 63 bytes. A value is an integer, a text of up to 200 bytes or null, and `1` isn't `"1"`. No text may have a NUL in it. A column that a row leaves out is null.
 - An exercise or an attempt may be up to 8 MB of JSON, which is room for any valid one, however its text is escaped. A larger one gets 413.
-- An exercise can't be changed or removed. To correct one, define another.
+- An exercise can't be removed, and only a correction changes it. Its title, tables, columns, keys and links' actions never change.
 - A table has one key column, and a link points at that. The key may be a link too, so a key change can travel down a chain.
 - A link blocks only if it would be left dangling, like SQL's deferred NO ACTION and unlike RESTRICT. So it doesn't stop an edit that also deletes its own row.
 - A student's practice edits add up. Each starts from what the last one left, until the student resets the copy.
@@ -57,3 +60,10 @@ None.
 - Results cover every student, even one who was added after the assignment closed, and count only that assignment's answers.
 - The summary counts the effects that each answer's `mark` lists. So a student who lists a blocked edit itself adds it to `unexpected`.
 - In results, kinds of link that tie are in alphabetical order of event and then action. Effects that tie are in the order of their JSON's bytes, so by table and then key, with 10 before 9.
+
+### Corrections
+- A correction sets one cell of the starting rows. One that names a key column is refused, even if that's a link too, or already has the value.
+- Giving a cell the value that it has changes nothing, so `null` leaves out a column that was left out.
+- Corrections to one exercise take turns, so they add up.
+- A copy shows a correction at once, unless an edit has succeeded on it since it was last reset, even one that a later edit undid. An edit that's under way may still start from the uncorrected rows.
+- An assignment follows corrections until someone answers it, even one of the staff. From then on, all of its questions stay on the rows that the first answer was marked on. A correction waits for the answers that are being marked, and those count.

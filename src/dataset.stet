@@ -1,7 +1,7 @@
 // An exercise's tables, in the form that an instructor writes, a student reads and the database
 // keeps.
 import json { Json }
-import ./flaws { flaw }
+import ./flaws { Source, flaw }
 import ./rows {
   Cell, Link, Name, Row, RowId, Value, has_row, keys_identify_rows, keys_match_cells,
   nothing_dangles,
@@ -212,3 +212,27 @@ pub fn Dataset.with_rows(self, rows: [Row]) -> Dataset {
 }
 
 fn record_of(row: Row) -> Record { Map.of(row.cells, cell => (cell.column, cell.value)) }
+
+// Sets one cell, and returns whether that changed it. Fails with a Flaw if there's no such cell, or
+// it can't have that value.
+pub fn Dataset.correct(edit self, id: RowId, column: Name, value: Value?) -> Bool {
+  table_at = @tables.find_where(table => table.name == id.table)
+    else fail flaw("table", "isn't one of the exercise's tables")
+  table = @tables[table_at]
+  row_at = table.find_row(id) else fail flaw("key", Source.exercise.no_such_row)
+  if not table.columns.has(column) { fail flaw("column", "isn't one of the columns") }
+  if column == table.key { fail flaw("column", "is the key, so it can't be corrected") }
+
+  if table.links.get(column) is some(link) and value is some(key) {
+    target = RowId { table: link.table, key }
+    if @tables.all(other => other.find_row(target) is none) {
+      fail flaw("value", "points at no row")
+    }
+  }
+
+  if value_in(table.rows[row_at], column) == value { return false }
+  @tables[table_at].rows[row_at][column] = value
+  true
+}
+
+fn Table.find_row(self, id: RowId) -> Size? { @rows.find_where(record => @id_of(record) == id) }

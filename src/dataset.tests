@@ -59,3 +59,53 @@ test "an exercise may be as large as the limits, and no larger" {
   expect grid(1, 17, 1).validate() fails Flaw { field: "tables[0].columns", .. }
   expect grid(3, 1, 67).validate() fails Flaw { field: "tables", .. }
 }
+
+fn row_id(table: Name, key: Int) -> RowId { RowId { table, key: :number(key) } }
+
+test "a correction sets just its own cell, whether that's plain or a link" {
+  (id, column, value, old_text, new_text): (RowId, Name, Value?, Str, Str) = each(
+    (row_id("author", 2), "name", :number(7), `"Borges"`, "7"),
+    (row_id("author", 1), "name", none, `"Austen"`, "null"),
+    (row_id("book", 20), "author_id", :number(1), `"author_id":2`, `"author_id":1`),
+    (row_id("review", 101), "book_id", :number(20), `"book_id":null`, `"book_id":20`),
+    (RowId { table: "loan", key: :text("L1") }, "book_id", none, `"book_id":20`, `"book_id":null`),
+  )
+
+  var library = parse(library_tables)
+  expect library.correct(id, column, value)
+  expect not library.correct(id, column, value)
+  expect json.encode(library) == json.encode(parse(library_tables.replace(old_text, new_text)))
+}
+
+test "emptying a column that's left out changes nothing" {
+  start = parse(library_tables.replace(`,"book_id":null`, ""))
+  var library = copy start
+  expect not library.correct(row_id("review", 101), "book_id", none)
+  expect library == start
+}
+
+// Book 10's key is a link to author 10, and a book may be the sequel to another.
+const linked_keys: Str = `
+  [
+    {"name":"author","key":"id","columns":["id"],"rows":[{"id":10},{"id":20}]},
+    {"name":"book","key":"id","columns":["id","sequel_to"],
+     "links":{"id":{"table":"author","on_delete":"cascade","on_key_change":"cascade"},
+              "sequel_to":{"table":"book","on_delete":"block","on_key_change":"block"}},
+     "rows":[{"id":10}]}
+  ]
+  `
+
+test "a link may be corrected to its own row, but not to another table's, and a key not at all" {
+  var books = parse(linked_keys)
+  book = row_id("book", 10)
+  expect books.correct(book, "id", each(some(:number(10)), some(:number(20)), none)) fails Flaw {
+    field: "column",
+    ..,
+  }
+
+  expect books.correct(book, "sequel_to", :number(20)) fails Flaw { field: "value", .. }
+  expect books == parse(linked_keys)
+
+  expect books.correct(book, "sequel_to", :number(10))
+  books.validate()
+}

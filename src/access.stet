@@ -77,11 +77,15 @@ pub fn students(staff: Staff<Text>) -> sql.Rows<Accounts> {
 pub type Exercises {}
 pub data Exercise is Row { id: Int, title: Text, dataset: json.AsText<Dataset> }
 
-// An exercise's tables are fixed, since each copy that hasn't been edited yet is read from them.
 Exercises is tables.Unowned {
   name = "exercise"
   Public = Exercise
-  fixed = ["dataset"]
+  fixed = ["title"]
+}
+
+pub Exercises is row_ids.Table {
+  Key = Int
+  fn column() -> row_ids.Column { Exercises.whole().ids_in("id") }
 }
 
 pub fn exercises() -> sql.Rows<Exercise> { Exercises.readable() }

@@ -223,6 +223,9 @@ pub fn Dataset.correct(edit self, id: RowId, column: Name, value: Value?) -> Boo
   if not table.columns.has(column) { fail flaw("column", "isn't one of the columns") }
   if column == table.key { fail flaw("column", "is the key, so it can't be corrected") }
 
+  // The database would refuse this too, but without naming the field.
+  if value is some(:text(text)) and text.has('\0') { fail flaw("value", "has a NUL in it") }
+
   if table.links.get(column) is some(link) and value is some(key) {
     target = RowId { table: link.table, key }
     if @tables.all(other => other.find_row(target) is none) {

@@ -6,8 +6,9 @@ import server/db { Page, Tx }
 import server/http { Created, SignedIn }
 import server/owned
 import server/row
+import server/row_ids { Id }
 import server/verbs { Verbs }
-import ./access { Exercise, Instructor }
+import ./access { Exercise, Exercises, Instructor }
 import ./dataset { Dataset, Table }
 
 pub fn add_routes(edit router: http.Router<Text>) {
@@ -38,14 +39,38 @@ fn list_exercises(_: SignedIn<Text>, paging: owned.Wanted<100>) -> Page<Summary>
   db.page<Summary>(access.exercises(), "id", paging.page())
 }
 
-data ExerciseView is Json { id: Int, title: Text, tables: List<Table> }
+pub data ExerciseView is Json { id: Id<Exercises>, title: Text, tables: List<Table> }
+
+// The tables are part of the exercise's own row.
+ExerciseView is row_ids.Searchable { skip tables }
+
+pub fn view(id: Int, take title: Text, take start: Dataset) -> ExerciseView {
+  ExerciseView { id: Id<Exercises>(id), title, tables: start.tables }
+}
 
 fn show_exercise(_: SignedIn<Text>, edit tx: Tx, id: Int) -> ExerciseView {
   exercise = find(edit tx, id)
-  ExerciseView { id, title: exercise.title, tables: exercise.dataset.value.tables }
+  view(id, exercise.title, exercise.dataset.value)
 }
 
 // Fails with 404 if there's no such exercise.
 pub fn find(edit tx: Tx, id: Int) -> Exercise {
   error.found(tx.find<Exercise>(access.exercises(), id))
+}
+
+// Each exercise has an advisory lock.
+const lock_name: Sql = "current_schema() || '.exercise'"
+
+// Like `find`, but other corrections wait until the transaction ends.
+pub fn lock(edit tx: Tx, id: Int) -> Exercise {
+  tx.execute("select pg_advisory_xact_lock(hashtextextended({lock_name}, {id}))")
+  find(edit tx, id)
+}
+
+// Replaces the starting rows of an exercise that's locked.
+pub fn save(instructor: Instructor, edit tx: Tx, id: Int, start: Dataset) {
+  tx.must_change("""
+    update {access.exercises_to_manage(instructor)} set dataset = {json.AsText(start)}
+    where id = {id}
+    """)
 }

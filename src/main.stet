@@ -15,6 +15,7 @@ import ./answers
 import ./assignments
 import ./attempts
 import ./copies
+import ./corrections
 import ./database
 import ./exercises
 import ./results
@@ -53,6 +54,7 @@ fn add_routes(edit router: http.Router<Text>) {
   accounts.add_routes(edit router)
   router.with(exercise_limits, group => {
     exercises.add_routes(edit group)
+    corrections.add_routes(edit group)
     copies.add_routes(edit group)
     attempts.add_routes(edit group)
     assignments.add_routes(edit group)

@@ -124,6 +124,22 @@ pub fn questions_to_manage(instructor: Instructor) -> sql.Writable<Questions, sq
   Questions.whole().for_staff(instructor.staff)
 }
 
+// The rows that an assignment was first answered on, if its exercise has been corrected since.
+pub type KeptDatasets {}
+pub data KeptDataset is Row { assignment_id: Int, dataset: json.AsText<Dataset> }
+
+KeptDatasets is tables.Unowned {
+  name = "kept_dataset"
+  Public = KeptDataset
+  fixed = ["assignment_id", "dataset"]
+}
+
+pub fn kept_datasets() -> sql.Rows<KeptDataset> { KeptDatasets.readable() }
+
+pub fn kept_datasets_to_manage(instructor: Instructor) -> sql.Writable<KeptDatasets, sql.Everyone> {
+  KeptDatasets.whole().for_staff(instructor.staff)
+}
+
 pub type Copies {}
 
 Copies is tables.OfMember {
@@ -160,13 +176,24 @@ pub fn visible_attempts(user: MaybeStaff<Text>) -> sql.Rows<Attempts> {
   Attempts.readable(user.caller.owner())
 }
 
+fn all_answers(staff: Staff<Text>) -> sql.Rows<Attempts> {
+  Attempts.whole().for_staff(staff).read_only().where("assignment_id is not null")
+}
+
+// Those that anyone has answered, including staff.
+pub fn answered_assignments(instructor: Instructor) -> sql.Rows<Assignment> {
+  assignments().where("""
+    exists (select 1 from {all_answers(instructor.staff)} where attempt.assignment_id = assignment.id)
+    """)
+}
+
 // These are all that an assignment's results count, so they leave out the answers of staff.
 //
 // Here and in `class_verdicts`, `is true` has Postgres run the subquery once, and not as a join.
 // Its statistics lag behind a new assignment's answers, and a join that's planned on them takes
 // seconds.
 pub fn class_answers(staff: Staff<Text>, assignment_id: Int) -> sql.Rows<Attempts> {
-  Attempts.whole().for_staff(staff).read_only().where("""
+  all_answers(staff).where("""
     assignment_id = {assignment_id}
       and (student_id in (select account.id from {students(staff)})) is true
     """)

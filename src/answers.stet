@@ -1,4 +1,5 @@
-// An answer to an assignment's question is an attempt on the exercise's starting rows.
+// An answer to an assignment's question is an attempt on the exercise's starting rows, as they were
+// for that assignment's first answer.
 import error
 import json { Json }
 import server/db { Tx }
@@ -8,7 +9,6 @@ import ./access { Question }
 import ./accounts
 import ./assignments
 import ./attempts { Attempt, Submission }
-import ./exercises
 import ./predictions { RowEffect }
 
 pub fn add_routes(edit router: http.Router<Text>) {
@@ -27,16 +27,16 @@ fn answer(
   // It neither reads nor changes a copy.
   claim never uses access.own_copies
 
-  // Whoever answers, it's marked on the question's edit, and on the starting rows of its exercise.
+  // Whoever answers, it's marked on the question's edit, and on the rows of its assignment.
   claim before assignments.hold(_, found) { found == id }
   claim before assignments.find_question(_, found, at) { found == id and at == number }
-  claim before exercises.find(_, exercise_id) {
-    last assignments.hold returned assignment and exercise_id == assignment.exercise_id
+  claim before assignments.hold_rows(_, held) {
+    last assignments.hold returned assignment and held == assignment
   }
 
   claim before attempts.make_edit(start, asked, _) {
-    last exercises.find returned exercise
-      and start == exercise.dataset.value.rows()
+    last assignments.hold_rows returned tables
+      and start == tables.rows()
       and last assignments.find_question returned question
       and asked.change == question.change.value
       and asked.prediction == sent.prediction
@@ -72,7 +72,7 @@ fn answer(
     fail error.conflict("this assignment is closed", code: "closed")
   }
 
-  start = exercises.find(edit tx, assignment.exercise_id).dataset.value.rows()
+  start = assignments.hold_rows(edit tx, assignment).rows()
   asked = Submission { change: question.change.value, prediction: sent.prediction }
   made = attempts.make_edit(start, asked, :exercise) catch found { fail found.refusal() }
   Created(attempts.record(student, edit tx, assignment.exercise_id, made.report, question))

@@ -10,6 +10,7 @@ import server/owned
 import server/row
 import server/verbs { Verbs }
 import ./access { Assignment, Instructor, Question }
+import ./dataset { Dataset, Table }
 import ./edits { Edit }
 import ./exercises { Title }
 import ./flaws { flaw, flaw_in_edit }
@@ -111,7 +112,12 @@ data QuestionView { number: Int, change: json.AsText<Edit>, attempt_id: Int?, is
 QuestionView is Json { change as "edit" }
 QuestionView is Row
 
-data AssignmentView is Json { assignment: format.Flat<Assignment>, questions: List<QuestionView> }
+// It has `tables` if it has kept its rows, since its exercise no longer shows those.
+data AssignmentView is Json {
+  assignment: format.Flat<Assignment>,
+  questions: List<QuestionView>,
+  tables: List<Table>?,
+}
 
 fn show_assignment(user: SignedIn<Text>, edit tx: Tx, id: Int) -> AssignmentView {
   assignment = find(edit tx, id)
@@ -121,7 +127,35 @@ fn show_assignment(user: SignedIn<Text>, edit tx: Tx, id: Int) -> AssignmentView
       on attempt.assignment_id = question.assignment_id and attempt.question = number
     where question.assignment_id = {id} order by number
     """)
-  AssignmentView { assignment: format.Flat(assignment), questions }
+  tables = find_kept(edit tx, id)?.tables
+  AssignmentView { assignment: format.Flat(assignment), questions, tables }
+}
+
+// Has each of this exercise's assignments that anyone has answered keep the rows that it has now,
+// so that later answers are marked on the same ones. The exercise has to be locked.
+pub fn keep_rows(instructor: Instructor, edit tx: Tx, exercise_id: Int) {
+  tx.execute("""
+    insert into {access.kept_datasets_to_manage(instructor)} (assignment_id, dataset)
+    select assignment.id, exercise.dataset
+    from {access.answered_assignments(instructor)}
+      join {access.exercises()} on exercise.id = assignment.exercise_id
+    where exercise.id = {exercise_id}
+    on conflict (assignment_id) do nothing
+    """)
+}
+
+fn find_kept(edit tx: Tx, id: Int) -> Dataset? {
+  tx.one<json.AsText<Dataset>>(
+    "select dataset from {access.kept_datasets()} where assignment_id = {id}"
+  )?.value
+}
+
+// Returns the rows that its answers are marked on. No correction is made until the transaction
+// ends, so the next one sees an answer that's recorded in it.
+pub fn hold_rows(edit tx: Tx, assignment: Assignment) -> Dataset {
+  exercises.hold(edit tx, assignment.exercise_id)
+  find_kept(edit tx, assignment.id)
+    else exercises.find(edit tx, assignment.exercise_id).dataset.value
 }
 
 // Fails with 404 if there's no such assignment.

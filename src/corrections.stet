@@ -5,6 +5,7 @@ import server/db { Tx }
 import server/http
 import server/verbs { Verbs }
 import ./access { Instructor }
+import ./assignments
 import ./exercises { ExerciseView }
 import ./rows { Name, RowId, Value }
 
@@ -22,7 +23,10 @@ fn correct(instructor: Instructor, edit tx: Tx, id: Int, sent: Correction) -> Ex
   var start = copy exercise.dataset.value
   row = RowId { table: sent.table, key: sent.key }
   has_changed = start.correct(row, sent.column, value) catch flaw { fail flaw.refusal() }
-  if has_changed { exercises.save(instructor, edit tx, id, start) }
+  if has_changed {
+    assignments.keep_rows(instructor, edit tx, id)
+    exercises.save(instructor, edit tx, id, start)
+  }
 
   exercises.view(id, exercise.title, start)
 }

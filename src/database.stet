@@ -93,5 +93,13 @@ pub Migrations is db.Schema {
         """,
     ),
     db.step("add_attempt_mistakes", "alter table attempt add missed text[], add unexpected text[]"),
+    db.step(
+      "create_kept_dataset",
+      """
+        create table kept_dataset (
+          assignment_id bigint primary key references assignment,
+          dataset text not null)
+        """,
+    ),
   ]
 }

@@ -58,13 +58,19 @@ pub fn find(edit tx: Tx, id: Int) -> Exercise {
   error.found(tx.find<Exercise>(access.exercises(), id))
 }
 
-// Each exercise has an advisory lock.
+// Each exercise has an advisory lock, so that a stream of answers can't put off a correction.
 const lock_name: Sql = "current_schema() || '.exercise'"
 
-// Like `find`, but other corrections wait until the transaction ends.
+// Like `find`, but it waits for the corrections and answers that are under way, and later ones wait
+// until the transaction ends.
 pub fn lock(edit tx: Tx, id: Int) -> Exercise {
   tx.execute("select pg_advisory_xact_lock(hashtextextended({lock_name}, {id}))")
   find(edit tx, id)
+}
+
+// Keeps the exercise from being corrected until the transaction ends.
+pub fn hold(edit tx: Tx, id: Int) {
+  tx.execute("select pg_advisory_xact_lock_shared(hashtextextended({lock_name}, {id}))")
 }
 
 // Replaces the starting rows of an exercise that's locked.

@@ -39,7 +39,7 @@ claim never uses tables.OfMember.whole except [
   access.accounts_to_manage,
   access.students,
   access.visible_attempts,
-  access.class_answers,
+  access.all_answers,
   access.all_verdicts,
   access.Attempts.column,
 ]

@@ -1008,6 +1008,98 @@ test "a retry of a correction doesn't undo a later one" {
   })
 }
 
+// Answers question 1, and returns whether that was marked on rows in which book 11 had been moved.
+fn is_marked_on_moved_book(client: TestClient, assignment: Int = 1) -> Bool {
+  found = answer(client, 1, "", assignment).json_at("report.effects")
+  if found == json.encode(effects("deleted author 1, {solutions[0]}")) { return false }
+  expect found == json.encode(effects("deleted author 1, deleted book 10, emptied review 100 book"))
+  true
+}
+
+test "an assignment that anyone has answered keeps its rows, and shows them" {
+  with_class(class => {
+    defined = starting_tables()
+    set_three_questions()
+    expect answer(each(class.ann, class.tam), each(1, 2)).status() == 201
+    summary = admin().get("/assignments/1/summary").body
+
+    move_book_11()
+    expect correct("review", "100", "book", "null").status() == 200
+    expect admin().get("/assignments/1/summary").body == summary
+    expect class.bo.get("/assignments/1").json_at("tables") == defined
+    expect not is_marked_on_moved_book(class.bo)
+    expect copy_of(class.bo) == starting_tables() and starting_tables() != defined
+
+    expect close(admin()).status() == 200
+    expect class.bo.get("/assignments/1").json_at("tables") == defined
+  })
+}
+
+test "each assignment follows corrections until its own first answer" {
+  with_class(class => {
+    Class { ann, bo, tam, .. } = class
+    _ = define(admin(), lent_books)
+    for exercise in [1, 1, 2] { _ = assign(admin(), three_questions(), exercise) }
+    for assignment in [1, 3] { expect not is_marked_on_moved_book(ann, assignment) }
+    expect practice(tam) == "201"
+
+    move_book_11()
+    moved = starting_tables()
+    for assignment in [2, 3] {
+      expect not bo.get("/assignments/{assignment}").contains("tables")
+    }
+
+    expect is_marked_on_moved_book(ann, 2)
+
+    expect correct("book", "11", "author", "1").status() == 200
+    expect bo.get("/assignments/2").json_at("tables") == moved
+    expect [1, 2, 3].map(id => is_marked_on_moved_book(bo, id)) == [false, true, false]
+  })
+}
+
+test "a correction that's refused, or changes nothing, leaves an assignment as it was" {
+  with_class(class => {
+    set_three_questions()
+    _ = answer(class.ann, 1)
+    shown = class.ann.get("/assignments/1").body
+    expect correct("book", "11", "author", "1").status() == 200
+    expect correct("book", "11", "author", "3").status() == 400
+    expect class.ann.get("/assignments/1").body == shown
+  })
+}
+
+test "everyone's answer is marked on the same rows, even if a correction comes at the same time" {
+  delay = each(-4..8)
+  with_class(class => {
+    set_three_questions()
+    students = [class.ann, class.bo, class.cy]
+    marked = tasks.map_index(students.size + 1, who => {
+      is_student = who < students.size
+      for _ in 0..(if is_student { -delay } else { delay }) { _ = admin().get("/assignments") }
+      if is_student { return some(is_marked_on_moved_book(students[who])) }
+      move_book_11()
+      none
+    })
+
+    last = is_marked_on_moved_book(class.di)
+    expect marked == [some(last), some(last), some(last), none]
+  })
+}
+
+test "a correction and the rows that it leaves to an assignment are saved together, whatever fails" {
+  set_time_limit(5m)
+  with_misspelling(() => {
+    (ann, bo, defined) = (add_account("ann"), add_account("bo"), starting_tables())
+    set_three_questions()
+    expect not is_marked_on_moved_book(ann)
+    _ = simulate(() => correct("book", "11", "author", "2"))
+    expect bo.get("/assignments/1").contains("tables") == (starting_tables() != defined)
+
+    move_book_11()
+    expect starting_tables() == with_book_11_moved(defined) and not is_marked_on_moved_book(bo)
+  })
+}
+
 // ## Keeping students apart
 
 // The student's name goes into their copy, so that a leak of it is recognized.

@@ -152,6 +152,55 @@ def get_every_cell_wrong_in_the_largest_assignment(student):
     assert last["unexpected"] == [dict(cell, effect="emptied", students=1) for cell in cells[:5]]
 
 
+def correct(exercise, key, column, value):
+    body = {"table": TABLE, "key": key, "column": column, "value": value}
+    return lab.call(lab.ADMIN, "POST", f"{exercise}/corrections", body)
+
+
+def correct_the_largest_exercise(student):
+    exercise = largest_exercise(lambda at: at)
+    defined = lab.call(student, "GET", exercise)["tables"]
+    question = {"type": "delete", "table": TABLE, "key": KEYS[0]}
+    assignments = [lab.add_assignment(exercise, [question]) for _ in range(10)]
+    for assignment in assignments:
+        lab.answer(student, assignment, 1, [])
+
+    reply = timed("the largest correction", correct, exercise, KEYS[-1], LINKS[-1], KEYS[-2])
+    assert reply == lab.call(student, "GET", exercise)
+    assert timed("showing kept rows", lab.call, student, "GET", assignments[-1])["tables"] == defined
+
+    with ThreadPoolExecutor(8) as pool:
+        replies = pool.map(lambda column: correct(exercise, KEYS[0], column, None), LINKS[:8])
+        timed("eight of them at once", list, replies)
+
+    rows = defined[0]["rows"]
+    rows[-1][LINKS[-1]] = KEYS[-2]
+    rows[0].update(dict.fromkeys(LINKS[:8]))
+    assert lab.call(student, "GET", exercise)["tables"] == defined
+
+
+def a_class_answers_during_corrections(size=20, rounds=20):
+    """Each correction adds a row to the cascade, so an answer shows which rows it was marked on."""
+    link = {"table": TABLE, "on_delete": "cascade", "on_key_change": "cascade"}
+    rows = [{"id": key} for key in range(size)]
+    table = dict(name=TABLE, key="id", columns=["id", "to"], links={"to": link}, rows=rows)
+    students = [lab.add_student(f"racer {at}") for at in range(size)]
+
+    def take_turn(exercise, assignment, at):
+        if at % 2:
+            correct(exercise, at, "to", 0)
+        return lab.answer(students[at], assignment, 1, [])["report"]["effects"]
+
+    with ThreadPoolExecutor(size) as pool:
+        for _ in range(rounds):
+            exercise = lab.add_exercise([table])
+            assignment = lab.add_assignment(exercise, [{"type": "delete", "table": TABLE, "key": 0}])
+            effects = list(pool.map(lambda at: take_turn(exercise, assignment, at), range(size)))
+            assert effects == [effects[0]] * size
+            corrected = lab.call(lab.ADMIN, "GET", exercise)["tables"][0]["rows"]
+            assert corrected == [{"id": key, "to": 0} if key % 2 else {"id": key} for key in range(size)]
+
+
 def a_class_works_at_once(size=100, edits_each=20):
     link = {"table": "staff", "on_delete": "set_null", "on_key_change": "cascade"}
     rows = [{"id": 0, "boss": None}, {"id": "clerk", "boss": 0}]
@@ -190,3 +239,5 @@ with lab.server():
     predict_every_blocker_in_russian(ann)
     set_the_longest_cascades()
     get_every_cell_wrong_in_the_largest_assignment(ann)
+    correct_the_largest_exercise(ann)
+    a_class_answers_during_corrections()

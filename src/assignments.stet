@@ -153,6 +153,19 @@ fn find_kept(edit tx: Tx, id: Int) -> Dataset? {
 // Returns the rows that its answers are marked on. No correction is made until the transaction
 // ends, so the next one sees an answer that's recorded in it.
 pub fn hold_rows(edit tx: Tx, assignment: Assignment) -> Dataset {
+  // They're the rows that it has kept, if any, and otherwise its exercise's.
+  claim before exercises.hold(_, id) { id == assignment.exercise_id }
+  claim before find_kept(_, id) { id == assignment.id and exercises.hold returned _ }
+  claim before exercises.find(_, id) { id == assignment.exercise_id }
+  claim if succeeds {
+    last find_kept returned kept
+      and if kept is some(tables) {
+        identical(result, tables)
+      } else {
+        last exercises.find returned exercise and identical(result, exercise.dataset.value)
+      }
+  }
+
   exercises.hold(edit tx, assignment.exercise_id)
   find_kept(edit tx, assignment.id)
     else exercises.find(edit tx, assignment.exercise_id).dataset.value

@@ -6,6 +6,7 @@ import server/http
 import server/verbs { Verbs }
 import ./access { Instructor }
 import ./assignments
+import ./dataset { Dataset }
 import ./exercises { ExerciseView }
 import ./rows { Name, RowId, Value }
 
@@ -17,6 +18,41 @@ pub fn add_routes(edit router: http.Router<Text>) {
 data Correction is Json { table: Name, key: Value, column: Name, value: Value?? }
 
 fn correct(instructor: Instructor, edit tx: Tx, id: Int, sent: Correction) -> ExerciseView {
+  claim never uses access.own_copies
+  claim never uses access.own_attempts
+  claim never uses access.own_verdicts
+
+  // What's corrected is the cell that was asked for, in the exercise that was locked.
+  claim before exercises.lock(_, locked) { locked == id }
+  claim before Dataset.correct(tables, row, column, value) {
+    last exercises.lock returned exercise
+      and identical(tables, exercise.dataset.value)
+      and row == RowId { table: sent.table, key: sent.key }
+      and column == sent.column
+      and sent.value == some(value)
+  }
+
+  // It's saved just if that changed it, and is as sound as it was.
+  claim after Dataset.correct(_, _, _, _) returned true { exercises.save called }
+  claim before exercises.save(_, _, saved_id, saved) {
+    saved_id == id
+      and last Dataset.correct returned true
+      and last exercises.lock returned exercise
+      and if exercise.dataset.value.is_sound() {
+        saved.is_sound()
+          and saved.is_corrected(
+            exercise.dataset.value,
+            RowId { table: sent.table, key: sent.key },
+            sent.column,
+            sent.value else none,
+          )
+      }
+  }
+
+  // Assignments keep their rows once the answers under way are in, and before those rows change.
+  claim before assignments.keep_rows(_, _, _) { exercises.lock returned _ }
+  claim before exercises.save(_, _, _, _) { assignments.keep_rows(exercise_id: id) returned _ }
+
   exercise = exercises.lock(edit tx, id)
   value = error.check_field("value", sent.value, "is needed, and may be null")
 

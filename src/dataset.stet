@@ -213,9 +213,52 @@ pub fn Dataset.with_rows(self, rows: [Row]) -> Dataset {
 
 fn record_of(row: Row) -> Record { Map.of(row.cells, cell => (cell.column, cell.value)) }
 
+spec fn Dataset.allows(self, id: RowId, column: Name, value: Value?) -> Bool {
+  not (value is some(:text(text)) and text.has('\0')) and any table in @tables {
+    table.has_row(id)
+      and table.columns.has(column)
+      and column != table.key
+      and if table.links.get(column) is some(link) and value is some(key) {
+        any other in @tables { other.has_row(RowId { table: link.table, key }) }
+      }
+  }
+}
+
+// That cell has the value, and all else is as it was.
+spec fn Table.is_corrected(self, before: Table, id: RowId, column: Name, value: Value?) -> Bool {
+  identical(self, Table { ..before, rows: @rows })
+    and @rows.size == before.rows.size
+    and every at, record in before.rows {
+      if before.id_of(record) == id {
+        value_in(@rows[at], column) == value
+          and every other: Name { other == column or @rows[at].get(other) == record.get(other) }
+      } else {
+        identical(@rows[at], record)
+      }
+    }
+}
+
+pub spec fn Dataset.is_corrected(
+  self,
+  before: Dataset,
+  id: RowId,
+  column: Name,
+  value: Value?,
+) -> Bool {
+  @tables.size == before.tables.size
+    and every at, table in @tables { table.is_corrected(before.tables[at], id, column, value) }
+}
+
 // Sets one cell, and returns whether that changed it. Fails with a Flaw if there's no such cell, or
 // it can't have that value.
 pub fn Dataset.correct(edit self, id: RowId, column: Name, value: Value?) -> Bool {
+  claim if (old self).is_sound() { succeeds == (old self).allows(id, column, value) }
+  claim if fails or not result { identical(self, old self) }
+  claim if succeeds and (old self).is_sound() { @is_corrected(old self, id, column, value) }
+
+  // It leaves no row pointing at one that isn't there, and no two with the same key.
+  claim if (old self).is_sound() { @is_sound() }
+
   table_at = @tables.find_where(table => table.name == id.table)
     else fail flaw("table", "isn't one of the exercise's tables")
   table = @tables[table_at]
@@ -235,6 +278,20 @@ pub fn Dataset.correct(edit self, id: RowId, column: Name, value: Value?) -> Boo
 
   if value_in(table.rows[row_at], column) == value { return false }
   @tables[table_at].rows[row_at][column] = value
+
+  // Every row keeps its key, so a link still has whatever row it had to point at.
+  prove every at, before in (old self).tables {
+    every place, record in before.rows {
+      @tables[at].id_of(@tables[at].rows[place]) == before.id_of(record)
+    }
+  }
+
+  prove every target: RowId {
+    if any other in (old self).tables { other.has_row(target) } {
+      any other in @tables { other.has_row(target) }
+    }
+  }
+
   true
 }
 

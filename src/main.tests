@@ -1100,6 +1100,27 @@ test "a correction and the rows that it leaves to an assignment are saved togeth
   })
 }
 
+test "an exercise that was stored and answered before there were corrections can be corrected" {
+  earlier: Sql = `
+    insert into exercise (title, dataset) values ('Old', '{"tables":[
+      {"name":"author","key":"id","columns":["id","name"],"rows":[{"id":1,"name":"Austin"}]}]}');
+    insert into assignment (title, exercise_id) values ('Old', 1);
+    insert into question values (1, 1, '{"type":"delete","table":"author","key":1}');
+    insert into attempt (student_id, exercise_id, assignment_id, question, outcome, is_correct, report)
+    values (1, 1, 1, 1, 'succeeded', true, '{"edit":{"type":"delete","table":"author","key":1},
+      "prediction":[],"outcome":"succeeded",
+      "effects":[{"table":"author","key":1,"effect":"deleted"}],
+      "explanation":[{"step":1,"text":"author 1 is deleted, because you asked for that."}],
+      "mark":{"is_correct":true,"missed":[],"unexpected":[]},"links":[]}')
+    `
+  test_db.run(main, database.Migrations.steps[..9], inserts: [earlier], () => {
+    defined = starting_tables()
+    expect correct("author", "1", "name", `"Austen"`).status() == 200
+    expect starting_tables() == defined.replace("Austin", "Austen") and defined.contains("Austin")
+    expect admin().get("/assignments/1").json_at("tables") == defined
+  })
+}
+
 // ## Keeping students apart
 
 // The student's name goes into their copy, so that a leak of it is recognized.

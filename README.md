@@ -36,14 +36,15 @@ She's told that "book 10 has author_id emptied, because its author_id points at 
 | `POST /accounts/:id/token` | Instructors | Hands out a token, which ends the last one |
 | `POST /exercises` | Instructors | Defines an exercise. A link's actions are `cascade`, `block` and `set_null` |
 | `GET /exercises`, `/exercises/:id` | Everyone | Shows exercises, with their starting rows |
+| `POST /exercises/:id/corrections` | Instructors | Sets one cell of the starting rows, and shows the exercise |
 | `GET /exercises/:id/copy` | Everyone | Shows the caller's own copy. `DELETE` resets it |
 | `POST /exercises/:id/attempts` | Everyone | Edits that copy, and marks the prediction. This is practice |
 | `GET /attempts`, `/attempts/:id` | Everyone | Shows a student's own attempts, or anyone's to staff. Filter by `student_id` or `exercise_id` |
 | `GET /students`, `/students/:id` | Assistants and instructors | Counts the attempts that tested each kind of link, and those that got it wrong |
 | `POST /assignments` | Instructors | Sets an assignment, with a `title`, an `exercise_id` and 1 to 50 `questions`. Each is an edit of the starting rows |
 | `POST /assignments/:id/close` | Instructors | Closes one. A first answer to a question then gets 409 `closed` |
-| `GET /assignments`, `/assignments/:id` | Everyone | Shows assignments, with `is_open`. The second adds the `questions`, each with its `number` and `edit`, and the `attempt_id` and `is_correct` of the caller's answer |
-| `POST /assignments/:id/questions/:number/answer` | Everyone | Marks a `prediction` on the starting rows. A second gets 409 `already_answered` |
+| `GET /assignments`, `/assignments/:id` | Everyone | Shows assignments, with `is_open`. The second adds the `questions`, each with its `number` and `edit`, and the `attempt_id` and `is_correct` of the caller's answer. It has `tables` too, if it has kept its rows (see Corrections) |
+| `POST /assignments/:id/questions/:number/answer` | Everyone | Marks a `prediction` on the starting rows, or on those that the assignment has kept. A second gets 409 `already_answered` |
 | `GET /assignments/:id/students` | Assistants and instructors | Lists every student, with how many they `answered` and got `correct`, their `answers`, and the tallies for those in `links` |
 | `GET /assignments/:id/summary` | Assistants and instructors | Shows how far the class has got, and what to teach again |
 
@@ -61,6 +62,17 @@ Each question stands alone on the exercise's starting rows, and they can be answ
 While a student has an unanswered question in an open assignment, their practice at that exercise gets 409 `answer_first`. Staff may always practice. They may answer too, but appear in no results.
 
 The **summary** counts the `students`, and those who have `started` and `finished`. Its `links` say how many students each kind `tested`, and how many got it `wrong` at least once, most wrong first. Each of its `questions` has a `number`, how many `answered` and were `correct`, and the five commonest `missed` and `unexpected` effects, such as `{"table":"book","key":10,"effect":"deleted","students":2}`.
+
+## Corrections
+A **correction** has a `table`, a row's `key`, a `column` and the new `value`:
+
+    api "$ADMIN_TOKEN" /exercises/1/corrections '{"table": "author", "key": 1, "column": "name", "value": "Jane Austen"}'
+
+The column can't be the table's key. `null` empties the cell, and `value` can't be left out. A link's value has to be `null`, or the key of a starting row in the table that it points at. A 400 names the `field` that's wrong.
+
+A copy that no edit has changed shows the correction at once, and any other once it's reset. Recorded attempts keep their reports and tallies.
+
+Everyone's answers to an assignment are marked on the same rows. So one that already has an answer **keeps its rows** as they were before the correction, and `GET /assignments/:id` then shows them as `tables`. A client should show students those in place of the exercise's. An assignment that nobody has answered follows the correction.
 
 ## Limits
 - Holding back practice doesn't keep the answers secret. A student's earlier work, a similar exercise or a classmate can still give one away.
@@ -84,9 +96,14 @@ src/edit_rules.stet says what an edit has to do, apart from the code that does i
 
 **Proved of an exercise:** if it's accepted, its keys are unique and none of its references dangles. A copy is checked for the same each time it's saved. That the tables which were checked are the ones that are stored, and read back, is only tested.
 
+**Proved of a correction** (`Dataset.correct` in src/dataset.stet, and src/corrections.stet), for any valid exercise:
+- It's accepted just when it names a cell that's there and isn't a key, its value has no NUL, and a link's value is null or the key of a row in the table that it points at.
+- That cell then has the value, nothing else changes, and no reference dangles. A refused one changes nothing, and isn't passed on to be saved.
+- The corrected tables are passed on to be saved under the exercise that was asked for, after the calls that lock it and have its assignments keep their rows. The compiler checks that correcting never asks for a copy, or for attempts or verdicts that it could write.
+
 **Proved of assignments,** given what the database returns:
 - One is accepted only if it has 1 to 50 different questions, each of which edits a starting row, and none of which changes a key to itself.
-- An answer's report comes from the same `make_edit`, given its question's edit and the exercise's starting rows. It's passed on to be recorded once, under that question, and only if the assignment was found open and no earlier answer was found. The compiler checks that answering never asks for a copy.
+- An answer's report comes from the same `make_edit`, given its question's edit and the rows that the assignment was found to have kept, or else the exercise's starting rows. It's passed on to be recorded once, under that question, and only if the assignment was found open and no earlier answer was found. The compiler checks that answering never asks for a copy.
 - A student's practice is marked only if no unanswered question was found for that exercise, and staff are never checked for one. Practice is never passed on as an answer.
 
 **Proved of every route** (src/main.stet): when it asks for one person's copies, attempts or verdicts, they're the signed-in caller's. The compiler also checks that only seven functions in src/access.stet ask for everyone's rows. None of those names the copies, and a student's request for attempts is proved not to ask for everyone's. The proofs stop at the SQL: they don't show that a token finds the right account, or that the library's statements keep to the rows that were asked for.
@@ -99,4 +116,6 @@ The rest is only tested:
 - That the largest exercise and its predictions fit the server's limits, however their text is escaped.
 - That one student's edits take turns, and that a retry counts once, whatever failed the first time.
 - Finding a student's answered and unanswered questions, that just one of several answers at once is taken, that none is added after closing, and that answers stay outside the cap on attempts.
+- That corrections which come at once all count, that one which repeats a cell's value changes nothing, and that an untouched copy shows them.
+- That an answered assignment keeps its rows, so that everyone is marked on the same ones, even when answers and corrections come at once.
 - An assignment's results. One test has 300 students answer 50 questions each, works out the results from their replies, and checks that the server's are the same and quick.

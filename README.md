@@ -81,10 +81,15 @@ Everyone's answers to an assignment are marked on the same rows. So one that alr
 - Attempt ids show how busy the class is. They're in one series, so a gap between a student's own shows how many attempts others made meanwhile, though not who made them or what they were.
 
 ## What's proved, and what's tested
-src/edit_rules.stet says what an edit has to do, apart from the code that does it. The proofs show that the code follows those rules. That they're the rules of real foreign keys is tested, by comparing about a thousand random edits with Postgres. No proof rules out a panic, which fails the request and saves nothing.
+src/edit_rules.stet says what an edit has to do, apart from the code that does it. The proofs show that the code follows those rules. That they're the rules of real foreign keys is tested, by comparing about a thousand random edits with Postgres.
+
+All of the proofs share these gaps:
+- They stop at the SQL. Where something is "passed on" to be saved, it's only tested that it's stored in the right place, touches nothing else, and is read back the same.
+- They take the caller as given. That a token finds the right account and role, and which roles may use each route, is only tested.
+- They don't show that a route accepts every valid request, and they don't rule out a panic, which fails the request and saves nothing.
 
 **Proved of an edit** (`apply` in src/edits.stet), for any valid rows and links:
-- It deletes, or gives the new key to, just the rows that a chain of cascades leads to. It comes to an end, even when links form a cycle.
+- A delete removes just its own row, and those that a chain of cascades leads to. A key change spreads in the same way, but only through keys that are links too. Both come to an end, even when links form a cycle.
 - It's blocked just when a blocking link would be left dangling, the new key is taken, or a key that's also a link would point at no row. It then leaves every row exactly as it was.
 - Otherwise each link to one of those rows is emptied or follows the new key, as its action says. No other cell changes, and no reference dangles.
 
@@ -94,19 +99,21 @@ src/edit_rules.stet says what an edit has to do, apart from the code that does i
 - Each step of the explanation but the first is `caused_by` an earlier one. For a link, that's the step which deletes the row that it points at, or changes that row's key.
 - The rows that the edit leaves are passed on to be saved, unless it's blocked, and the attempt is passed on to be recorded once, under the exercise that was asked for.
 
-**Proved of an exercise:** if it's accepted, its keys are unique and none of its references dangles. A copy is checked for the same each time it's saved. That the tables which were checked are the ones that are stored, and read back, is only tested.
+**Proved of an exercise:** if it's accepted, its keys are unique and none of its references dangles. A copy is checked for the same each time it's saved. That the tables which were checked are the ones that are stored is only tested.
 
 **Proved of a correction** (`Dataset.correct` in src/dataset.stet, and src/corrections.stet), for any valid exercise:
-- It's accepted just when it names a cell that's there and isn't a key, its value has no NUL, and a link's value is null or the key of a row in the table that it points at.
-- That cell then has the value, nothing else changes, and no reference dangles. A refused one changes nothing, and isn't passed on to be saved.
-- The corrected tables are passed on to be saved under the exercise that was asked for, after the calls that lock it and have its assignments keep their rows. The compiler checks that correcting never asks for a copy, or for attempts or verdicts that it could write.
+- It passes the check just when it names a cell that's there and isn't a key, its value has no NUL, and a link's value is null or the key of a row in the table that it points at. The other limits on a value, and the route's reply, whether that's the exercise or a 400, are only tested.
+- That cell then has the value, no other cell changes, and no reference dangles. One that fails the check changes nothing, and isn't passed on to be saved.
+- The corrected tables are passed on to be saved under the exercise that was asked for. Before that, the route asks to lock the exercise, and then to have its answered assignments keep their rows.
+- The compiler checks that correcting never asks for a copy, or for attempts or verdicts that it could write.
 
 **Proved of assignments,** given what the database returns:
-- One is accepted only if it has 1 to 50 different questions, each of which edits a starting row, and none of which changes a key to itself.
-- An answer's report comes from the same `make_edit`, given its question's edit and the rows that the assignment was found to have kept, or else the exercise's starting rows. It's passed on to be recorded once, under that question, and only if the assignment was found open and no earlier answer was found. The compiler checks that answering never asks for a copy.
+- One is accepted only if it has 1 to 50 different questions, each of which edits a starting row, and none of which changes a key to itself. That those are the questions which are stored, in that order, is only tested.
+- An answer is marked by the same proved code as practice, on its question's edit. It starts from the rows that the assignment has kept, if any, or else from the exercise's starting rows.
+- An answer is passed on to be recorded once, under that question, and only if the assignment was found open and no earlier answer was found. The compiler checks that answering never asks for a copy.
 - A student's practice is marked only if no unanswered question was found for that exercise, and staff are never checked for one. Practice is never passed on as an answer.
 
-**Proved of every route** (src/main.stet): when it asks for one person's copies, attempts or verdicts, they're the signed-in caller's. The compiler also checks that only seven functions in src/access.stet ask for everyone's rows. None of those names the copies, and a student's request for attempts is proved not to ask for everyone's. The proofs stop at the SQL: they don't show that a token finds the right account, or that the library's statements keep to the rows that were asked for.
+**Proved of every route** (src/main.stet): when it asks for one person's copies, attempts or verdicts, they're the signed-in caller's. The compiler also checks that only seven functions in src/access.stet ask for everyone's rows. None of those names the copies, and a student's request for attempts is proved not to ask for everyone's.
 
 The rest is only tested:
 - That students' copies and attempts really stay apart. Tests try every route as another student, compare three people's copies with a model, and run a class at once. Others check that a student is sent the very same bytes whatever a classmate did. The exception is an attempt's id, which shows how many attempts the class has made (see Limits).

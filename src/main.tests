@@ -1121,6 +1121,36 @@ test "an exercise that was stored and answered before there were corrections can
   })
 }
 
+// ## The rows that an assignment is marked on
+
+fn set_one_question() {
+  expect assign(admin(), [delete_of("author", 1)]).status() == 201
+}
+
+// These are the correct answers to that question, before book 11 is moved and after.
+const old_answer: Str = solutions[0]
+const new_answer: Str = "deleted book 10, emptied review 100 book"
+
+fn is_correct(reply: Reply) -> Bool { reply.json_at("report.mark.is_correct") == "true" }
+
+test "an assignment that only staff have answered follows a correction" {
+  with_class(class => {
+    set_one_question()
+    trial = answer(admin(), 1, old_answer)
+    expect is_correct(trial) and is_correct(answer(class.tam, 1, old_answer))
+
+    move_book_11()
+    reply = answer(class.ann, 1, new_answer)
+    expect is_correct(reply)
+    expect reply.json_at("report.links")
+      == `[{"event":"delete","action":"cascade","is_right":true},`
+        + `{"event":"delete","action":"set_null","is_right":true}]`
+
+    expect admin().get("/attempts/{trial.int_at("id")}").body == trial.body
+    expect status_of(answer(admin(), 1, new_answer)) == "409 already_answered"
+  })
+}
+
 // ## Keeping students apart
 
 // The student's name goes into their copy, so that a leak of it is recognized.

@@ -1,6 +1,7 @@
 // These tests run the real server beside an empty database, on a simulated network and clock.
 import json
 import keys { FakeKeys }
+import random
 import sql
 import tasks
 import server/access_test { Customer }
@@ -1148,6 +1149,65 @@ test "an assignment that only staff have answered follows a correction" {
 
     expect admin().get("/attempts/{trial.int_at("id")}").body == trial.body
     expect status_of(answer(admin(), 1, new_answer)) == "409 already_answered"
+  })
+}
+
+type Act = answers(Person) | corrects | closes
+
+// A student's answer or closing settles an assignment, so those are drawn less often.
+fn draw_act(edit rng: random.Rng) -> Act {
+  if rng.chance(0.05) { return :closes }
+  if rng.chance(0.35) { return :corrects }
+  :answers(if rng.chance(0.4) { :tam } else { Person.all[rng.below(3)] })
+}
+
+// A model of an assignment. Its rows differ only in whether book 11 has been moved.
+data Modeled { is_moved: Bool = false, is_open: Bool = true, answered_by: List<Person> = [] }
+
+fn Modeled.follows_corrections(self) -> Bool { @answered_by.all(who => who is :tam) }
+
+test "whatever happens, an assignment follows corrections until a student answers it" (seed: Int) {
+  set_time_limit(5m)
+  with_misspelling(() => {
+    people = [add_account("ann"), add_account("bo"), add_account("tam", "assistant")]
+    for _ in 0..3 { set_one_question() }
+
+    var rng = random.new(seed), is_moved = false, models = List.filled(3, Modeled {})
+    for _ in 0..20 {
+      id = 1 + rng.below(3)
+      model = models[id - 1]
+      match draw_act(edit rng) {
+        :corrects => {
+          is_moved = not is_moved
+          reply = correct("book", "11", "author", if is_moved { "2" } else { "1" })
+          expect reply.status() == 200
+          for edit other in models {
+            if other.follows_corrections() { other.is_moved = is_moved }
+          }
+        }
+        :closes => {
+          expect close(admin(), id).status() == 200
+          models[id - 1].is_open = false
+        }
+        :answers(who) => {
+          client = people[Int(who)]
+          if model.answered_by.has(who) {
+            expect status_of(answer(client, 1, "", id)) == "409 already_answered"
+          } else if not model.is_open {
+            expect status_of(answer(client, 1, "", id)) == "409 closed"
+          } else {
+            expect is_marked_on_moved_book(client, id) == model.is_moved
+            models[id - 1].answered_by.push(who)
+          }
+        }
+      }
+    }
+
+    // Everyone who's still to answer would be marked on those rows too.
+    cy = add_account("cy")
+    for at, model in models {
+      if model.is_open { expect is_marked_on_moved_book(cy, at + 1) == model.is_moved }
+    }
   })
 }
 

@@ -1,7 +1,7 @@
 # Notes
 
 ## Open questions
-- What should a correction do to an assignment that's under way? Its ticket doesn't say, and marking later answers on the corrected rows would break rule 12. So the exercise is corrected, but an assignment that already has an answer keeps the rows that it had, mistake and all. To set its questions on the corrected rows, close it and set another. The other choice is to refuse such a correction until the assignment is closed.
+None.
 
 ## Rules that must always hold
 1. A blocked edit leaves every row of my copy exactly as it was.
@@ -15,7 +15,7 @@
 9. A mistake of mine is only excused by one that began somewhere else, never by mistakes that just lead back to it.
 10. The order in which an exercise lists its tables, columns and rows never changes my verdicts.
 11. I get one answer to each question, however many I send at once, and none is added once the instructor has been told that the assignment is closed.
-12. My answer is marked on the same rows as everyone else's, and leaves my copy exactly as it was.
+12. My answer is marked on the same rows as every other student's, and leaves my copy exactly as it was.
 13. Results count each student's answer exactly once, and no student sees another's answers or results.
 14. A correction changes only the cell that I named, and a refused one changes nothing.
 15. No correction leaves a starting row pointing at a row that isn't there.
@@ -66,4 +66,5 @@
 - Giving a cell the value that it has changes nothing, so `null` leaves out a column that was left out.
 - Corrections to one exercise take turns, so they add up.
 - A copy shows a correction at once, unless an edit has succeeded on it since it was last reset, even one that a later edit undid. An edit that's under way may still start from the uncorrected rows.
-- An assignment follows corrections until someone answers it, even one of the staff. From then on, all of its questions stay on the rows that the first answer was marked on. A correction waits for the answers that are being marked, and those count.
+- Once a student has answered an assignment, all of its questions stay on the rows that their answer was marked on. A correction waits for the answers that are being marked, and those count.
+- Closing an assignment doesn't stop it from following corrections. Rows that have been kept stay kept, even if no student has answered.

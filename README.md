@@ -72,7 +72,7 @@ The column can't be the table's key. `null` empties the cell, and `value` can't 
 
 A copy that no edit has changed shows the correction at once, and any other once it's reset. Recorded attempts keep their reports and tallies.
 
-Everyone's answers to an assignment are marked on the same rows. So one that already has an answer **keeps its rows** as they were before the correction, and `GET /assignments/:id` then shows them as `tables`. A client should show students those in place of the exercise's. An assignment that nobody has answered follows the correction.
+All students' answers to an assignment are marked on the same rows. So one that a student has answered **keeps its rows** as they were before the correction, and `GET /assignments/:id` then shows them as `tables`. A client should show students those in place of the exercise's. Any other assignment follows the correction. An answer by staff keeps its report, and is still their only one.
 
 ## Limits
 - Holding back practice doesn't keep the answers secret. A student's earlier work, a similar exercise or a classmate can still give one away.

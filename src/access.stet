@@ -124,7 +124,8 @@ pub fn questions_to_manage(instructor: Instructor) -> sql.Writable<Questions, sq
   Questions.whole().for_staff(instructor.staff)
 }
 
-// The rows that an assignment was first answered on, if its exercise has been corrected since.
+// The rows that a student first answered an assignment on, if its exercise has been corrected
+// since.
 pub type KeptDatasets {}
 pub data KeptDataset is Row { assignment_id: Int, dataset: json.AsText<Dataset> }
 
@@ -180,23 +181,24 @@ fn all_answers(staff: Staff<Text>) -> sql.Rows<Attempts> {
   Attempts.whole().for_staff(staff).read_only().where("assignment_id is not null")
 }
 
-// Those that anyone has answered, including staff.
-pub fn answered_assignments(instructor: Instructor) -> sql.Rows<Assignment> {
+// Here and in `class_verdicts`, `is true` has Postgres run the subquery once, and not as a join.
+// Its statistics lag behind a new assignment's answers, and a join that's planned on them takes
+// seconds.
+fn student_answers(staff: Staff<Text>) -> sql.Rows<Attempts> {
+  all_answers(staff).where("(student_id in (select account.id from {students(staff)})) is true")
+}
+
+// Those that a student has answered.
+pub fn started_assignments(instructor: Instructor) -> sql.Rows<Assignment> {
   assignments().where("""
-    exists (select 1 from {all_answers(instructor.staff)} where attempt.assignment_id = assignment.id)
+    exists (
+      select 1 from {student_answers(instructor.staff)} where attempt.assignment_id = assignment.id)
     """)
 }
 
 // These are all that an assignment's results count, so they leave out the answers of staff.
-//
-// Here and in `class_verdicts`, `is true` has Postgres run the subquery once, and not as a join.
-// Its statistics lag behind a new assignment's answers, and a join that's planned on them takes
-// seconds.
 pub fn class_answers(staff: Staff<Text>, assignment_id: Int) -> sql.Rows<Attempts> {
-  all_answers(staff).where("""
-    assignment_id = {assignment_id}
-      and (student_id in (select account.id from {students(staff)})) is true
-    """)
+  student_answers(staff).where("assignment_id = {assignment_id}")
 }
 
 pub type Verdicts {}

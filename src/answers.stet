@@ -1,5 +1,5 @@
 // An answer to an assignment's question is an attempt on the exercise's starting rows, as they were
-// for that assignment's first answer.
+// when a student first answered that assignment.
 import error
 import json { Json }
 import server/db { Tx }

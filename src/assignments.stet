@@ -131,13 +131,13 @@ fn show_assignment(user: SignedIn<Text>, edit tx: Tx, id: Int) -> AssignmentView
   AssignmentView { assignment: format.Flat(assignment), questions, tables }
 }
 
-// Has each of this exercise's assignments that anyone has answered keep the rows that it has now,
-// so that later answers are marked on the same ones. The exercise has to be locked.
+// Has each of this exercise's assignments that a student has answered keep the rows that it has
+// now, so that later answers are marked on the same ones. The exercise has to be locked.
 pub fn keep_rows(instructor: Instructor, edit tx: Tx, exercise_id: Int) {
   tx.execute("""
     insert into {access.kept_datasets_to_manage(instructor)} (assignment_id, dataset)
     select assignment.id, exercise.dataset
-    from {access.answered_assignments(instructor)}
+    from {access.started_assignments(instructor)}
       join {access.exercises()} on exercise.id = assignment.exercise_id
     where exercise.id = {exercise_id}
     on conflict (assignment_id) do nothing

@@ -1017,11 +1017,11 @@ fn is_marked_on_moved_book(client: TestClient, assignment: Int = 1) -> Bool {
   true
 }
 
-test "an assignment that anyone has answered keeps its rows, and shows them" {
+test "an assignment that a student has answered keeps its rows, and shows them" {
   with_class(class => {
     defined = starting_tables()
     set_three_questions()
-    expect answer(each(class.ann, class.tam), each(1, 2)).status() == 201
+    expect answer(class.ann, each(1, 2)).status() == 201
     summary = admin().get("/assignments/1/summary").body
 
     move_book_11()
@@ -1105,10 +1105,11 @@ test "an exercise that was stored and answered before there were corrections can
   earlier: Sql = `
     insert into exercise (title, dataset) values ('Old', '{"tables":[
       {"name":"author","key":"id","columns":["id","name"],"rows":[{"id":1,"name":"Austin"}]}]}');
+    insert into account (name, role) values ('ann', 'student');
     insert into assignment (title, exercise_id) values ('Old', 1);
     insert into question values (1, 1, '{"type":"delete","table":"author","key":1}');
     insert into attempt (student_id, exercise_id, assignment_id, question, outcome, is_correct, report)
-    values (1, 1, 1, 1, 'succeeded', true, '{"edit":{"type":"delete","table":"author","key":1},
+    values (2, 1, 1, 1, 'succeeded', true, '{"edit":{"type":"delete","table":"author","key":1},
       "prediction":[],"outcome":"succeeded",
       "effects":[{"table":"author","key":1,"effect":"deleted"}],
       "explanation":[{"step":1,"text":"author 1 is deleted, because you asked for that."}],
@@ -1149,6 +1150,19 @@ test "an assignment that only staff have answered follows a correction" {
 
     expect admin().get("/attempts/{trial.int_at("id")}").body == trial.body
     expect status_of(answer(admin(), 1, new_answer)) == "409 already_answered"
+  })
+}
+
+test "rows that are already kept stay kept, even if no student has answered" {
+  earlier: Sql = `
+    insert into exercise (title, dataset) values ('Old', '{"tables":[
+      {"name":"author","key":"id","columns":["id","name"],"rows":[{"id":1,"name":"Austen"}]}]}');
+    insert into assignment (title, exercise_id) values ('Kept', 1);
+    insert into kept_dataset select 1, replace(dataset, 'Austen', 'Austin') from exercise
+    `
+  test_db.run(main, database.Migrations.steps[..11], inserts: [earlier], () => {
+    expect correct("author", "1", "name", `"Eliot"`).status() == 200
+    expect admin().get("/assignments/1").text_at("tables.0.rows.0.name") == "Austin"
   })
 }
 

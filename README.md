@@ -36,7 +36,7 @@ She's told that "book 10 has author_id emptied, because its author_id points at 
 | `POST /accounts/:id/token` | Instructors | Hands out a token, which ends the last one |
 | `POST /exercises` | Instructors | Defines an exercise. A link's actions are `cascade`, `block` and `set_null` |
 | `GET /exercises`, `/exercises/:id` | Everyone | Shows exercises, with their starting rows |
-| `POST /exercises/:id/corrections` | Instructors | Sets one cell of the starting rows, and shows the exercise |
+| `POST /exercises/:id/corrections` | Instructors | Sets one cell of the starting rows, and shows the exercise, with the assignments that are `not_reached` |
 | `GET /exercises/:id/copy` | Everyone | Shows the caller's own copy. `DELETE` resets it |
 | `POST /exercises/:id/attempts` | Everyone | Edits that copy, and marks the prediction. This is practice |
 | `GET /attempts`, `/attempts/:id` | Everyone | Shows a student's own attempts, or anyone's to staff. Filter by `student_id` or `exercise_id` |
@@ -73,6 +73,8 @@ The column can't be the table's key. `null` empties the cell, and `value` can't 
 A copy that no edit has changed shows the correction at once, and any other once it's reset. Recorded attempts keep their reports and tallies.
 
 All students' answers to an assignment are marked on the same rows. So one that a student has answered **keeps its rows** as they were before the correction, and `GET /assignments/:id` then shows them as `tables`. A client should show students those in place of the exercise's. Any other assignment follows the correction. An answer by staff keeps its report, and is still their only one.
+
+A correction's reply has `not_reached`: the ids, lowest first, of that exercise's open assignments whose rows have another value in that cell. To put their questions on the corrected rows, close them and set others.
 
 ## Limits
 - Holding back practice doesn't keep the answers secret. A student's earlier work, a similar exercise or a classmate can still give one away.

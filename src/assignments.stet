@@ -14,7 +14,7 @@ import ./dataset { Dataset, Table }
 import ./edits { Edit }
 import ./exercises { Title }
 import ./flaws { flaw, flaw_in_edit }
-import ./rows { has_row }
+import ./rows { Name, RowId, Value, has_row }
 
 pub fn add_routes(edit router: http.Router<Text>) {
   router.change("POST /assignments", add_assignment)
@@ -148,6 +148,25 @@ fn find_kept(edit tx: Tx, id: Int) -> Dataset? {
   tx.one<json.AsText<Dataset>>(
     "select dataset from {access.kept_datasets()} where assignment_id = {id}"
   )?.value
+}
+
+// Returns this exercise's open assignments that have kept rows in which that cell has another
+// value, lowest id first. Their rows can be megabytes each, so they're read one at a time.
+pub fn with_other_value(
+  edit tx: Tx,
+  exercise_id: Int,
+  row_id: RowId,
+  column: Name,
+  value: Value?,
+) -> List<Int> {
+  ids = tx.all<Int>("""
+    select id from {access.assignments()} join {access.kept_datasets()} on assignment_id = id
+    where exercise_id = {exercise_id} and is_open order by id
+    """)
+  ids.filter(id => {
+    kept = find_kept(edit tx, id) else panic("kept rows stay kept")
+    kept.value_at(row_id, column) != value
+  })
 }
 
 // Returns the rows that its answers are marked on. No correction is made until the transaction

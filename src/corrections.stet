@@ -1,5 +1,6 @@
 // An instructor corrects one cell of an exercise's starting rows.
 import error
+import format
 import json { Json }
 import server/db { Tx }
 import server/http
@@ -17,7 +18,9 @@ pub fn add_routes(edit router: http.Router<Text>) {
 // A `value` that's left out is none, and one that's null is `some(none)`.
 data Correction is Json { table: Name, key: Value, column: Name, value: Value?? }
 
-fn correct(instructor: Instructor, edit tx: Tx, id: Int, sent: Correction) -> ExerciseView {
+data Corrected is Json { exercise: format.Flat<ExerciseView>, not_reached: List<Int> }
+
+fn correct(instructor: Instructor, edit tx: Tx, id: Int, sent: Correction) -> Corrected {
   claim never uses access.own_copies
   claim never uses access.own_attempts
   claim never uses access.own_verdicts
@@ -64,5 +67,8 @@ fn correct(instructor: Instructor, edit tx: Tx, id: Int, sent: Correction) -> Ex
     exercises.save(instructor, edit tx, id, start)
   }
 
-  exercises.view(id, exercise.title, start)
+  Corrected {
+    exercise: format.Flat(exercises.view(id, exercise.title, start)),
+    not_reached: assignments.with_other_value(edit tx, id, row, sent.column, value),
+  }
 }

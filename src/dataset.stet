@@ -296,3 +296,12 @@ pub fn Dataset.correct(edit self, id: RowId, column: Name, value: Value?) -> Boo
 }
 
 fn Table.find_row(self, id: RowId) -> Size? { @rows.find_where(record => @id_of(record) == id) }
+
+// Returns a cell's value. Its row has to be there.
+pub fn Dataset.value_at(self, id: RowId, column: Name) -> Value? {
+  for table in @tables {
+    if table.find_row(id) is some(at) { return value_in(table.rows[at], column) }
+  }
+
+  panic("the row is in one of the tables")
+}

@@ -874,6 +874,9 @@ fn with_book_11_moved(tables: Str) -> Text {
   tables.replace(`{"id":11,"author":1}`, `{"id":11,"author":2}`)
 }
 
+// Returns the reply to a correction that leaves this exercise, and reaches all of its assignments.
+fn with_all_reached(exercise: Str) -> Text { exercise.trim_suffix("}") + `,"not_reached":[]}` }
+
 test "corrections add up, and change just their own cells of their own exercise" {
   with_misspelling(() => {
     _ = define(admin(), misspelled_books())
@@ -883,7 +886,7 @@ test "corrections add up, and change just their own cells of their own exercise"
     corrected = defined.replace("Austin", "Austen").replace(`{"id":2}`, `{"id":2,"name":"Eliot"}`)
     for _ in 0..2 {
       reply = correct("author", "2", "name", `"Eliot"`)
-      expect reply.status() == 200 and reply.body == corrected
+      expect reply.status() == 200 and reply.body == with_all_reached(corrected)
       expect admin().get("/exercises/1").body == corrected
     }
 
@@ -1005,7 +1008,7 @@ test "a retry of a correction doesn't undo a later one" {
     first = keyed.post("/exercises/1/corrections", body)
     later = correct("author", "1", "name", `"Jane Austen"`)
     expect first.status() == 200 and keyed.post("/exercises/1/corrections", body).body == first.body
-    expect admin().get("/exercises/1").body == later.body
+    expect with_all_reached(admin().get("/exercises/1").body) == later.body
   })
 }
 
@@ -1141,7 +1144,7 @@ test "an assignment that only staff have answered follows a correction" {
     trial = answer(admin(), 1, old_answer)
     expect is_correct(trial) and is_correct(answer(class.tam, 1, old_answer))
 
-    move_book_11()
+    expect not_reached("book", "11", "author", "2") == "[]"
     reply = answer(class.ann, 1, new_answer)
     expect is_correct(reply)
     expect reply.json_at("report.links")
@@ -1150,6 +1153,40 @@ test "an assignment that only staff have answered follows a correction" {
 
     expect admin().get("/attempts/{trial.int_at("id")}").body == trial.body
     expect status_of(answer(admin(), 1, new_answer)) == "409 already_answered"
+  })
+}
+
+fn not_reached(table: Str, key: Str, column: Str, value: Str) -> Text {
+  correct(table, key, column, value).json_at("not_reached")
+}
+
+test "a correction names the open assignments that have another value in its cell" {
+  with_class(class => {
+    for _ in 0..3 { set_one_question() }
+    for id in [1, 2] { _ = answer(class.ann, 1, old_answer, id) }
+    _ = close(admin(), 2)
+
+    for _ in 0..2 { expect not_reached("book", "11", "author", "2") == "[1]" }
+    expect is_correct(answer(class.bo, 1, old_answer))
+    expect not_reached("book", "10", "author", "1") == "[]"
+    expect not_reached("book", "11", "author", "1") == "[]"
+  })
+}
+
+test "a correction names only its own exercise's assignments, and a cell that's left out is null" {
+  with_misspelling(() => {
+    ann = add_account("ann")
+    _ = define(admin(), misspelled_books())
+    for exercise in [1, 2, 1] { _ = assign(admin(), three_questions(), exercise) }
+    for id in [3, 2] { _ = answer(ann, 1, "", id) }
+
+    other = admin().post("/exercises/2/corrections", correction("author", "2", "name", "7"))
+    expect other.json_at("not_reached") == "[2]"
+    expect not_reached("author", "2", "name", "7") == "[3]"
+
+    _ = answer(ann, 1)
+    expect not_reached("author", "2", "name", `"7"`) == "[1,3]"
+    expect not_reached("author", "2", "name", "null") == "[1]"
   })
 }
 
@@ -1193,11 +1230,14 @@ test "whatever happens, an assignment follows corrections until a student answer
       match draw_act(edit rng) {
         :corrects => {
           is_moved = not is_moved
-          reply = correct("book", "11", "author", if is_moved { "2" } else { "1" })
-          expect reply.status() == 200
           for edit other in models {
             if other.follows_corrections() { other.is_moved = is_moved }
           }
+
+          behind =
+            [1, 2, 3].filter(at => models[at - 1].is_open and models[at - 1].is_moved != is_moved)
+          author = if is_moved { "2" } else { "1" }
+          expect not_reached("book", "11", "author", author) == json.encode(behind)
         }
         :closes => {
           expect close(admin(), id).status() == 200

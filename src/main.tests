@@ -1203,6 +1203,69 @@ test "rows that are already kept stay kept, even if no student has answered" {
   })
 }
 
+fn answer_at(
+  revision: Int,
+  client: TestClient,
+  prediction: Str = "",
+  assignment: Int = 1,
+) -> Reply {
+  body = json.object().put("prediction", effects(prediction)).put("revision", revision).finish()
+  client.post("/assignments/{assignment}/questions/1/answer", body)
+}
+
+fn revision_of(assignment: Int) -> Int {
+  admin().get("/assignments/{assignment}").int_at("revision")
+}
+
+test "an answer to rows that have since been corrected is refused, and uses nothing up" {
+  with_class(class => {
+    Class { ann, bo, tam, .. } = class
+    set_one_question()
+    (defined, shown) = (starting_tables(), ann.get("/assignments/1"))
+    move_book_11()
+    for client in [ann, tam, admin()] {
+      expect status_of(answer(client, 1, old_answer)) == "409 rows_changed"
+      for revision in [0, 2, -1] {
+        expect status_of(answer_at(revision, client, old_answer)) == "409 rows_changed"
+      }
+    }
+
+    expect shown.int_at("revision") == 0 and shown.json_at("tables") == defined
+    keyed = ann.with_header("idempotency-key", "k")
+    expect status_of(answer_at(0, keyed, "deleted book 99")) == "409 rows_changed"
+    expect ann.get("/attempts").int_at("items.size") == 0
+    expect tam.get("/assignments/1/summary").int_at("started") == 0
+
+    expect is_correct(answer_at(1, keyed, new_answer))
+    expect status_of(answer_at(0, ann)) == "409 already_answered"
+    _ = close(admin())
+    expect status_of(answer_at(0, bo)) == "409 closed"
+  })
+}
+
+test "an assignment starts at revision 0, and stays there while its rows do" {
+  with_class(class => {
+    _ = define(admin(), lent_books)
+    move_book_11()
+    set_one_question()
+    shown = class.ann.get("/assignments/1")
+    expect shown.int_at("revision") == 0 and shown.json_at("tables") == starting_tables()
+
+    move_book_11()
+    expect correct("book", "11", "author", "3").status() == 400
+    elsewhere = admin().post("/exercises/2/corrections", correction("book", "10", "author", "2"))
+    expect elsewhere.status() == 200 and class.ann.get("/assignments/1").body == shown.body
+
+    for revision in [`"x"`, `"0"`, "0.5", "null"] {
+      body = `{"prediction":[],"revision":` + revision + "}"
+      refused = class.ann.post("/assignments/1/questions/1/answer", body)
+      expect refused.status() == 400 and refused.text_at("field") == "revision"
+    }
+
+    expect is_correct(answer(class.ann, 1, new_answer))
+  })
+}
+
 type Act = answers(Person) | corrects | closes
 
 // A student's answer or closing settles an assignment, so those are drawn less often.

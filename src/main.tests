@@ -1014,7 +1014,11 @@ test "a retry of a correction doesn't undo a later one" {
 
 // Answers question 1, and returns whether that was marked on rows in which book 11 had been moved.
 fn is_marked_on_moved_book(client: TestClient, assignment: Int = 1) -> Bool {
-  found = answer(client, 1, "", assignment).json_at("report.effects")
+  spares_book_11(answer(client, 1, "", assignment))
+}
+
+fn spares_book_11(attempt: Reply) -> Bool {
+  found = attempt.json_at("report.effects")
   if found == json.encode(effects("deleted author 1, {solutions[0]}")) { return false }
   expect found == json.encode(effects("deleted author 1, deleted book 10, emptied review 100 book"))
   true
@@ -1266,39 +1270,60 @@ test "an assignment starts at revision 0, and stays there while its rows do" {
   })
 }
 
-type Act = answers(Person) | corrects | closes
+type Act = reads(Person) | answers(Person) | corrects | closes
 
 // A student's answer or closing settles an assignment, so those are drawn less often.
 fn draw_act(edit rng: random.Rng) -> Act {
-  if rng.chance(0.05) { return :closes }
-  if rng.chance(0.35) { return :corrects }
-  :answers(if rng.chance(0.4) { :tam } else { Person.all[rng.below(3)] })
+  if rng.chance(0.03) { return :closes }
+  if rng.chance(0.15) { return :corrects }
+  who: Person = if rng.chance(0.4) { :tam } else { Person.all[rng.below(3)] }
+  if rng.chance(0.5) { :reads(who) } else { :answers(who) }
 }
 
-// A model of an assignment. Its rows differ only in whether book 11 has been moved.
-data Modeled { is_moved: Bool = false, is_open: Bool = true, answered_by: List<Person> = [] }
+// An assignment's rows, which differ only in whether book 11 has been moved.
+data Version { revision: Int = 0, is_moved: Bool = false }
+
+fn read_version(client: TestClient, assignment: Int) -> Version {
+  shown = client.get("/assignments/{assignment}")
+  Version {
+    revision: shown.int_at("revision"),
+    is_moved: shown.int_at("tables.1.rows.1.author") == 2,
+  }
+}
+
+// A model of an assignment.
+data Modeled {
+  version: Version = Version {},
+  is_open: Bool = true,
+  answered_by: List<Person> = [],
+  last_read: Map<Person, Version> = Map(),
+}
 
 fn Modeled.follows_corrections(self) -> Bool { @answered_by.all(who => who is :tam) }
 
-test "whatever happens, an assignment follows corrections until a student answers it" (seed: Int) {
+test "whatever happens, I'm marked on the rows that I read, which follow corrections until a student answers" (
+  seed: Int,
+) {
   set_time_limit(5m)
   with_misspelling(() => {
     people = [add_account("ann"), add_account("bo"), add_account("tam", "assistant")]
     for _ in 0..3 { set_one_question() }
 
     var rng = random.new(seed), is_moved = false, models = List.filled(3, Modeled {})
-    for _ in 0..20 {
+    for _ in 0..50 {
       id = 1 + rng.below(3)
       model = models[id - 1]
       match draw_act(edit rng) {
         :corrects => {
           is_moved = not is_moved
           for edit other in models {
-            if other.follows_corrections() { other.is_moved = is_moved }
+            if not other.follows_corrections() { continue }
+            other.version = Version { revision: other.version.revision + 1, is_moved }
           }
 
-          behind =
-            [1, 2, 3].filter(at => models[at - 1].is_open and models[at - 1].is_moved != is_moved)
+          behind = [1, 2, 3].filter(
+            at => models[at - 1].is_open and models[at - 1].version.is_moved != is_moved
+          )
           author = if is_moved { "2" } else { "1" }
           expect not_reached("book", "11", "author", author) == json.encode(behind)
         }
@@ -1306,14 +1331,21 @@ test "whatever happens, an assignment follows corrections until a student answer
           expect close(admin(), id).status() == 200
           models[id - 1].is_open = false
         }
+        :reads(who) => {
+          expect read_version(people[Int(who)], id) == model.version
+          models[id - 1].last_read[who] = model.version
+        }
         :answers(who) => {
-          client = people[Int(who)]
+          seen = model.last_read.get(who) else Version {}
+          reply = answer_at(seen.revision, people[Int(who)], "", id)
           if model.answered_by.has(who) {
-            expect status_of(answer(client, 1, "", id)) == "409 already_answered"
+            expect status_of(reply) == "409 already_answered"
           } else if not model.is_open {
-            expect status_of(answer(client, 1, "", id)) == "409 closed"
+            expect status_of(reply) == "409 closed"
+          } else if seen != model.version {
+            expect status_of(reply) == "409 rows_changed"
           } else {
-            expect is_marked_on_moved_book(client, id) == model.is_moved
+            expect spares_book_11(reply) == seen.is_moved
             models[id - 1].answered_by.push(who)
           }
         }
@@ -1323,8 +1355,67 @@ test "whatever happens, an assignment follows corrections until a student answer
     // Everyone who's still to answer would be marked on those rows too.
     cy = add_account("cy")
     for at, model in models {
-      if model.is_open { expect is_marked_on_moved_book(cy, at + 1) == model.is_moved }
+      if model.is_open {
+        expect is_marked_on_moved_book(cy, at + 1) == model.version.is_moved
+      }
     }
+  })
+}
+
+// Starts these calls a second apart. Any that writes to that SQL table waits there until all of
+// them have started, so the later ones come in the middle of it.
+fn overlap<T>(table: sql.Fragment<Stalled>, count: Int, call: concurrent fn(Int) -> T) -> List<T> {
+  (_, results) = tasks.all(
+    () => with db.Pool = db.new_pool(), db.Db = test_db.of_scene() {
+      db.transaction_no_retry(tx => {
+        tx.execute("lock table {table} in share mode")
+        _ = tx.one<Text>("select set_config('idle_in_transaction_session_timeout', '0', true)")
+        _ = tasks.sleep(1s * (count + 1))
+      })
+    },
+    () => tasks.map_index(count, at => {
+      _ = tasks.sleep(1s * (at + 1))
+      call(at)
+    }),
+  )
+  results
+}
+
+type Stalled {}
+
+test "a revision stands for one set of rows, even if the assignment is set during a correction" {
+  with_class(class => {
+    early = overlap("exercise", 3, turn => {
+      if turn == 0 { move_book_11() }
+      if turn == 1 { set_one_question() }
+      if turn == 2 and class.ann.get("/assignments/1").status() == 200 {
+        return some(read_version(class.ann, 1))
+      }
+
+      none
+    })
+
+    last = read_version(class.ann, 1)
+    expect last.is_moved
+    if early[2] is some(first) { expect (first.revision == last.revision) == first.is_moved }
+  })
+}
+
+test "an answer that comes during a correction is refused, since it can't have seen that" {
+  with_class(class => {
+    set_one_question()
+    statuses = overlap(
+      "exercise",
+      2,
+      turn => status_of(
+        if turn == 0 {
+          correct("book", "11", "author", "2")
+        } else {
+          answer(class.ann, 1, old_answer)
+        }
+      ),
+    )
+    expect statuses == ["200", "409 rows_changed"]
   })
 }
 

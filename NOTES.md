@@ -15,7 +15,7 @@ None.
 9. A mistake of mine is only excused by one that began somewhere else, never by mistakes that just lead back to it.
 10. The order in which an exercise lists its tables, columns and rows never changes my verdicts.
 11. I get one answer to each question, however many I send at once, and none is added once the instructor has been told that the assignment is closed.
-12. My answer is marked on the same rows as every other student's, and leaves my copy exactly as it was.
+12. My answer is marked on just the rows that the assignment showed with my revision, which are the same as every other student's. It leaves my copy exactly as it was.
 13. Results count each student's answer exactly once, and no student sees another's answers or results.
 14. A correction changes only the cell that I named, and a refused one changes nothing.
 15. No correction leaves a starting row pointing at a row that isn't there.
@@ -53,7 +53,8 @@ None.
 ### Assignments
 - An assignment has 1 to 50 different questions, each an edit of the exercise's starting rows. A blocked edit is a fair question. The 400 for an invalid or repeated one names it by its place in the JSON, so `questions[0]` is question 1.
 - An assignment's questions never change, and it can't be removed or reopened.
-- An answer is refused for the first of these that applies: an unknown assignment or question (404), `already_answered`, `closed`, and a prediction that doesn't fit the starting rows (400). A refusal uses nothing up. A retry under the same `idempotency-key` gets its first reply, even after closing.
+- An answer is refused for the first of these that applies: an unknown assignment or question (404), `already_answered`, `closed`, `rows_changed`, and a prediction that doesn't fit the assignment's rows (400). A refusal uses nothing up. A retry under the same `idempotency-key` gets its first reply, even after closing.
+- A `revision` that isn't an integer gets 400, even `null`. Any integer but the assignment's gets `rows_changed`, even if later corrections put the rows back as they were.
 - Closing waits for the answers that are being marked, and those count.
 - A student's practice gets `answer_first` while they have an unanswered question in any open assignment on that exercise. That comes before `too_many_attempts`, and before a 400 for an edit or a prediction that doesn't fit their copy.
 - Staff may always practice. They get one answer to each question too, but appear in no results.

@@ -43,8 +43,8 @@ She's told that "book 10 has author_id emptied, because its author_id points at 
 | `GET /students`, `/students/:id` | Assistants and instructors | Counts the attempts that tested each kind of link, and those that got it wrong |
 | `POST /assignments` | Instructors | Sets an assignment, with a `title`, an `exercise_id` and 1 to 50 `questions`. Each is an edit of the starting rows |
 | `POST /assignments/:id/close` | Instructors | Closes one. A first answer to a question then gets 409 `closed` |
-| `GET /assignments`, `/assignments/:id` | Everyone | Shows assignments, with `is_open`. The second adds the `questions`, each with its `number` and `edit`, and the `attempt_id` and `is_correct` of the caller's answer. It has `tables` too, if it has kept its rows (see Corrections) |
-| `POST /assignments/:id/questions/:number/answer` | Everyone | Marks a `prediction` on the starting rows, or on those that the assignment has kept. A second gets 409 `already_answered` |
+| `GET /assignments`, `/assignments/:id` | Everyone | Shows assignments, with `is_open`. The second adds the `questions`, each with its `number` and `edit`, and the `attempt_id` and `is_correct` of the caller's answer. It also has the rows that it marks on as `tables`, and their `revision` |
+| `POST /assignments/:id/questions/:number/answer` | Everyone | Marks a `prediction` on the assignment's rows, if `revision` is theirs. A second gets 409 `already_answered` |
 | `GET /assignments/:id/students` | Assistants and instructors | Lists every student, with how many they `answered` and got `correct`, their `answers`, and the tallies for those in `links` |
 | `GET /assignments/:id/summary` | Assistants and instructors | Shows how far the class has got, and what to teach again |
 
@@ -57,7 +57,9 @@ A **prediction** lists effects. Each has a `table`, the row's `key` from before 
 The **report** has the `outcome` (`succeeded` or `blocked`), the actual `effects`, an `explanation` whose steps each say which one they were `caused_by`, a `mark` with what was `missed` or `unexpected`, and a verdict on each kind of link in `links`. A wrong prediction may count against no kind, as when it deletes a row from a table that has nothing to do with the edit. NOTES.md says which kind each mistake counts against.
 
 ## Assignments
-Each question stands alone on the exercise's starting rows, and they can be answered in any order. An **answer** is an attempt that also has an `assignment_id` and a `question`, with the same report, tallies and safe retry. It neither reads nor changes the caller's copy.
+Each question stands alone on the assignment's `tables`, and they can be answered in any order. An **answer** is an attempt that also has an `assignment_id` and a `question`, with the same report, tallies and safe retry. It neither reads nor changes the caller's copy.
+
+A client should show students those `tables`, and send their `revision` with each answer. It starts at 0, and rises by one with each correction that changes them. Leaving it out means 0. An answer with any other revision than the assignment's gets 409 `rows_changed` and uses nothing up, so its sender can read the rows again.
 
 While a student has an unanswered question in an open assignment, their practice at that exercise gets 409 `answer_first`. Staff may always practice. They may answer too, but appear in no results.
 
@@ -72,7 +74,7 @@ The column can't be the table's key. `null` empties the cell, and `value` can't 
 
 A copy that no edit has changed shows the correction at once, and any other once it's reset. Recorded attempts keep their reports and tallies.
 
-All students' answers to an assignment are marked on the same rows. So one that a student has answered **keeps its rows** as they were before the correction, and `GET /assignments/:id` then shows them as `tables`. A client should show students those in place of the exercise's. Any other assignment follows the correction. An answer by staff keeps its report, and is still their only one.
+All students' answers to an assignment are marked on the same rows. So one that a student has answered **keeps its rows** as they were before the correction, and its `revision`. Any other assignment follows the correction. An answer by staff keeps its report, and is still their only one.
 
 A correction's reply has `not_reached`: the ids, lowest first, of that exercise's open assignments whose rows have another value in that cell. To put their questions on the corrected rows, close them and set others.
 

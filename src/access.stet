@@ -97,13 +97,16 @@ pub fn exercises_to_manage(instructor: Instructor) -> sql.Writable<Exercises, sq
 pub type Assignments {}
 pub data Assignment is Json, Row { id: Int, title: Text, exercise_id: Int, is_open: Bool }
 
+// The revision is apart from the rest, since it's only of use if it's read along with its rows.
+pub data AssignmentRow is Row { assignment: Assignment, revision: Int }
+
 Assignments is tables.Unowned {
   name = "assignment"
-  Public = Assignment
+  Public = AssignmentRow
   fixed = ["exercise_id"]
 }
 
-pub fn assignments() -> sql.Rows<Assignment> { Assignments.readable() }
+pub fn assignments() -> sql.Rows<AssignmentRow> { Assignments.readable() }
 
 pub fn assignments_to_manage(instructor: Instructor) -> sql.Writable<Assignments, sql.Everyone> {
   Assignments.whole().for_staff(instructor.staff)
@@ -189,7 +192,7 @@ fn student_answers(staff: Staff<Text>) -> sql.Rows<Attempts> {
 }
 
 // Those that a student has answered.
-pub fn started_assignments(instructor: Instructor) -> sql.Rows<Assignment> {
+pub fn started_assignments(instructor: Instructor) -> sql.Rows<AssignmentRow> {
   assignments().where("""
     exists (
       select 1 from {student_answers(instructor.staff)} where attempt.assignment_id = assignment.id)

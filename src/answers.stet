@@ -15,7 +15,7 @@ pub fn add_routes(edit router: http.Router<Text>) {
   router.change("POST /assignments/:id/questions/:number/answer", answer)
 }
 
-data NewAnswer is Json { prediction: List<RowEffect> }
+data NewAnswer is Json { prediction: List<RowEffect>, revision: Int = 0 }
 
 fn answer(
   student: SignedIn<Text>,
@@ -27,7 +27,8 @@ fn answer(
   // It neither reads nor changes a copy.
   claim never uses access.own_copies
 
-  // Whoever answers, it's marked on the question's edit, and on the rows of its assignment.
+  // Whoever answers, it's marked on the question's edit, and on its assignment's rows at the
+  // revision that was sent.
   claim before assignments.hold(_, found) { found == id }
   claim before assignments.find_question(_, found, at) { found == id and at == number }
   claim before assignments.hold_rows(_, held) {
@@ -35,8 +36,9 @@ fn answer(
   }
 
   claim before attempts.make_edit(start, asked, _) {
-    last assignments.hold_rows returned tables
-      and start == tables.rows()
+    last assignments.hold_rows returned revision
+      and revision.number == sent.revision
+      and start == revision.start.rows()
       and last assignments.find_question returned question
       and asked.change == question.change.value
       and asked.prediction == sent.prediction
@@ -72,7 +74,15 @@ fn answer(
     fail error.conflict("this assignment is closed", code: "closed")
   }
 
-  start = assignments.hold_rows(edit tx, assignment).rows()
+  revision = assignments.hold_rows(edit tx, assignment)
+  if sent.revision != revision.number {
+    fail error.conflict(
+      "that isn't this assignment's revision, so read its rows again",
+      code: "rows_changed",
+    )
+  }
+
+  start = revision.start.rows()
   asked = Submission { change: question.change.value, prediction: sent.prediction }
   made = attempts.make_edit(start, asked, :exercise) catch found { fail found.refusal() }
   Created(attempts.record(student, edit tx, assignment.exercise_id, made.report, question))

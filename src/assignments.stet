@@ -38,6 +38,8 @@ fn add_assignment(instructor: Instructor, edit tx: Tx, new: NewAssignment) -> Cr
       and checked == exercise.dataset.value.rows()
   }
 
+  // A correction that's under way wouldn't see this one, and would change its rows at revision 0.
+  exercises.hold(edit tx, new.exercise_id)
   start = exercises.find(edit tx, new.exercise_id).dataset.value.rows()
   validate(new.questions, start) catch found { fail found.refusal() }
 
@@ -112,11 +114,11 @@ data QuestionView { number: Int, change: json.AsText<Edit>, attempt_id: Int?, is
 QuestionView is Json { change as "edit" }
 QuestionView is Row
 
-// It has `tables` if it has kept its rows, since its exercise no longer shows those.
 data AssignmentView is Json {
   assignment: format.Flat<Assignment>,
   questions: List<QuestionView>,
-  tables: List<Table>?,
+  revision: Int,
+  tables: List<Table>,
 }
 
 fn show_assignment(user: SignedIn<Text>, edit tx: Tx, id: Int) -> AssignmentView {
@@ -127,13 +129,18 @@ fn show_assignment(user: SignedIn<Text>, edit tx: Tx, id: Int) -> AssignmentView
       on attempt.assignment_id = question.assignment_id and attempt.question = number
     where question.assignment_id = {id} order by number
     """)
-  tables = find_kept(edit tx, id)?.tables
-  AssignmentView { assignment: format.Flat(assignment), questions, tables }
+  Revision { number, start } = find_rows(edit tx, assignment)
+  AssignmentView {
+    assignment: format.Flat(assignment),
+    questions,
+    revision: number,
+    tables: start.tables,
+  }
 }
 
-// Has each of this exercise's assignments that a student has answered keep the rows that it has
-// now, so that later answers are marked on the same ones. The exercise has to be locked.
-pub fn keep_rows(instructor: Instructor, edit tx: Tx, exercise_id: Int) {
+// Readies a locked exercise's assignments for a correction that changes it. Each that a student has
+// answered keeps the rows that it has now, and each that will follow it gets its next revision.
+pub fn keep_or_revise(instructor: Instructor, edit tx: Tx, exercise_id: Int) {
   tx.execute("""
     insert into {access.kept_datasets_to_manage(instructor)} (assignment_id, dataset)
     select assignment.id, exercise.dataset
@@ -141,6 +148,11 @@ pub fn keep_rows(instructor: Instructor, edit tx: Tx, exercise_id: Int) {
       join {access.exercises()} on exercise.id = assignment.exercise_id
     where exercise.id = {exercise_id}
     on conflict (assignment_id) do nothing
+    """)
+  tx.execute("""
+    update {access.assignments_to_manage(instructor)} set revision = revision + 1
+    where exercise_id = {exercise_id}
+      and id not in (select kept_dataset.assignment_id from {access.kept_datasets()})
     """)
 }
 
@@ -169,25 +181,43 @@ pub fn with_other_value(
   })
 }
 
-// Returns the rows that its answers are marked on. No correction is made until the transaction
-// ends, so the next one sees an answer that's recorded in it.
-pub fn hold_rows(edit tx: Tx, assignment: Assignment) -> Dataset {
+// The rows that an assignment shows and marks on, and how many corrections have changed them.
+pub data Revision { number: Int, start: Dataset }
+
+// The transaction has to be a snapshot, or hold the exercise, so that no correction comes between
+// the number and the rows.
+fn find_rows(edit tx: Tx, assignment: Assignment) -> Revision {
   // They're the rows that it has kept, if any, and otherwise its exercise's.
-  claim before exercises.hold(_, id) { id == assignment.exercise_id }
-  claim before find_kept(_, id) { id == assignment.id and exercises.hold returned _ }
+  claim before find_kept(_, id) { id == assignment.id }
   claim before exercises.find(_, id) { id == assignment.exercise_id }
   claim if succeeds {
     last find_kept returned kept
       and if kept is some(tables) {
-        identical(result, tables)
+        identical(result.start, tables)
       } else {
-        last exercises.find returned exercise and identical(result, exercise.dataset.value)
+        last exercises.find returned exercise and identical(result.start, exercise.dataset.value)
       }
   }
 
-  exercises.hold(edit tx, assignment.exercise_id)
-  find_kept(edit tx, assignment.id)
+  number = row.required(
+    tx.one<Int>("select revision from {access.assignments()} where id = {assignment.id}")
+  )
+  start = find_kept(edit tx, assignment.id)
     else exercises.find(edit tx, assignment.exercise_id).dataset.value
+  Revision { number, start }
+}
+
+// Like `find_rows`, but no correction is made until the transaction ends, so the next one sees an
+// answer that's recorded in it.
+pub fn hold_rows(edit tx: Tx, assignment: Assignment) -> Revision {
+  claim before find_rows(_, asked) {
+    asked == assignment and exercises.hold(id: assignment.exercise_id) returned _
+  }
+
+  claim if succeeds { last find_rows returned found and identical(result, found) }
+
+  exercises.hold(edit tx, assignment.exercise_id)
+  find_rows(edit tx, assignment)
 }
 
 // Fails with 404 if there's no such assignment.

@@ -53,8 +53,12 @@ fn correct(instructor: Instructor, edit tx: Tx, id: Int, sent: Correction) -> Co
   }
 
   // Assignments keep their rows once the answers under way are in, and before those rows change.
-  claim before assignments.keep_rows(_, _, _) { exercises.lock returned _ }
-  claim before exercises.save(_, _, _, _) { assignments.keep_rows(exercise_id: id) returned _ }
+  claim before assignments.keep_or_revise(_, _, _) { exercises.lock returned _ }
+  claim before exercises.save(_, _, _, _) { assignments.keep_or_revise(exercise_id: id) returned _ }
+
+  // Revisions rise once, and only if the rows change.
+  claim assignments.keep_or_revise.calls.size <= 1
+  claim before assignments.keep_or_revise(_, _, _) { last Dataset.correct returned true }
 
   exercise = exercises.lock(edit tx, id)
   value = error.check_field("value", sent.value, "is needed, and may be null")
@@ -63,7 +67,7 @@ fn correct(instructor: Instructor, edit tx: Tx, id: Int, sent: Correction) -> Co
   row = RowId { table: sent.table, key: sent.key }
   has_changed = start.correct(row, sent.column, value) catch flaw { fail flaw.refusal() }
   if has_changed {
-    assignments.keep_rows(instructor, edit tx, id)
+    assignments.keep_or_revise(instructor, edit tx, id)
     exercises.save(instructor, edit tx, id, start)
   }
 

@@ -101,5 +101,9 @@ pub Migrations is db.Schema {
           dataset text not null)
         """,
     ),
+    db.step(
+      "add_assignment_revision",
+      "alter table assignment add revision bigint not null default 0",
+    ),
   ]
 }

@@ -1013,8 +1013,17 @@ test "a retry of a correction doesn't undo a later one" {
 }
 
 // Answers question 1, and returns whether that was marked on rows in which book 11 had been moved.
+// If a correction comes between reading and answering, it reads them again.
 fn is_marked_on_moved_book(client: TestClient, assignment: Int = 1) -> Bool {
-  spares_book_11(answer(client, 1, "", assignment))
+  seen = read_version(client, assignment)
+  reply = answer_at(seen.revision, client, "", assignment)
+  if status_of(reply) == "409 rows_changed" {
+    expect read_version(client, assignment) != seen
+    return is_marked_on_moved_book(client, assignment)
+  }
+
+  expect spares_book_11(reply) == seen.is_moved
+  seen.is_moved
 }
 
 fn spares_book_11(attempt: Reply) -> Bool {
@@ -1053,10 +1062,8 @@ test "each assignment follows corrections until its own first answer" {
 
     move_book_11()
     moved = starting_tables()
-    for assignment in [2, 3] {
-      expect not bo.get("/assignments/{assignment}").contains("tables")
-    }
-
+    expect bo.get("/assignments/2").json_at("tables") == moved
+    expect bo.get("/assignments/3").json_at("tables") == bo.get("/exercises/2").json_at("tables")
     expect is_marked_on_moved_book(ann, 2)
 
     expect correct("book", "11", "author", "1").status() == 200
@@ -1098,10 +1105,14 @@ test "a correction and the rows that it leaves to an assignment are saved togeth
   set_time_limit(5m)
   with_misspelling(() => {
     (ann, bo, defined) = (add_account("ann"), add_account("bo"), starting_tables())
-    set_three_questions()
+    for _ in 0..2 { set_three_questions() }
     expect not is_marked_on_moved_book(ann)
     _ = simulate(() => correct("book", "11", "author", "2"))
-    expect bo.get("/assignments/1").contains("tables") == (starting_tables() != defined)
+    is_moved = starting_tables() != defined
+    made = if is_moved { 1 } else { 0 }
+    expect test_db.rows("select assignment_id from kept_dataset").size == made
+    expect read_version(bo, 1) == Version {}
+    expect read_version(bo, 2) == Version { revision: made, is_moved }
 
     move_book_11()
     expect starting_tables() == with_book_11_moved(defined) and not is_marked_on_moved_book(bo)
@@ -1149,7 +1160,8 @@ test "an assignment that only staff have answered follows a correction" {
     expect is_correct(trial) and is_correct(answer(class.tam, 1, old_answer))
 
     expect not_reached("book", "11", "author", "2") == "[]"
-    reply = answer(class.ann, 1, new_answer)
+    expect read_version(class.ann, 1) == Version { revision: 1, is_moved: true }
+    reply = answer_at(1, class.ann, new_answer)
     expect is_correct(reply)
     expect reply.json_at("report.links")
       == `[{"event":"delete","action":"cascade","is_right":true},`
@@ -1171,9 +1183,15 @@ test "a correction names the open assignments that have another value in its cel
     _ = close(admin(), 2)
 
     for _ in 0..2 { expect not_reached("book", "11", "author", "2") == "[1]" }
+    for id in [1, 2] {
+      expect read_version(class.bo, id) == Version { revision: 0, is_moved: false }
+    }
+
+    expect revision_of(3) == 1
     expect is_correct(answer(class.bo, 1, old_answer))
     expect not_reached("book", "10", "author", "1") == "[]"
     expect not_reached("book", "11", "author", "1") == "[]"
+    expect [1, 3].map(id => revision_of(id)) == [0, 2]
   })
 }
 
@@ -1188,22 +1206,25 @@ test "a correction names only its own exercise's assignments, and a cell that's 
     expect other.json_at("not_reached") == "[2]"
     expect not_reached("author", "2", "name", "7") == "[3]"
 
-    _ = answer(ann, 1)
+    expect answer_at(1, ann).status() == 201
     expect not_reached("author", "2", "name", `"7"`) == "[1,3]"
     expect not_reached("author", "2", "name", "null") == "[1]"
   })
 }
 
-test "rows that are already kept stay kept, even if no student has answered" {
+test "stored assignments start at revision 0, and kept rows stay kept without a student's answer" {
   earlier: Sql = `
     insert into exercise (title, dataset) values ('Old', '{"tables":[
       {"name":"author","key":"id","columns":["id","name"],"rows":[{"id":1,"name":"Austen"}]}]}');
-    insert into assignment (title, exercise_id) values ('Kept', 1);
+    insert into assignment (title, exercise_id) values ('Kept', 1), ('Following', 1);
     insert into kept_dataset select 1, replace(dataset, 'Austen', 'Austin') from exercise
     `
   test_db.run(main, database.Migrations.steps[..11], inserts: [earlier], () => {
-    expect correct("author", "1", "name", `"Eliot"`).status() == 200
+    expect [1, 2].map(id => revision_of(id)) == [0, 0]
+    expect not_reached("author", "1", "name", `"Eliot"`) == "[1]"
     expect admin().get("/assignments/1").text_at("tables.0.rows.0.name") == "Austin"
+    expect admin().get("/assignments/2").text_at("tables.0.rows.0.name") == "Eliot"
+    expect [1, 2].map(id => revision_of(id)) == [0, 1]
   })
 }
 

@@ -13,7 +13,7 @@ import server/test_db
 import server/two_worlds
 import ./diagnosis { Verdict }
 import ./edits { Edit, KeyChange }
-import ./predictions { RowEffect }
+import ./predictions { Mark, RowEffect }
 import ./rows { RowId }
 import ./samples { delete_of, effects, key_change_of, library_tables }
 import ./students { Tally }
@@ -841,6 +841,47 @@ test "an attempt from before there were assignments is still practice" {
 
     _ = assign(admin(), [delete_of("author", 1)])
     expect answer(admin(), 1).json_at("report") == attempt.json_at("report")
+  })
+}
+
+// ## A key that's taken
+
+test "a key that's taken doesn't hide a link that would block the change too" {
+  with_class(class => {
+    (key, loan) = ("blocks book 10 id", "blocks loan 200 book")
+    for (prediction, missed, is_right) in [
+      ("{key}, {loan}", "", true),
+      (key, loan, false),
+      (loan, key, true),
+    ] {
+      reply = submit(class.ann, key_change_of("book", 20, 10), prediction)
+      report = json.decode<attempts.Report>(reply.json_at("report"))
+      expect report.outcome is :blocked and report.effects == effects("{key}, {loan}")
+      expect report.mark
+        == Mark { is_correct: missed.is_empty(), missed: effects(missed), unexpected: [] }
+      expect report.links == [Verdict { event: :key_change, action: :block, is_right }]
+      expect report.explanation.map(line => line.caused_by) == [none, 1, 1]
+      expect copy_of(class.ann) == starting_tables()
+    }
+  })
+}
+
+test "a key that's taken counts against no kind, and the links are judged as in any blocked edit" {
+  with_class(class => {
+    change = key_change_of("author", 1, 2)
+    named = submit(class.ann, change, "blocks author 2 id")
+    expect is_correct(named) and named.json_at("report.links") == "[]"
+    for book in [10, 11] {
+      expect named.contains("book {book} would have author changed to 2")
+    }
+
+    overlooked = submit(class.ann, change)
+    expect not is_correct(overlooked)
+    expect overlooked.json_at("report.links")
+      == `[{"event":"key_change","action":"cascade","is_right":false}]`
+
+    unlinked = submit(class.ann, key_change_of("book", 11, 10))
+    expect not is_correct(unlinked) and unlinked.json_at("report.links") == "[]"
   })
 }
 

@@ -100,11 +100,11 @@ test "expecting a key change to delete its own row counts against no kind" {
   expect verdicts(key_change_of("staff", 1, 9), "deleted staff 1", staff_rows([none, 0])) == ""
 }
 
-test "a key that's taken tests no link" {
-  expect verdicts(
-    key_change_of("author", 1, 2),
-    each("", "blocks author 2 id", "updated book 10 author_id", "deleted book 20"),
-  ) == ""
+test "a key that's taken counts against no kind, but the links are still judged" {
+  change = key_change_of("author", 1, 2)
+  expect verdicts(change, "blocks author 2 id") == ""
+  expect verdicts(change, "updated book 10 author_id") == "cascade right"
+  expect verdicts(change, each("", "deleted book 20")) == "cascade wrong"
 }
 
 // Returns the verdicts in an exercise, which have to be the same with its tables in reverse order.
@@ -232,7 +232,10 @@ fn Drawn.verdicts(self, prediction: [RowEffect]) -> List<Verdict> {
   diagnose(@change, prediction, @steps, @rows)
 }
 
-fn Drawn.touches(self, row: Row) -> Bool { @steps.any(step => step.row == row.id) }
+// Leaves out the row that has the new key, which is only in the way.
+fn Drawn.own_steps(self) -> List<Step> { @steps.filter(step => step.cause is not :key_taken) }
+
+fn Drawn.touches(self, row: Row) -> Bool { @own_steps().any(step => step.row == row.id) }
 
 // Returns what the edit changes, or would if it weren't blocked.
 fn Drawn.changes(self) -> List<RowEffect> {
@@ -268,8 +271,6 @@ test "if my one mistake is to expect a link to delete a row that it leaves alone
 // The three rules in NOTES.md, for one of the rows that's `expected` to be deleted and is left
 // alone. This is a model, so it shares no helper with the code.
 fn Drawn.kinds_to_blame(self, survivor: Row, expected: [Row]) -> List<Action> {
-  if @steps.any(step => step.cause is :key_taken) { return [] }
-
   deleted = @rows.filter(row => @changes().has(deletion_of(row)))
   backward = deleted.flat_map(row => links_between(row, survivor))
   if not backward.is_empty() { return backward.map(link => link.on_delete) }
@@ -437,12 +438,13 @@ fn Drawn.kind_of(self, link: Link) -> Action {
 
 // Returns a guess that each link has this effect, with the link's kind, for those that do nothing.
 fn Drawn.idle_links(self, effect: edits.Effect) -> List<(RowEffect, Action)> {
+  (real, acted) = (@steps.map(effect_of), @own_steps())
   var found = List<(RowEffect, Action)>()
   for row in @rows {
     for cell in row.cells {
       guess = RowEffect { table: row.id.table, key: row.id.key, column: cell.column, effect }
-      if guess == effect_of(@steps[0]) { continue }
-      if @steps[1..].any(step => step.row == row.id and step.column == cell.column) { continue }
+      if real.has(guess) { continue }
+      if acted[1..].any(step => step.row == row.id and step.column == cell.column) { continue }
       kind = @kind_of(cell.link else continue)
       deletes_its_row = kind is :cascade and row.id != @change.row() and @loses_target(guess)
       if not deletes_its_row { found.push((guess, kind)) }
@@ -478,7 +480,6 @@ test "a wrong blocker counts against its kind, and against `block` if I miss a r
 ) {
   var rng = random.new(seed)
   for drawn in draw_edits(edit rng) {
-    if drawn.steps.any(step => step.cause is :key_taken) { continue }
     blockers = drawn.steps.filter(step => step.effect is :blocks)
     for (guess, kind) in drawn.idle_links(:blocks) {
       expect drawn.wrong_kinds(blockers.map(effect_of) + [guess]) == Set.of([kind])
@@ -494,7 +495,7 @@ fn rekeying_of(row: Row) -> RowEffect {
 // Returns the kinds of the links that point at the guess's row from those that get the new key, if
 // it expects that key to change, and nothing acts on it.
 fn Drawn.kinds_read_backward(self, guess: RowEffect) -> List<Action> {
-  if @change is :delete(_) or @steps.any(step => is_same_place(guess, effect_of(step))) {
+  if @change is :delete(_) or @own_steps().any(step => is_same_place(guess, effect_of(step))) {
     return []
   }
 
@@ -510,14 +511,13 @@ test "if my one mistake is to expect an edit to travel up a link, it counts agai
 ) {
   var rng = random.new(seed)
   for drawn in draw_edits(edit rng) {
-    if drawn.steps.any(step => step.cause is :key_taken) { continue }
     moved =
       drawn.rows.filter(row => drawn.changes().any(real => moves(real) and real.row() == row.id))
     without = drawn.wrong_kinds(drawn.changes())
     for above in drawn.rows {
       guess = if drawn.change is :delete(_) { deletion_of(above) } else { rekeying_of(above) }
       kinds = moved.flat_map(row => links_between(row, above)).map(link => drawn.kind_of(link))
-      if kinds.is_empty() or drawn.steps.any(step => is_same_place(guess, effect_of(step))) {
+      if kinds.is_empty() or drawn.own_steps().any(step => is_same_place(guess, effect_of(step))) {
         continue
       }
 
@@ -620,8 +620,6 @@ fn Drawn.chains_to(self, end: RowId, after: [RowId] = []) -> List<List<RowId>> {
 
 // All of NOTES.md's rules, as a kind and whether it was right for each link that can be judged.
 fn Drawn.model(self, prediction: [RowEffect]) -> List<(Action, Bool)> {
-  if @steps.any(step => step.cause is :key_taken) { return [] }
-
   expected_to_move = prediction.filter(moves).map(guess => guess.row()) + [@change.row()]
   idle = [edits.Effect.updated, :emptied, :blocks]
     .flat_map(effect => @idle_links(effect))
@@ -752,6 +750,16 @@ test "blockers that I name among the cascades get the verdicts that the model gi
   for drawn in draw_tangled_edits(edit rng) {
     prediction = drawn.draw_blockers(edit rng)
     expect drawn.verdicts(prediction) == drawn.modeled_verdicts(prediction)
+  }
+}
+
+test "among other blockers, naming a key that's taken never changes my verdicts" (seed: Int) {
+  var rng = random.new(seed)
+  for drawn in draw_edits(edit rng, linked_keys: 0.7) {
+    taken = effect_of(drawn.steps.first_where(step => step.cause is :key_taken) else continue)
+    others = drawn.draw_blockers(edit rng).filter(guess => guess != taken)
+    if others.is_empty() { continue }
+    expect drawn.verdicts(others + [taken]) == drawn.verdicts(others)
   }
 }
 

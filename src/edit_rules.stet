@@ -81,6 +81,13 @@ pub spec fn is_key_taken(rows: [Row], change: Edit) -> Bool {
   change is :key_change(asked) and has_row(rows, RowId { table: asked.table, key: asked.new_key })
 }
 
+// Returns whether this is the key cell of a row that already has the new key.
+spec fn has_new_key(row: Row, column: Name?, change: Edit) -> Bool {
+  change is :key_change(asked)
+    and row.id == RowId { table: asked.table, key: asked.new_key }
+    and any cell in row.cells { cell.is_key and column == cell.column }
+}
+
 pub spec fn must_block(rows: [Row], change: Edit) -> Bool {
   is_key_taken(rows, change) or any row in rows {
     any cell in row.cells { effect_on(cell, row.id, rows, change) == Effect.blocks }
@@ -116,12 +123,7 @@ pub spec fn happens(effect: Effect, id: RowId, column: Name?, rows: [Row], chang
 }
 
 pub spec fn happens_in(row: Row, effect: Effect, column: Name?, rows: [Row], change: Edit) -> Bool {
-  if change is :key_change(asked) and is_key_taken(rows, change) {
-    return effect is :blocks
-      and row.id == RowId { table: asked.table, key: asked.new_key }
-      and any cell in row.cells { cell.is_key and column == cell.column }
-  }
-
+  if effect is :blocks and has_new_key(row, column, change) { return true }
   if effect is :deleted {
     return change is :delete(_) and column is none and is_reached(row.id, rows, change)
   }

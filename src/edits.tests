@@ -1,3 +1,5 @@
+import random
+import ./draws { draw_edits, draw_tangled_edits }
 import ./rows { Action, Cell, Link, Name, Row, RowId, Value }
 
 fn id(table: Name, key: Int) -> RowId { RowId { table, key: :number(key) } }
@@ -118,4 +120,22 @@ test "keys that point at each other change together" {
   var lab: List<Row> = [extension("a", 1, "b", :cascade), extension("b", 1, "a", :cascade)]
   expect summary(apply(edit lab, rekey("a", 1, 2))) == "a1 updated, b1 updated"
   expect lab == [extension("a", 2, "b", :cascade), extension("b", 2, "a", :cascade)]
+}
+
+test "a key that's taken adds one blocker, and hides nothing that a free key would do" (seed: Int) {
+  var rng = random.new(seed)
+  for drawn in draw_edits(edit rng) + draw_tangled_edits(edit rng) {
+    :key_change(asked) = drawn.change else continue
+    holder = RowId { table: asked.table, key: asked.new_key }
+    if not drawn.rows.any(row => row.id == holder) { continue }
+
+    // Unlike the free key, one that's taken has a row to point at, if it's a link.
+    var lab = copy drawn.rows
+    if_free = apply(edit lab, :key_change(KeyChange { ..copy asked, new_key: :number(9) }))
+      .filter(step => step.cause is not :no_target(_))
+
+    blocker = Step { row: holder, column: "id", effect: :blocks, cause: :key_taken }
+    expect drawn.steps.filter(step => step != blocker) == if_free
+    expect drawn.steps.count(step => step == blocker) == 1
+  }
 }

@@ -9,7 +9,7 @@ None.
 3. Each deleted row is reported once, even when links form a cycle.
 4. No row is deleted without a chain of cascades that leads back to my edit.
 5. Nobody else's edits touch my copy, and no other student sees my work.
-6. My prediction is marked correct only if it's what happened, and each attempt counts once.
+6. My prediction is marked correct only if it's what happened, and each attempt counts once. If I name every cell that blocks an edit, and nothing else, I'm marked correct.
 7. If I expect a link to delete a row that it leaves alone, my assistant sees that against its kind, unless it follows from another of my mistakes.
 8. A correct prediction never counts against me.
 9. A mistake of mine is only excused by one that began somewhere else, never by mistakes that just lead back to it.
@@ -29,12 +29,12 @@ None.
 - A link blocks only if it would be left dangling, like SQL's deferred NO ACTION and unlike RESTRICT. So it doesn't stop an edit that also deletes its own row.
 - A student's practice edits add up. Each starts from what the last one left, until the student resets the copy.
 - A key can't be empty, so a link in a key column can't be `set_null`.
-- A key change is also blocked if the new key is taken, and the blocker is then the key cell of the row that has it. If the key is a link that would point at no row, the blocker is the edited row's own key cell.
+- A key change is also blocked if the new key is taken, and that hides nothing. The blockers are then the key cell of the row that has it, and every `block` link that would stop the change if the key were free. Only the edited table's key counts as taken, even if a cascade would carry it to another table that has it too. If the key is a link that would point at no row, the blocker is the edited row's own key cell.
 - The explanation of a blocked edit also says what would have happened. Its `effects` are only the blockers.
 - These get 400, and aren't recorded: an edit of a row that isn't there, a change to the same key, and a prediction that names no real row or column, names one twice, or mixes `blocks` with changes.
 - A mistake counts where it began. A student who misses a cascade isn't also marked down for the links behind it.
 - If a prediction lists blockers, one that it misses is excused only if every chain of cascades from the edit to the row that it points at passes through, or ends at, a row where the student named a blocker that counts against the cascade into that row. A blocker that's named in the edited row excuses nothing.
-- An attempt counts at most once for each kind of link. Expecting a link to act when it doesn't counts against its kind, unless another entry wrongly expects its target to go or to get another key. A taken key tests no link. A key that would point at no row doesn't test its own link, but the links that point at its row are judged as usual. A recorded attempt keeps its verdicts.
+- An attempt counts at most once for each kind of link. Expecting a link to act when it doesn't counts against its kind, unless another entry wrongly expects its target to go or to get another key. Naming or missing a taken key as a blocker counts against no kind, even if that key is a link, and the edit doesn't count as touching its row. A key that would point at no row doesn't test its own link. In both cases the other links are judged as usual. A recorded attempt keeps its verdicts.
 - A wrong entry for a link that acts counts, even if another mistake could explain it. So a row that should have a link emptied, and is expected to go along with a wrongly deleted row, counts against `set_null`.
 - If a cascade deletes a row, or would, an entry that names one of its other links counts against that link's kind. It's excused only if it says `emptied` of a link that would have been emptied had the row stayed. An entry that names a plain column of that row counts against the cascade.
 - Naming a `block` link as a blocker, when its own row is deleted too, counts against `block`, and not against the cascade that deletes the row.
@@ -44,7 +44,7 @@ None.
   3. It counts against the kind of each of its link columns, even an empty one, that leads to a table in which the edit deletes a row or changes a key, or would. If it has none, it counts against no kind.
 - A cycle is two or more wrongly deleted rows that all lead to each other by their links, taken as large as it goes. It has a cause if one of its rows points at a wrongly deleted row outside it, is touched by the edit or would be, or was read backward. If it has none, each of its rows is judged by the third rule. Rows that point into it from outside are still excused.
 - If keys that point at each other in a ring are all wrongly predicted `updated`, whatever the edit, each counts against its own link's kind, unless one of them was read backward. So does a key that points at its own row.
-- If a prediction for a key change says `updated` of another row's key, on which no link acts or would, and a row that gets the new key, or would, points at that row by any link, the student read that link backward. The entry counts against the kind of each such link, and no other. This comes before any other rule for the entry, except that a taken key tests no link.
+- If a prediction for a key change says `updated` of another row's key, on which no link acts or would, and a row that gets the new key, or would, points at that row by any link, the student read that link backward. The entry counts against the kind of each such link, and no other. This comes before any other rule for the entry.
 - A reset keeps the student's attempts. Each student has 1,000 practice attempts at each exercise, and then gets 409. Answers don't count toward those, and that cap never refuses one.
 - Staff can practice on copies of their own, and aren't listed among the students. They see students' attempts, but have no route to a student's copy.
 - A request that's already under way when its token is replaced may still go through.

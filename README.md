@@ -52,7 +52,7 @@ Each needs a bearer token, and `GET /healthz` doesn't. A list has up to 100 `ite
 
 An **edit** has a `table`, a `key` and a `type`, which is `delete`, or `key_change` with a `new_key`.
 
-A **prediction** lists effects. Each has a `table`, the row's `key` from before the edit, and an `effect`. That's `deleted`, or else `updated`, `emptied` or `blocks` with a `column`. The edit itself may be left out, so `[]` means that nothing else changes. To predict a blocked edit, list only the cells that block it.
+A **prediction** lists effects. Each has a `table`, the row's `key` from before the edit, and an `effect`. That's `deleted`, or else `updated`, `emptied` or `blocks` with a `column`. The edit itself may be left out, so `[]` means that nothing else changes. To predict a blocked edit, list all the cells that block it, and nothing else. If a new key is taken, those are the key cell of the row that has it, and each `block` link that would stop the change anyway.
 
 The **report** has the `outcome` (`succeeded` or `blocked`), the actual `effects`, an `explanation` whose steps each say which one they were `caused_by`, a `mark` with what was `missed` or `unexpected`, and a verdict on each kind of link in `links`. A wrong prediction may count against no kind, as when it deletes a row from a table that has nothing to do with the edit. NOTES.md says which kind each mistake counts against.
 

@@ -19,11 +19,12 @@ pub data Verdict is Json { event: Event, action: Action, is_right: Bool }
 pub fn diagnose(
   change: Edit,
   prediction: [RowEffect],
-  steps: [Step],
+  all_steps: [Step],
   rows: [Row],
 ) -> List<Verdict> {
-  // A key that's taken stops the edit before any link can act.
-  if steps.any(step => step.cause is :key_taken) { return [] }
+  // A key that's taken is no link's doing, even if its cell is a link, and doesn't touch its row.
+  taken_key = all_steps.first_where(step => step.cause is :key_taken).map(step => effect_of(step))
+  steps = all_steps.filter(step => step.cause is not :key_taken)
 
   reached = rows_reached(change, steps.map(effect_of), rows)
   acted = EffectIndex(steps.filter(step => step.cause is not :asked).map(effect_of))
@@ -31,7 +32,7 @@ pub fn diagnose(
   // A guess is unfounded if it's about a place where no link acted.
   var founded = List<RowEffect>(), unfounded = List<RowEffect>()
   for guess in prediction {
-    if guess == effect_of(steps[0]) { continue }
+    if guess == effect_of(steps[0]) or guess == taken_key { continue }
     if acted.overlapping(guess) is some(real)
         and not (real.effect is :deleted and names_idle_link(guess, reached, rows)) {
       founded.push(guess)

@@ -82,7 +82,7 @@ pub spec fn is_key_taken(rows: [Row], change: Edit) -> Bool {
 }
 
 // Returns whether this is the key cell of a row that already has the new key.
-spec fn has_new_key(row: Row, column: Name?, change: Edit) -> Bool {
+pub spec fn has_new_key(row: Row, column: Name?, change: Edit) -> Bool {
   change is :key_change(asked)
     and row.id == RowId { table: asked.table, key: asked.new_key }
     and any cell in row.cells { cell.is_key and column == cell.column }

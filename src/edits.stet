@@ -4,7 +4,8 @@ part edits_proofs
 import json { Json }
 import ./edit_rules {
   Hops, cascades_to, effect_on, follows, happens, happens_in, is_key_taken, is_reached, is_within,
-  has_reference, is_reference, leads_to, moves_row, must_block, ruled_cell, ruled_row, ruled_rows,
+  has_new_key, has_reference, is_reference, leads_to, moves_row, must_block, ruled_cell, ruled_row,
+  ruled_rows,
 }
 import ./rows {
   Action, Cell, Link, Name, Row, RowId, Value, dangles, has_row, keys_identify_rows,
@@ -140,30 +141,35 @@ pub fn apply(edit rows: List<Row>, change: Edit) -> List<Step> {
 
   edited = rows.first_where(row => row.id == change.row()) else fail InvalidEdit.no_such_row
   if change.new_key() == edited.id.key { fail InvalidEdit.same_key }
-  if key_holder(rows, change) is some(blocker) {
-    return [change.step_reaching(edited, :asked), blocker]
-  }
 
   spread = spread_from(edited, rows, change)
   reached = spread.map(step => step.row)
   proof closed_tree_is_exact(spread, reached, rows, change)
   proof blocks_as_ruled(reached, rows, change)
   prove not is_blocked(spread)
+  taken = taken_key(rows, change)
   others = reactions(rows, reached, change)
-  proof if keys_identify_rows(rows) { steps_are_exact(spread, others, reached, rows, change) }
-  proof steps_have_causes(spread, others, reached, rows, change)
-  steps = spread + others
-  prove is_blocked(steps) == not nothing_blocks(rows, reached, change)
+  proof if keys_identify_rows(rows) {
+    steps_are_exact(spread, taken, others, reached, rows, change)
+  }
+
+  proof steps_have_causes(spread, taken + others, reached, rows, change)
+  steps = spread + (taken + others)
+  prove is_blocked(steps) == must_block(rows, change)
   if is_blocked(steps) { return steps }
 
   rows = rewritten(rows, reached, change)
   steps
 }
 
-fn key_holder(rows: [Row], change: Edit) -> Step? {
-  wanted = RowId { table: change.row().table, key: try change.new_key() }
-  holder = try rows.first_where(row => row.id == wanted)
-  Step { row: wanted, column: holder.key_column(), effect: :blocks, cause: :key_taken }
+// Returns a step for the row that already has the new key, if there is one.
+fn taken_key(rows: [Row], change: Edit) -> List<Step> {
+  claim is_blocked(result) == is_key_taken(rows, change)
+  claim names_key_holder(result, rows, change)
+
+  wanted = RowId { table: change.row().table, key: change.new_key() else return [] }
+  holder = rows.first_where(row => row.id == wanted) else return []
+  [Step { row: wanted, column: holder.key_column(), effect: :blocks, cause: :key_taken }]
 }
 
 // Returns the cell's reference, if it points at one of the `reached` rows.

@@ -182,8 +182,9 @@ proof fn cell_blocks_as_ruled(row: RowId, cell: Cell, reached: [RowId], rows: [R
 }
 
 proof fn blocks_as_ruled(reached: [RowId], rows: [Row], change: Edit) {
-  require lists_reached(reached, rows, change), not is_key_taken(rows, change)
-  claim nothing_blocks(rows, reached, change) == not must_block(rows, change)
+  require lists_reached(reached, rows, change)
+  claim must_block(rows, change)
+    == (is_key_taken(rows, change) or not nothing_blocks(rows, reached, change))
 
   prove every row in rows {
     every cell in row.cells {
@@ -268,6 +269,25 @@ spec fn are_reactions(steps: [Step], rows: [Row], change: Edit) -> Bool {
   }
 }
 
+// These steps say just that the row which has the new key blocks the edit, if there is one.
+spec fn names_key_holder(steps: [Step], rows: [Row], change: Edit) -> Bool {
+  every step in steps {
+    step.cause is :key_taken
+      and step.effect is :blocks
+      and is_key_taken(rows, change)
+      and if keys_identify_rows(rows) {
+        any row in rows { row.id == step.row and has_new_key(row, step.column, change) }
+      }
+  }
+    and if keys_identify_rows(rows) {
+      every row in rows {
+        every column: Name? {
+          if has_new_key(row, column, change) { has_step(steps, :blocks, row.id, column) }
+        }
+      }
+    }
+}
+
 proof fn reaction_is_as_ruled(row: Row, cell: Cell, reached: [RowId], rows: [Row], change: Edit) {
   require rows.has(row), row.cells.has(cell)
   require lists_reached(reached, rows, change), is_closed(reached, rows, change)
@@ -282,7 +302,7 @@ proof fn move_happens(step: Step, rows: [Row], change: Edit) {
 }
 
 proof fn reaction_happens(step: Step, rows: [Row], change: Edit) {
-  require not is_key_taken(rows, change), is_reaction(step, rows, change)
+  require is_reaction(step, rows, change)
   claim happens(step.effect, step.row, step.column, rows, change)
 }
 
@@ -295,28 +315,31 @@ proof fn effect_has_step(
   rows: [Row],
   change: Edit,
 ) {
-  require keys_identify_rows(rows), not is_key_taken(rows, change), rows.has(row)
+  require keys_identify_rows(rows), rows.has(row)
   require happens_in(row, effect, column, rows, change), are_reactions(others, rows, change)
   require if is_reached(row.id, rows, change) {
     any step in spread { step.row == row.id and is_move(step, rows, change) }
   }
 
-  claim has_step(spread, effect, row.id, column) or has_step(others, effect, row.id, column)
+  claim has_step(spread, effect, row.id, column)
+    or has_step(others, effect, row.id, column)
+    or (effect is :blocks and has_new_key(row, column, change))
 }
 
 proof fn steps_are_exact(
   spread: [Step],
+  taken: [Step],
   others: [Step],
   reached: [RowId],
   rows: [Row],
   change: Edit,
 ) {
-  require keys_identify_rows(rows), not is_key_taken(rows, change)
+  require keys_identify_rows(rows), names_key_holder(taken, rows, change)
   require reached == spread.map(step => step.row), lists_reached(reached, rows, change)
   require every step in spread { is_move(step, rows, change) }
   require are_reactions(others, rows, change)
-  claim omits_nothing(spread + others, rows, change)
-  claim every step in spread + others {
+  claim omits_nothing(spread + (taken + others), rows, change)
+  claim every step in spread + (taken + others) {
     if step.effect is :blocks or not must_block(rows, change) {
       happens(step.effect, step.row, step.column, rows, change)
     }
@@ -337,7 +360,7 @@ proof fn steps_are_exact(
     every effect: Effect {
       every column: Name? {
         if happens_in(row, effect, column, rows, change) {
-          has_step(spread + others, effect, row.id, column)
+          has_step(spread + (taken + others), effect, row.id, column)
         }
       }
     }
@@ -380,7 +403,8 @@ spec fn cites_reached(step: Step, reached: [RowId], rows: [Row], change: Edit) -
     :link(reference) =>
       reached.has(reference.target) and has_reference(step.row, reference, rows, change)
     :no_target(missing) => reached.has(step.row) and not has_row(rows, missing)
-    :asked | :key_taken => false
+    :key_taken => reached.has(change.row()) and is_key_taken(rows, change)
+    :asked => false
   }
 }
 

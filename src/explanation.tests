@@ -31,6 +31,7 @@ test "a blocked edit says what would have happened, and what stopped it" {
   expect story(`{"type":"key_change","table":"author","key":1,"new_key":2}`) == [
     "1<0 author 1 would have id changed to 2, because you asked for that.",
     "2<1 author 2 blocks the edit, because it already has that key.",
+    "3<1 book 10 would have author_id changed to 2, because its author_id points at author 1 with ON UPDATE CASCADE.",
   ]
 }
 

@@ -844,6 +844,49 @@ test "an attempt from before there were assignments is still practice" {
   })
 }
 
+// ## Filtering attempts
+
+// Attempts 1 and 2 are Ann's and Bo's practice, 3 and 4 are her answers to assignments 1 and 2, and
+// 5 is his answer to assignment 1.
+fn with_five_attempts(scene: fn(Class)) {
+  with_class(class => {
+    for student in [class.ann, class.bo] { expect practice(student) == "201" }
+    for _ in 0..2 { set_one_question() }
+    for (student, assignment) in [(class.ann, 1), (class.ann, 2), (class.bo, 1)] {
+      expect answer(student, 1, "", assignment).status() == 201
+    }
+
+    scene(class)
+  })
+}
+
+// Returns the ids on each page of a list of attempts.
+fn pages_of(client: TestClient, query: Str) -> List<List<Int>> {
+  var pages = List<List<Int>>(), after = ""
+  loop {
+    page = client.get("/attempts?{query}{after}")
+    pages.push(List.filled_by(page.int_at("items.size"), at => page.int_at("items.{at}.id")))
+    if not page.contains(`"next"`) { return pages }
+    after = "&after={page.text_at("next")}"
+  }
+}
+
+test "attempts are filtered by assignment, among those that the caller may see" {
+  with_five_attempts(class => {
+    Class { ann, tam, .. } = class
+    expect pages_of(tam, "assignment_id=1") == [[3, 5]]
+    expect pages_of(tam, "assignment_id=1&limit=1") == [[3], [5]]
+    expect pages_of(tam, "assignment_id=1&student_id=3") == [[5]]
+    expect pages_of(ann, "assignment_id=1") == [[3]]
+    expect ann.get("/attempts?assignment_id=1&student_id=3").body == `{"items":[]}`
+    expect tam.get("/attempts?assignment_id=7").body == `{"items":[]}`
+    for (query, field) in [("assignment_id=x", "assignment_id"), ("student=5", "student")] {
+      refused = tam.get("/attempts?{query}")
+      expect refused.status() == 400 and refused.text_at("field") == field
+    }
+  })
+}
+
 // ## A key that's taken
 
 test "a key that's taken doesn't hide a link that would block the change too" {

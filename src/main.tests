@@ -887,6 +887,45 @@ test "attempts are filtered by assignment, among those that the caller may see" 
   })
 }
 
+data ListedAttempt is json.Json { id: Int, student_id: Int, exercise_id: Int, assignment_id: Int? }
+
+test "any mix of filters lists just the attempts that fit them all" {
+  with_five_attempts(class => {
+    all = json.decode<List<ListedAttempt>>(class.tam.get("/attempts").json_at("items"))
+    ids: [Int?] = [none, 1, 2]
+    (student, exercise, assignment) = (each(ids).map(id => id + 1), each(ids), each(ids))
+    filters = [("student_id", student), ("exercise_id", exercise), ("assignment_id", assignment)]
+    query = "limit=2" + filters.filter_map(((name, id)) => some("&{name}={try id}")).join("")
+
+    fitting = all.filter(found => {
+      (student is none or student == found.student_id)
+        and (exercise is none or exercise == found.exercise_id)
+        and (assignment is none or assignment == found.assignment_id)
+    })
+
+    for (client, visible) in [
+      (class.tam, fitting),
+      (class.ann, fitting.filter(found => found.student_id == 2)),
+    ] {
+      expect pages_of(client, query).flat_map(page => page) == visible.map(found => found.id)
+    }
+  })
+}
+
+test "a name in the query is never ignored" (drawn: Text) {
+  with_server(() => {
+    near_misses = ["student_id", "exercise_id", "assignment_id", "after", "limit"].flat_map(
+      name => ["{name}{drawn}s", "{name}[]", name.upper_ascii(), "{name[1..]}"]
+    )
+    for name in near_misses + ["id", "question", "outcome", "is_correct", "x{drawn}"] {
+      for rest in ["", "=", "=1&exercise_id=1"] {
+        refused = admin().get("/attempts?limit=1&{name.percent_encode()}{rest}")
+        expect refused.status() == 400 and refused.text_at("field") == name
+      }
+    }
+  })
+}
+
 // ## A key that's taken
 
 test "a key that's taken doesn't hide a link that would block the change too" {

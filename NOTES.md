@@ -47,6 +47,7 @@ None.
 - If a prediction for a key change says `updated` of another row's key, on which no link acts or would, and a row that gets the new key, or would, points at that row by any link, the student read that link backward. The entry counts against the kind of each such link, and no other. This comes before any other rule for the entry.
 - A reset keeps the student's attempts. Each student has 1,000 practice attempts at each exercise, and then gets 409. Answers don't count toward those, and that cap never refuses one.
 - Staff can practice on copies of their own, and aren't listed among the students. They see students' attempts, but have no route to a student's copy.
+- A filter with an empty value, as in `GET /attempts?assignment_id=`, filters nothing. Only that route refuses a query name that it doesn't know.
 - A request that's already under way when its token is replaced may still go through.
 - `ADMIN_TOKEN` signs in as account 1 until that setting changes, even if the account is also handed a token.
 

@@ -39,7 +39,7 @@ She's told that "book 10 has author_id emptied, because its author_id points at 
 | `POST /exercises/:id/corrections` | Instructors | Sets one cell of the starting rows, and shows the exercise, with the assignments that are `not_reached` |
 | `GET /exercises/:id/copy` | Everyone | Shows the caller's own copy. `DELETE` resets it |
 | `POST /exercises/:id/attempts` | Everyone | Edits that copy, and marks the prediction. This is practice |
-| `GET /attempts`, `/attempts/:id` | Everyone | Shows a student's own attempts, or anyone's to staff. Filter by `student_id` or `exercise_id` |
+| `GET /attempts`, `/attempts/:id` | Everyone | Shows a student's own attempts, or anyone's to staff. Filter by `student_id`, `exercise_id` and `assignment_id`. A query name that it doesn't know gets 400 |
 | `GET /students`, `/students/:id` | Assistants and instructors | Counts the attempts that tested each kind of link, and those that got it wrong |
 | `POST /assignments` | Instructors | Sets an assignment, with a `title`, an `exercise_id` and 1 to 50 `questions`. Each is an edit of the starting rows |
 | `POST /assignments/:id/close` | Instructors | Closes one. A first answer to a question then gets 409 `closed` |

@@ -2,6 +2,7 @@
 import error
 import json { Json }
 import sql { Row }
+import url
 import server/db { Page, Tx }
 import server/http { Created, MaybeStaff, SignedIn }
 import server/owned
@@ -272,7 +273,27 @@ spec fn is_the_edit(found: RowEffect, before: [rows.Row], change: Edit) -> Bool 
     and moves_row(found.effect, found.row(), found.column, before, change)
 }
 
-data Filter is http.Query { student_id: Int? = none, exercise_id: Int? = none }
+data Filter is http.Query {
+  student_id: Int? = none,
+  exercise_id: Int? = none,
+  assignment_id: Int? = none,
+}
+
+// These are the filter's fields, and paging's.
+const query_names: [Str] = ["student_id", "exercise_id", "assignment_id", "after", "limit"]
+
+// The library would ignore any other, and a mistyped filter would then list everything.
+fn check_query_names(request: http.Request) {
+  (_, query) = request.target().cut('?')
+  for param in url.parse_query(query else "") {
+    if not query_names.has(param.name) {
+      fail error.with_field(
+        error.bad_request("isn't a known filter", code: "unknown_name"),
+        param.name,
+      )
+    }
+  }
+}
 
 data Summary is Json, Row {
   id: Int,
@@ -287,12 +308,16 @@ data Summary is Json, Row {
 
 fn list_attempts(
   user: MaybeStaff<Text>,
+  request: http.Request,
   filter: Filter,
   paging: owned.Wanted<100>,
 ) -> Page<Summary> {
+  check_query_names(request)
+
   var rows = access.visible_attempts(user)
   if filter.student_id is some(id) { rows = rows.where("student_id = {id}") }
   if filter.exercise_id is some(id) { rows = rows.where("exercise_id = {id}") }
+  if filter.assignment_id is some(id) { rows = rows.where("assignment_id = {id}") }
   db.page<Summary>(rows, "id", paging.page())
 }
 

@@ -875,6 +875,7 @@ test "attempts are filtered by assignment, among those that the caller may see" 
   with_five_attempts(class => {
     Class { ann, tam, .. } = class
     expect pages_of(tam, "assignment_id=1") == [[3, 5]]
+    expect pages_of(tam, "&assignment%5Fid=1&") == [[3, 5]]
     expect pages_of(tam, "assignment_id=1&limit=1") == [[3], [5]]
     expect pages_of(tam, "assignment_id=1&student_id=3") == [[5]]
     expect pages_of(ann, "assignment_id=1") == [[3]]
@@ -1678,5 +1679,6 @@ test "Bo can't tell what Ann answered, or which question" {
     expect answer(bo.with_header("idempotency-key", "k"), 1).status() == 201
     expect answer(bo, 3).status() == 201 and practice(bo) == "409 answer_first"
     expect answer(bo, 2).status() == 201 and practice(bo) == "201"
+    worlds.also_get(["/attempts?assignment_id=1", "/attempts?assignment_id=1&student_id=2"])
   })
 }

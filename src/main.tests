@@ -1541,8 +1541,8 @@ test "a revision stands for one set of rows, even if the assignment is set durin
     })
 
     last = read_version(class.ann, 1)
-    expect last.is_moved
-    if early[2] is some(first) { expect (first.revision == last.revision) == first.is_moved }
+    readings = early.filter_map(seen => seen)
+    expect last.is_moved and readings.all(seen => (seen.revision == last.revision) == seen.is_moved)
   })
 }
 

@@ -1564,6 +1564,25 @@ test "an answer that comes during a correction is refused, since it can't have s
   })
 }
 
+test "a copy doesn't lose a correction that came during its first edit" {
+  with_misspelling(() => {
+    ann = add_account("ann")
+    shown = overlap("exercise_copy", 2, turn => {
+      if turn == 0 {
+        expect submit(ann, delete_of("review", 100)).status() == 201
+      } else {
+        expect correct("author", "1", "name", `"Austen"`).status() == 200
+      }
+
+      copy_of(ann).contains("Austen")
+    })
+
+    // The edit was under way first, so it comes wholly before the correction.
+    expect shown == [false, false]
+    expect ann.delete("/exercises/1/copy").status() == 204 and copy_of(ann).contains("Austen")
+  })
+}
+
 // ## Keeping students apart
 
 // The student's name goes into their copy, so that a leak of it is recognized.

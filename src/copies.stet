@@ -27,6 +27,16 @@ pub check LockedCopy { student: read SignedIn<Text>, exercise_id: Int, pub table
 
 // This locks the student's account, since the copy may not have a row of its own yet.
 pub fn lock(student: SignedIn<Text>, edit tx: Tx, exercise_id: Int) -> LockedCopy {
+  // An edit, a reset or a correction can change what a copy shows, so it's read once all are shut
+  // out.
+  claim before load(_, _, id) {
+    id == exercise_id and accounts.lock returned _ and exercises.hold(id: exercise_id) returned _
+  }
+
+  claim if succeeds {
+    last load returned loaded and identical(result.tables, loaded)
+  }
+
   accounts.lock(student, edit tx)
   LockedCopy { student, exercise_id, tables: load(student, edit tx, exercise_id) }
 }

@@ -1583,6 +1583,30 @@ test "a copy doesn't lose a correction that came during its first edit" {
   })
 }
 
+test "an edit comes wholly before a correction or wholly after, and later ones don't put it off" {
+  // Ann's edit stalls before it saves her copy or her attempt, or else the correction stalls.
+  table: sql.Fragment<Stalled> = match each(0..3) {
+    0 => "exercise_copy"
+    1 => "attempt"
+    else => "exercise"
+  }
+
+  with_misspelling(() => {
+    (ann, bo) = (add_account("ann"), add_account("bo"))
+    is_moved = overlap(table, 3, turn => {
+      if turn == 1 {
+        move_book_11()
+        return copy_of(ann).contains(`{"id":11,"author":2}`)
+      }
+
+      spares_book_11(submit(if turn == 0 { ann } else { bo }, delete_of("author", 1)))
+    })
+
+    expect is_moved == [false, false, true]
+    expect copy_of(bo).contains(`{"id":11,"author":2}`)
+  })
+}
+
 // ## Keeping students apart
 
 // The student's name goes into their copy, so that a leak of it is recognized.

@@ -20,6 +20,7 @@ None.
 14. A correction changes only the cell that I named, and a refused one changes nothing.
 15. No correction leaves a starting row pointing at a row that isn't there.
 16. A correction never touches a copy that I've edited, or an attempt that I've already made.
+17. Once my copy has shown a correction, it never slips back to the uncorrected rows.
 
 ## Other rules
 - An exercise has 1 to 20 tables, up to 16 columns in each, and up to 200 rows in all. A name has up to 63 bytes. A value is an integer, a text of up to 200 bytes or null, and `1` isn't `"1"`. No text may have a NUL in it. A column that a row leaves out is null.
@@ -67,6 +68,6 @@ None.
 - A correction sets one cell of the starting rows. One that names a key column is refused, even if that's a link too, or already has the value.
 - Giving a cell the value that it has changes nothing, so `null` leaves out a column that was left out.
 - Corrections to one exercise take turns, so they add up.
-- A copy shows a correction at once, unless an edit has succeeded on it since it was last reset, even one that a later edit undid. An edit that's under way may still start from the uncorrected rows.
+- A copy shows a correction at once, unless an edit has succeeded on it since it was last reset, even one that a later edit undid. A correction waits for the practice that's under way at its exercise, and later practice waits for it.
 - Once a student has answered an assignment, all of its questions stay on the rows that their answer was marked on. A correction waits for the answers that are being marked, and those count.
 - Closing an assignment doesn't stop it from following corrections. Rows that have been kept stay kept, even if no student has answered.

@@ -25,7 +25,8 @@ fn load(student: SignedIn<Text>, edit tx: Tx, exercise_id: Int) -> Dataset {
 // A copy that nothing else can change until the transaction ends. Every write needs one.
 pub check LockedCopy { student: read SignedIn<Text>, exercise_id: Int, pub tables: Dataset }
 
-// This locks the student's account, since the copy may not have a row of its own yet.
+// This locks the student's account, since the copy may not have a row of its own yet. That comes
+// first, so that a correction doesn't wait for edits that are only queued.
 pub fn lock(student: SignedIn<Text>, edit tx: Tx, exercise_id: Int) -> LockedCopy {
   // An edit, a reset or a correction can change what a copy shows, so it's read once all are shut
   // out.
@@ -38,6 +39,7 @@ pub fn lock(student: SignedIn<Text>, edit tx: Tx, exercise_id: Int) -> LockedCop
   }
 
   accounts.lock(student, edit tx)
+  exercises.hold(edit tx, exercise_id)
   LockedCopy { student, exercise_id, tables: load(student, edit tx, exercise_id) }
 }
 

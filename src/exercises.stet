@@ -58,11 +58,11 @@ pub fn find(edit tx: Tx, id: Int) -> Exercise {
   error.found(tx.find<Exercise>(access.exercises(), id))
 }
 
-// Each exercise has an advisory lock, so that a stream of answers can't put off a correction.
+// Each exercise has an advisory lock, so that a stream of attempts can't put off a correction.
 const lock_name: Sql = "current_schema() || '.exercise'"
 
-// Like `find`, but it waits for the corrections and answers that are under way, and later ones wait
-// until the transaction ends.
+// Like `find`, but it waits for the transactions that have locked or held the exercise, and later
+// ones wait until this one ends.
 pub fn lock(edit tx: Tx, id: Int) -> Exercise {
   tx.execute("select pg_advisory_xact_lock(hashtextextended({lock_name}, {id}))")
   find(edit tx, id)

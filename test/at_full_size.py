@@ -1,6 +1,7 @@
 #!/usr/bin/env python3
 """Runs the largest exercise and assignment through the built server, and then a whole class at once."""
 import sys
+import threading
 import time
 from concurrent.futures import ThreadPoolExecutor
 
@@ -106,6 +107,14 @@ def change_the_key_that_every_cell_points_at(student, predicted):
     assert report["mark"]["is_correct"] == (predicted == "updated")
 
 
+def take_a_key_that_every_cell_would_follow(student):
+    exercise = largest_exercise(lambda _: 0)
+    prediction = [dict(table=TABLE, key=KEYS[1], column=KEY, effect="blocks")]
+    edit = {"type": "key_change", "table": TABLE, "key": KEYS[0], "new_key": KEYS[1]}
+    report = timed_attempt(student, exercise, edit, prediction)
+    assert report["mark"]["is_correct"] and len(report["explanation"]) == len(KEYS) * len(LINKS) + 2
+
+
 def predict_every_blocker_in_russian(student):
     """Python, like many clients, sends each of these letters as an escape of six bytes."""
     name = "таблица_" * 4
@@ -166,7 +175,8 @@ def correct_the_largest_exercise(student):
         lab.answer(student, assignment, 1, [])
 
     reply = timed("the largest correction", correct, exercise, KEYS[-1], LINKS[-1], KEYS[-2])
-    assert reply == lab.call(student, "GET", exercise)
+    ids = [int(assignment.split("/")[-1]) for assignment in assignments]
+    assert reply == dict(lab.call(student, "GET", exercise), not_reached=ids)
     assert timed("showing kept rows", lab.call, student, "GET", assignments[-1])["tables"] == defined
 
     with ThreadPoolExecutor(8) as pool:
@@ -189,7 +199,19 @@ def a_class_answers_during_corrections(size=20, rounds=20):
     def take_turn(exercise, assignment, at):
         if at % 2:
             correct(exercise, at, "to", 0)
-        return lab.answer(students[at], assignment, 1, [])["report"]["effects"]
+        while True:
+            shown = lab.call(students[at], "GET", assignment)
+            body = {"prediction": [], "revision": shown["revision"]}
+            status, reply = lab.send(students[at], "POST", f"{assignment}/questions/1/answer", body)
+            if status == 201:
+                break
+            assert (status, reply["code"]) == (409, "rows_changed"), reply
+            assert lab.call(students[at], "GET", assignment)["revision"] > shown["revision"]
+        effects = reply["report"]["effects"]
+        linked = [row["id"] for row in shown["tables"][0]["rows"] if "to" in row]
+        assert [effect["key"] for effect in effects] == [0, *linked]
+        assert shown["revision"] == len(linked)
+        return effects
 
     with ThreadPoolExecutor(size) as pool:
         for _ in range(rounds):
@@ -199,6 +221,57 @@ def a_class_answers_during_corrections(size=20, rounds=20):
             assert effects == [effects[0]] * size
             corrected = lab.call(lab.ADMIN, "GET", exercise)["tables"][0]["rows"]
             assert corrected == [{"id": key, "to": 0} if key % 2 else {"id": key} for key in range(size)]
+
+
+def longest_chain():
+    link = {"table": TABLE, "on_delete": "cascade", "on_key_change": "cascade"}
+    plain = {f"c{at}": "x" * 200 for at in range(14)}
+    rows = [{"id": key, "to": key - 1 or None, **plain} for key in range(1, 201)]
+    table = dict(name=TABLE, key="id", columns=list(rows[0]), links={"to": link}, rows=rows)
+    return lab.add_exercise([table])
+
+
+def cut_the_chain(student, exercise):
+    edit = {"type": "delete", "table": TABLE, "key": 2}
+    lab.post(student, f"{exercise}/attempts", {"edit": edit, "prediction": []})
+
+
+def correct_during_a_first_edit(student, rounds=80):
+    exercise = longest_chain()
+
+    def shown():
+        return lab.call(student, "GET", f"{exercise}/copy")["tables"][0]["rows"][0]["c0"]
+
+    with ThreadPoolExecutor(1) as pool:
+        for value in range(rounds):
+            lab.call(student, "DELETE", f"{exercise}/copy", expect=204)
+            editing = pool.submit(cut_the_chain, student, exercise)
+            correct(exercise, 1, "c0", value)
+            first = shown()
+            editing.result()
+            assert shown() == first
+
+
+def correct_during_a_stream_of_practice(size=12, most_edits=300):
+    """The students stop once the corrections are made, which has to be before they run out."""
+    exercise = longest_chain()
+    students = [lab.add_student(f"practicer {at}") for at in range(size)]
+    is_corrected = threading.Event()
+
+    def practice(student):
+        for _ in range(most_edits):
+            cut_the_chain(student, exercise)
+            lab.call(student, "DELETE", f"{exercise}/copy", expect=204)
+            if is_corrected.is_set():
+                return True
+        return False
+
+    with ThreadPoolExecutor(size) as pool:
+        were_stopped = pool.map(practice, students)
+        corrections = (correct(exercise, 1, "c0", value) for value in range(5))
+        timed("five corrections in a stream of practice", list, corrections)
+        is_corrected.set()
+        assert all(were_stopped)
 
 
 def a_class_works_at_once(size=100, edits_each=20):
@@ -236,8 +309,11 @@ with lab.server():
     miss_a_blocker_behind_the_most_chains(ann)
     change_the_key_that_every_cell_points_at(ann, predicted="updated")
     change_the_key_that_every_cell_points_at(ann, predicted="emptied")
+    take_a_key_that_every_cell_would_follow(ann)
     predict_every_blocker_in_russian(ann)
     set_the_longest_cascades()
     get_every_cell_wrong_in_the_largest_assignment(ann)
     correct_the_largest_exercise(ann)
     a_class_answers_during_corrections()
+    correct_during_a_first_edit(ann)
+    correct_during_a_stream_of_practice()

@@ -10,7 +10,8 @@ import urllib.request
 ADMIN = "the-admin-token-for-scripts"
 
 
-def call(token, method, path, body=None, expect=200):
+def send(token, method, path, body=None):
+    """Returns the reply's status and its JSON."""
     data = None if body is None else json.dumps(body).encode()
     headers = {"authorization": f"Bearer {token}", "content-type": "application/json"}
     request = urllib.request.Request(os.environ["URL"] + path, data, headers, method=method)
@@ -19,8 +20,13 @@ def call(token, method, path, body=None, expect=200):
     except urllib.error.HTTPError as refusal:
         reply = refusal
     text = reply.read()
-    assert reply.status == expect, (method, path, reply.status, text[:500])
-    return json.loads(text) if text else None
+    return reply.status, json.loads(text) if text else None
+
+
+def call(token, method, path, body=None, expect=200):
+    status, reply = send(token, method, path, body)
+    assert status == expect, (method, path, status, str(reply)[:500])
+    return reply
 
 
 def post(token, path, body=None):

@@ -1,7 +1,7 @@
 # Notes
 
 ## Open questions
-None.
+- If a cascade would carry a taken key into another table that has it too, does that row block as well? Say that person 1's key is changed to 2, and passports 1 and 2 have keys that link to their persons. The ticket names just "the row that has it", so only person 2's key blocks, and a student who also names passport 2's is marked wrong.
 
 ## Rules that must always hold
 1. A blocked edit leaves every row of my copy exactly as it was.
@@ -30,7 +30,7 @@ None.
 - A link blocks only if it would be left dangling, like SQL's deferred NO ACTION and unlike RESTRICT. So it doesn't stop an edit that also deletes its own row.
 - A student's practice edits add up. Each starts from what the last one left, until the student resets the copy.
 - A key can't be empty, so a link in a key column can't be `set_null`.
-- A key change is also blocked if the new key is taken, and that hides nothing. The blockers are then the key cell of the row that has it, and every `block` link that would stop the change if the key were free. Only the edited table's key counts as taken, even if a cascade would carry it to another table that has it too. If the key is a link that would point at no row, the blocker is the edited row's own key cell.
+- A key change is also blocked if the new key is taken, and that hides nothing. The blockers are then the key cell of the row that has it, and every `block` link that would stop the change if the key were free. If the key is a link that would point at no row, the blocker is the edited row's own key cell.
 - The explanation of a blocked edit also says what would have happened. Its `effects` are only the blockers.
 - These get 400, and aren't recorded: an edit of a row that isn't there, a change to the same key, and a prediction that names no real row or column, names one twice, or mixes `blocks` with changes.
 - A mistake counts where it began. A student who misses a cascade isn't also marked down for the links behind it.

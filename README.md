@@ -81,6 +81,8 @@ A correction's reply has `not_reached`: the ids, lowest first, of that exercise'
 ## Limits
 - Holding back practice doesn't keep the answers secret. A student's earlier work, a similar exercise or a classmate can still give one away.
 - There's no limit on how fast a student may send. Attempts are capped, but resets aren't, and each one that has a new `idempotency-key` stores about 400 bytes for a day. A flood of the largest attempts can hold up classmates for a few seconds.
+- Practice and answers at an exercise wait while it's being corrected. To list `not_reached`, a correction reads each open assignment's kept rows, which takes about 12 ms each on the largest exercise.
+- A build from before revisions still starts on this database, but its corrections don't raise them. Don't run one beside this build, or after it.
 - An instructor can act as a student, by handing out that student's token.
 - Attempt ids show how busy the class is. They're in one series, so a gap between a student's own shows how many attempts others made meanwhile, though not who made them or what they were.
 
@@ -98,22 +100,24 @@ All of the proofs share these gaps:
 - Otherwise each link to one of those rows is emptied or follows the new key, as its action says. No other cell changes, and no reference dangles.
 
 **Proved of the report** that the handler returns (`submit` and `make_edit` in src/attempts.stet), for any valid copy:
-- Its `outcome` is right, and its `effects` are just what happened, or for a blocked edit, just the cells that block it. Each deleted row is listed once.
+- Its `outcome` is right, and its `effects` are just what happened, or for a blocked edit, just the cells that block it. A taken key hides none of those. Each deleted row is listed once.
 - The prediction is marked correct just when it lists those effects, give or take the edit itself. `missed` has just the other effects that it left out, and `unexpected` just the entries that didn't happen.
 - Each step of the explanation but the first is `caused_by` an earlier one. For a link, that's the step which deletes the row that it points at, or changes that row's key.
 - The rows that the edit leaves are passed on to be saved, unless it's blocked, and the attempt is passed on to be recorded once, under the exercise that was asked for.
+
+**Proved of a copy** (`lock` in src/copies.stet): it's read for an edit or a reset only after asking to hold off its owner's other writes, and corrections to its exercise.
 
 **Proved of an exercise:** if it's accepted, its keys are unique and none of its references dangles. A copy is checked for the same each time it's saved. That the tables which were checked are the ones that are stored is only tested.
 
 **Proved of a correction** (`Dataset.correct` in src/dataset.stet, and src/corrections.stet), for any valid exercise:
 - It passes the check just when it names a cell that's there and isn't a key, its value has no NUL, and a link's value is null or the key of a row in the table that it points at. The other limits on a value, and the route's reply, whether that's the exercise or a 400, are only tested.
 - That cell then has the value, no other cell changes, and no reference dangles. One that fails the check changes nothing, and isn't passed on to be saved.
-- The corrected tables are passed on to be saved under the exercise that was asked for. Before that, the route asks to lock the exercise, and then to have its answered assignments keep their rows.
+- The corrected tables are passed on to be saved under the exercise that was asked for. Before that, the route asks to lock the exercise, and then to have its assignments keep their rows or raise their revisions. It asks for that at most once, and only if the check reported a change.
 - The compiler checks that correcting never asks for a copy, or for attempts or verdicts that it could write.
 
 **Proved of assignments,** given what the database returns:
 - One is accepted only if it has 1 to 50 different questions, each of which edits a starting row, and none of which changes a key to itself. That those are the questions which are stored, in that order, is only tested.
-- An answer is marked by the same proved code as practice, on its question's edit. It starts from the rows that the assignment has kept, if any, or else from the exercise's starting rows.
+- An answer is marked by the same proved code as practice, on its question's edit. It starts from the rows that the assignment has kept, if any, or else from the exercise's starting rows. It's marked only if its `revision` is the one that was read with those rows, after asking to hold off corrections.
 - An answer is passed on to be recorded once, under that question, and only if the assignment was found open and no earlier answer was found. The compiler checks that answering never asks for a copy.
 - A student's practice is marked only if no unanswered question was found for that exercise, and staff are never checked for one. Practice is never passed on as an answer.
 
@@ -127,6 +131,7 @@ The rest is only tested:
 - That the largest exercise and its predictions fit the server's limits, however their text is escaped.
 - That one student's edits take turns, and that a retry counts once, whatever failed the first time.
 - Finding a student's answered and unanswered questions, that just one of several answers at once is taken, that none is added after closing, and that answers stay outside the cap on attempts.
-- That corrections which come at once all count, that one which repeats a cell's value changes nothing, and that an untouched copy shows them.
-- That an answered assignment keeps its rows, so that everyone is marked on the same ones, even when answers and corrections come at once.
+- That corrections which come at once all count, that one which repeats a cell's value changes nothing, and that an untouched copy shows them and never loses them. Also that practice doesn't put a correction off, and which assignments are `not_reached`.
+- That an assignment follows corrections until a student answers it, and then keeps its rows, and that each revision stands for one set of rows. Random histories are compared with a model, and other tests answer, or set an assignment, in the middle of a correction.
+- The filters on attempts, and that an unknown one is refused.
 - An assignment's results. One test has 300 students answer 50 questions each, works out the results from their replies, and checks that the server's are the same and quick.

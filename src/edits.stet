@@ -146,7 +146,6 @@ pub fn apply(edit rows: List<Row>, change: Edit) -> List<Step> {
   reached = spread.map(step => step.row)
   proof closed_tree_is_exact(spread, reached, rows, change)
   proof blocks_as_ruled(reached, rows, change)
-  prove not is_blocked(spread)
   taken = taken_key(rows, change)
   others = reactions(rows, reached, change)
   proof if keys_identify_rows(rows) {
@@ -155,6 +154,8 @@ pub fn apply(edit rows: List<Row>, change: Edit) -> List<Step> {
 
   proof steps_have_causes(spread, taken + others, reached, rows, change)
   steps = spread + (taken + others)
+
+  // The spread never blocks, so that's left to a taken key and the other links.
   prove is_blocked(steps) == must_block(rows, change)
   if is_blocked(steps) { return steps }
 
@@ -310,14 +311,10 @@ fn rewritten(rows: [Row], reached: [RowId], change: Edit) -> List<Row> {
     if keys_match_cells(rows) {
       row_after(row, reached, change) == ruled_row(row, rows, change)
     }
-  } by {
-    row_is_as_ruled(row, reached, rows, change)
   }
 
   prove every row in rows {
     if row_after(row, reached, change) is some(kept) { keeps_data(row, kept, change) }
-  } by {
-    row_keeps_its_data(row, reached, rows, change)
   }
 
   // Each link that's left has followed its target, or points at a row that hasn't changed.

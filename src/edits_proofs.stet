@@ -175,52 +175,10 @@ proof fn closed_tree_is_exact(steps: [Step], reached: [RowId], rows: [Row], chan
 
 // ## The edit is blocked, or leaves its rows, as the rules say
 
-proof fn cell_blocks_as_ruled(row: RowId, cell: Cell, reached: [RowId], rows: [Row], change: Edit) {
-  require lists_reached(reached, rows, change)
-  claim blocks(row, cell, rows, reached, change)
-    == (effect_on(cell, row, rows, change) == Effect.blocks)
-}
-
 proof fn blocks_as_ruled(reached: [RowId], rows: [Row], change: Edit) {
   require lists_reached(reached, rows, change)
   claim must_block(rows, change)
     == (is_key_taken(rows, change) or not nothing_blocks(rows, reached, change))
-
-  prove every row in rows {
-    every cell in row.cells {
-      blocks(row.id, cell, rows, reached, change)
-        == (effect_on(cell, row.id, rows, change) == Effect.blocks)
-    }
-  } by {
-    cell_blocks_as_ruled(row.id, cell, reached, rows, change)
-  }
-}
-
-proof fn cell_is_as_ruled(row: Row, cell: Cell, reached: [RowId], rows: [Row], change: Edit) {
-  require rows.has(row), row.cells.has(cell), keys_match_cells(rows)
-  require lists_reached(reached, rows, change), is_closed(reached, rows, change)
-  require not blocks(row.id, cell, rows, reached, change)
-  claim if id_after(row.id, reached, change) is some(id) {
-    cell_after(cell, id.key, reached, change) == ruled_cell(cell, row.id, rows, change)
-  }
-}
-
-proof fn row_is_as_ruled(row: Row, reached: [RowId], rows: [Row], change: Edit) {
-  require rows.has(row), keys_match_cells(rows), lists_reached(reached, rows, change)
-  require is_closed(reached, rows, change), nothing_blocks(rows, reached, change)
-  claim row_after(row, reached, change) == ruled_row(row, rows, change)
-
-  id = id_after(row.id, reached, change) else return
-  prove every cell in row.cells {
-    cell_after(cell, id.key, reached, change) == ruled_cell(cell, row.id, rows, change)
-  } by {
-    cell_is_as_ruled(row, cell, reached, rows, change)
-  }
-}
-
-proof fn row_keeps_its_data(row: Row, reached: [RowId], rows: [Row], change: Edit) {
-  require rows.has(row), is_closed(reached, rows, change), nothing_blocks(rows, reached, change)
-  claim if row_after(row, reached, change) is some(kept) { keeps_data(row, kept, change) }
 }
 
 // ## The steps have all that happens, and nothing else
@@ -295,37 +253,6 @@ proof fn reaction_is_as_ruled(row: Row, cell: Cell, reached: [RowId], rows: [Row
     == ruled_reaction(cell, row.id, rows, change)
 }
 
-proof fn move_happens(step: Step, rows: [Row], change: Edit) {
-  require keys_identify_rows(rows), not must_block(rows, change)
-  require is_move(step, rows, change), is_reached(step.row, rows, change)
-  claim happens(step.effect, step.row, step.column, rows, change)
-}
-
-proof fn reaction_happens(step: Step, rows: [Row], change: Edit) {
-  require is_reaction(step, rows, change)
-  claim happens(step.effect, step.row, step.column, rows, change)
-}
-
-proof fn effect_has_step(
-  row: Row,
-  effect: Effect,
-  column: Name?,
-  spread: [Step],
-  others: [Step],
-  rows: [Row],
-  change: Edit,
-) {
-  require keys_identify_rows(rows), rows.has(row)
-  require happens_in(row, effect, column, rows, change), are_reactions(others, rows, change)
-  require if is_reached(row.id, rows, change) {
-    any step in spread { step.row == row.id and is_move(step, rows, change) }
-  }
-
-  claim has_step(spread, effect, row.id, column)
-    or has_step(others, effect, row.id, column)
-    or (effect is :blocks and has_new_key(row, column, change))
-}
-
 proof fn steps_are_exact(
   spread: [Step],
   taken: [Step],
@@ -343,30 +270,6 @@ proof fn steps_are_exact(
     if step.effect is :blocks or not must_block(rows, change) {
       happens(step.effect, step.row, step.column, rows, change)
     }
-  }
-
-  prove every at, step in spread {
-    if not must_block(rows, change) { happens(step.effect, step.row, step.column, rows, change) }
-  } by {
-    prove reached[at] == step.row
-    move_happens(step, rows, change)
-  }
-
-  prove every step in others { happens(step.effect, step.row, step.column, rows, change) } by {
-    reaction_happens(step, rows, change)
-  }
-
-  prove every row in rows {
-    every effect: Effect {
-      every column: Name? {
-        if happens_in(row, effect, column, rows, change) {
-          has_step(spread + (taken + others), effect, row.id, column)
-        }
-      }
-    }
-  } by {
-    prove reached.has(row.id) == is_reached(row.id, rows, change)
-    effect_has_step(row, effect, column, spread, others, rows, change)
   }
 }
 

@@ -100,7 +100,7 @@ All of the proofs share these gaps:
 - Otherwise each link to one of those rows is emptied or follows the new key, as its action says. No other cell changes, and no reference dangles.
 
 **Proved of the report** that the handler returns (`submit` and `make_edit` in src/attempts.stet), for any valid copy:
-- Its `outcome` is right, and its `effects` are just what happened, or for a blocked edit, just the cells that block it. A taken key hides none of those. Each deleted row is listed once.
+- Its `outcome` is right, and its `effects` are just what happened, or for a blocked edit, just the cells that block it. A taken key hides no link that would block it too. Each deleted row is listed once.
 - The prediction is marked correct just when it lists those effects, give or take the edit itself. `missed` has just the other effects that it left out, and `unexpected` just the entries that didn't happen.
 - Each step of the explanation but the first is `caused_by` an earlier one. For a link, that's the step which deletes the row that it points at, or changes that row's key.
 - The rows that the edit leaves are passed on to be saved, unless it's blocked, and the attempt is passed on to be recorded once, under the exercise that was asked for.

@@ -210,6 +210,7 @@ fn find_rows(edit tx: Tx, assignment: Assignment) -> Revision {
 // Like `find_rows`, but no correction is made until the transaction ends, so the next one sees an
 // answer that's recorded in it.
 pub fn hold_rows(edit tx: Tx, assignment: Assignment) -> Revision {
+  claim before exercises.hold(_, id) { id == assignment.exercise_id }
   claim before find_rows(_, asked) {
     asked == assignment and exercises.hold(id: assignment.exercise_id) returned _
   }

@@ -254,6 +254,13 @@ pub fn make_edit(before: [rows.Row], sent: Submission, source: Source) -> Made {
     fail flaw_in_edit("edit", reason, source)
   }
 
+  // The one effect that a prediction may leave out is the first step's.
+  prove if keys_identify_rows(before) {
+    every found: RowEffect {
+      is_the_edit(found, before, sent.change) == (found == predictions.effect_of(steps[0]))
+    }
+  }
+
   effects = predictions.actual_effects(steps)
   report = Report {
     change: sent.change,

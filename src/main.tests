@@ -6,9 +6,7 @@ import sql
 import tasks
 import server/access_test { Customer }
 import server/db { Schema }
-import server/scenarios {
-  Reply, TestClient, anonymous, as_user, becomes_true, day, kill, start, wait,
-}
+import server/scenarios { Reply, TestClient, anonymous, as_user }
 import server/test_db
 import server/two_worlds
 import ./diagnosis { Verdict }
@@ -93,12 +91,18 @@ test "an exercise with a flaw is refused, and the reply says where it is" {
   })
 }
 
-fn submit(client: TestClient, change: Edit, prediction: Str = "") -> Reply {
+fn submit(client: TestClient, change: Edit, prediction: Str = "", exercise: Int = 1) -> Reply {
   body = json.object().put("edit", change).put("prediction", effects(prediction)).finish()
-  client.post("/exercises/1/attempts", body)
+  client.post("/exercises/{exercise}/attempts", body)
 }
 
-fn copy_of(client: TestClient) -> Text { client.get("/exercises/1/copy").json_at("tables") }
+fn is_correct(attempt: Reply) -> Bool {
+  json.decode<Bool>(attempt.json_at("report.mark.is_correct"))
+}
+
+fn copy_of(client: TestClient, exercise: Int = 1) -> Text {
+  client.get("/exercises/{exercise}/copy").json_at("tables")
+}
 
 fn starting_tables() -> Text { admin().get("/exercises/1").json_at("tables") }
 
@@ -110,7 +114,7 @@ test "a successful edit changes the copy, and is explained and marked" {
     expect reply.json_at("report.effects")
       == json.encode(effects("deleted author 1, deleted book 10, emptied review 100 book_id"))
     expect reply.int_at("report.explanation.2.caused_by") == 2
-    expect reply.json_at("report.mark.is_correct") == "false"
+    expect not is_correct(reply)
     expect reply.json_at("report.mark.missed")
       == `[{"table":"review","key":100,"column":"book_id","effect":"emptied"}]`
 
@@ -126,7 +130,7 @@ test "a blocked edit changes nothing, and succeeds once another edit has cleared
     ann = add_account("ann")
     blocked = submit(ann, delete_of("author", 2), "blocks loan L1 book_id")
     expect blocked.text_at("report.outcome") == "blocked"
-    expect blocked.json_at("report.mark.is_correct") == "true"
+    expect is_correct(blocked)
     expect copy_of(ann) == starting_tables()
 
     expect submit(ann, key_change_of("book", 20, 21)).text_at("report.effects.1.effect")
@@ -162,7 +166,7 @@ test "edits and resets only touch the caller's copy of that exercise, even when 
     expect students[1].delete("/exercises/2/copy").status() == 204
     for at in 0..2 {
       expect students[at].get("/exercises/1/copy").int_at("tables.1.rows.0.author_id") == 7 + at
-      expect students[at].get("/exercises/2/copy").json_at("tables") == start
+      expect copy_of(students[at], exercise: 2) == start
     }
 
     expect copy_of(students[2]) == start and starting_tables() == start
@@ -199,8 +203,7 @@ test "whatever anyone else does, each copy has just its owner's edits of that ex
       }
 
       if change is some(sent) {
-        body = json.object().put("edit", sent).put("prediction", effects("")).finish()
-        status = client.post("/exercises/{exercise}/attempts", body).status()
+        status = submit(client, sent, "", exercise).status()
         expect status == if key is none { 400 } else { 201 }
       } else {
         expect client.delete("/exercises/{exercise}/copy").status() == 204
@@ -263,8 +266,7 @@ test "an attempt is listed under its own exercise" {
   with_library(() => {
     _ = define(admin(), library_tables)
     ann = add_account("ann")
-    body = `{"edit":{"type":"delete","table":"author","key":1},"prediction":[]}`
-    made = ann.post("/exercises/2/attempts", body)
+    made = submit(ann, delete_of("author", 1), exercise: 2)
     expect made.int_at("exercise_id") == 2
     expect ann.get("/attempts?exercise_id=2").int_at("items.0.id") == made.int_at("id")
     expect ann.get("/attempts?exercise_id=1").int_at("items.size") == 0
@@ -326,7 +328,7 @@ fn first_attempt(change: Edit, prediction: Str) -> Text {
     expect progress.contains(tally.put("tested", 1).put("wrong", wrong).finish())
   }
 
-  mark = if reply.json_at("report.mark.is_correct") == "true" { "correct" } else { "incorrect" }
+  mark = if is_correct(reply) { "correct" } else { "incorrect" }
   kinds = verdicts.map(verdict => {
     "{verdict.event.name}/{verdict.action.name} {if verdict.is_right { "right" } else { "wrong" }}"
   })
@@ -479,9 +481,17 @@ const solutions: [Str] = [
   "updated book 10 author, updated book 11 author",
 ]
 
-fn answer(client: TestClient, question: Int, prediction: Str = "", assignment: Int = 1) -> Reply {
-  body = json.object().put("prediction", effects(prediction)).finish()
-  client.post("/assignments/{assignment}/questions/{question}/answer", body)
+// A `revision` that's none is left out of the request.
+fn answer(
+  client: TestClient,
+  question: Int,
+  prediction: Str = "",
+  assignment: Int = 1,
+  revision: Int? = none,
+) -> Reply {
+  var body = json.object().put("prediction", effects(prediction))
+  if revision is some(number) { body = body.put("revision", number) }
+  client.post("/assignments/{assignment}/questions/{question}/answer", body.finish())
 }
 
 // Returns the status, and a conflict's code too.
@@ -499,7 +509,7 @@ test "an answer is marked on the starting rows, and leaves the copy as it was" {
     set_three_questions()
     for question in [1, 3] {
       reply = answer(ann, question, solutions[question - 1])
-      expect reply.status() == 201 and reply.json_at("report.mark.is_correct") == "true"
+      expect reply.status() == 201 and is_correct(reply)
       expect reply.int_at("assignment_id") == 1 and reply.int_at("question") == question
       expect copy_of(ann) == edited
 
@@ -532,7 +542,7 @@ test "an answer belongs to its own assignment, and to that one's exercise" {
     for exercise in [1, 1, 2] { _ = assign(admin(), three_questions(), exercise) }
 
     reply = answer(class.ann, 2, "blocks loan L1 book_id", assignment: 3)
-    expect reply.int_at("exercise_id") == 2 and reply.json_at("report.mark.is_correct") == "true"
+    expect reply.int_at("exercise_id") == 2 and is_correct(reply)
     expect answer(class.ann, 2, assignment: 2).int_at("assignment_id") == 2
     expect not class.ann.get("/assignments/1").contains("attempt_id")
 
@@ -551,7 +561,7 @@ test "a question takes one answer, which a refusal or a retry doesn't use up" {
 
     keyed = class.bo.with_header("idempotency-key", "k")
     first = answer(keyed, 1)
-    expect first.status() == 201 and first.json_at("report.mark.is_correct") == "false"
+    expect first.status() == 201 and not is_correct(first)
     again = answer(keyed, 1)
     expect again.status() == 201 and again.body == first.body
 
@@ -670,14 +680,13 @@ test "a student can't practice while an open assignment on that exercise awaits 
     expect status_of(submit(ann, delete_of("author", 3))) == "409 answer_first"
     expect ann.get("/attempts").int_at("items.size") == 2 and copy_of(ann) == starting_tables()
 
-    body = `{"edit":{"type":"delete","table":"author","key":1},"prediction":[]}`
-    expect ann.post("/exercises/2/attempts", body).status() == 201
+    expect submit(ann, delete_of("author", 1), exercise: 2).status() == 201
     expect practice(tam) == "201" and practice(admin()) == "201"
 
     _ = answer(ann, 2, each("", solutions[1]))
     expect practice(ann) == "201" and practice(bo) == "409 answer_first"
 
-    _ = assign(admin(), [delete_of("author", 1)])
+    set_one_question()
     expect practice(ann) == "409 answer_first"
     _ = if each(true, false) { answer(ann, 1, assignment: 2) } else { close(admin(), 2) }
     expect practice(ann) == "201" and practice(bo) == "409 answer_first"
@@ -799,7 +808,7 @@ test "the summary counts students, and lists each question's commonest mistakes"
 
 test "an assignment has results before there are any students" {
   with_library(() => {
-    _ = assign(admin(), [delete_of("author", 1)])
+    set_one_question()
     expect answer(admin(), 1).status() == 201
     expect admin().get("/assignments/1/students").body == `{"items":[]}`
     expect admin().get("/assignments/1/summary").body
@@ -839,7 +848,7 @@ test "an attempt from before there were assignments is still practice" {
     attempt = admin().get("/attempts/1")
     expect attempt.text_at("report.outcome") == "succeeded" and not attempt.contains("assignment")
 
-    _ = assign(admin(), [delete_of("author", 1)])
+    set_one_question()
     expect answer(admin(), 1).json_at("report") == attempt.json_at("report")
   })
 }
@@ -988,8 +997,8 @@ fn correction(table: Str, key: Str, column: Str, value: Str) -> Text {
   "\{\"table\":\"{table}\",\"key\":{key},\"column\":\"{column}\",\"value\":{value}}"
 }
 
-fn correct(table: Str, key: Str, column: Str, value: Str) -> Reply {
-  admin().post("/exercises/1/corrections", correction(table, key, column, value))
+fn correct(table: Str, key: Str, column: Str, value: Str, exercise: Int = 1) -> Reply {
+  admin().post("/exercises/{exercise}/corrections", correction(table, key, column, value))
 }
 
 fn move_book_11() { expect correct("book", "11", "author", "2").status() == 200 }
@@ -1025,7 +1034,7 @@ test "a copy that no edit has changed shows a correction at once" {
     expect copy_of(ann) == with_book_11_moved(defined) and copy_of(ann) != defined
 
     reply = submit(ann, delete_of("author", 1), "deleted book 10, emptied review 100 book")
-    expect reply.json_at("report.mark.is_correct") == "true"
+    expect is_correct(reply)
     expect ann.get("/exercises/1/copy").json_at("tables.1.rows")
       == `[{"id":11,"author":2},{"id":20,"author":2}]`
   })
@@ -1051,7 +1060,7 @@ test "an attempt keeps its report and its tallies after a correction" {
   with_misspelling(() => {
     cy = add_account("cy")
     first = submit(cy, delete_of("author", 2), "blocks loan 200 book")
-    expect first.json_at("report.mark.is_correct") == "true"
+    expect is_correct(first)
     tallies = admin().get("/students/2").body
 
     expect correct("loan", "200", "book", "null").status() == 200
@@ -1062,7 +1071,7 @@ test "an attempt keeps its report and its tallies after a correction" {
     expect again.text_at("report.outcome") == "succeeded"
     expect again.json_at("report.effects")
       == json.encode(effects("deleted author 2, deleted book 20"))
-    expect again.json_at("report.mark.is_correct") == "false"
+    expect not is_correct(again)
   })
 }
 
@@ -1140,7 +1149,7 @@ test "a retry of a correction doesn't undo a later one" {
 // If a correction comes between reading and answering, it reads them again.
 fn is_marked_on_moved_book(client: TestClient, assignment: Int = 1) -> Bool {
   seen = read_version(client, assignment)
-  reply = answer_at(seen.revision, client, "", assignment)
+  reply = answer(client, 1, "", assignment, seen.revision)
   if status_of(reply) == "409 rows_changed" {
     expect read_version(client, assignment) != seen
     return is_marked_on_moved_book(client, assignment)
@@ -1176,7 +1185,7 @@ test "an assignment that a student has answered keeps its rows, and shows them" 
   })
 }
 
-test "each assignment follows corrections until its own first answer" {
+test "each assignment follows corrections until a student answers that one" {
   with_class(class => {
     Class { ann, bo, tam, .. } = class
     _ = define(admin(), lent_books)
@@ -1275,8 +1284,6 @@ fn set_one_question() {
 const old_answer: Str = solutions[0]
 const new_answer: Str = "deleted book 10, emptied review 100 book"
 
-fn is_correct(reply: Reply) -> Bool { reply.json_at("report.mark.is_correct") == "true" }
-
 test "an assignment that only staff have answered follows a correction" {
   with_class(class => {
     set_one_question()
@@ -1285,7 +1292,7 @@ test "an assignment that only staff have answered follows a correction" {
 
     expect not_reached("book", "11", "author", "2") == "[]"
     expect read_version(class.ann, 1) == Version { revision: 1, is_moved: true }
-    reply = answer_at(1, class.ann, new_answer)
+    reply = answer(class.ann, 1, new_answer, revision: 1)
     expect is_correct(reply)
     expect reply.json_at("report.links")
       == `[{"event":"delete","action":"cascade","is_right":true},`
@@ -1326,11 +1333,11 @@ test "a correction names only its own exercise's assignments, and a cell that's 
     for exercise in [1, 2, 1] { _ = assign(admin(), three_questions(), exercise) }
     for id in [3, 2] { _ = answer(ann, 1, "", id) }
 
-    other = admin().post("/exercises/2/corrections", correction("author", "2", "name", "7"))
+    other = correct("author", "2", "name", "7", exercise: 2)
     expect other.json_at("not_reached") == "[2]"
     expect not_reached("author", "2", "name", "7") == "[3]"
 
-    expect answer_at(1, ann).status() == 201
+    expect answer(ann, 1, revision: 1).status() == 201
     expect not_reached("author", "2", "name", `"7"`) == "[1,3]"
     expect not_reached("author", "2", "name", "null") == "[1]"
   })
@@ -1352,16 +1359,6 @@ test "stored assignments start at revision 0, and kept rows stay kept without a 
   })
 }
 
-fn answer_at(
-  revision: Int,
-  client: TestClient,
-  prediction: Str = "",
-  assignment: Int = 1,
-) -> Reply {
-  body = json.object().put("prediction", effects(prediction)).put("revision", revision).finish()
-  client.post("/assignments/{assignment}/questions/1/answer", body)
-}
-
 fn revision_of(assignment: Int) -> Int {
   admin().get("/assignments/{assignment}").int_at("revision")
 }
@@ -1374,21 +1371,21 @@ test "an answer to rows that have since been corrected is refused, and uses noth
     move_book_11()
     for client in [ann, tam, admin()] {
       expect status_of(answer(client, 1, old_answer)) == "409 rows_changed"
-      for revision in [0, 2, -1] {
-        expect status_of(answer_at(revision, client, old_answer)) == "409 rows_changed"
+      for other in [0, 2, -1] {
+        expect status_of(answer(client, 1, old_answer, revision: other)) == "409 rows_changed"
       }
     }
 
     expect shown.int_at("revision") == 0 and shown.json_at("tables") == defined
     keyed = ann.with_header("idempotency-key", "k")
-    expect status_of(answer_at(0, keyed, "deleted book 99")) == "409 rows_changed"
+    expect status_of(answer(keyed, 1, "deleted book 99", revision: 0)) == "409 rows_changed"
     expect ann.get("/attempts").int_at("items.size") == 0
     expect tam.get("/assignments/1/summary").int_at("started") == 0
 
-    expect is_correct(answer_at(1, keyed, new_answer))
-    expect status_of(answer_at(0, ann)) == "409 already_answered"
+    expect is_correct(answer(keyed, 1, new_answer, revision: 1))
+    expect status_of(answer(ann, 1, revision: 0)) == "409 already_answered"
     _ = close(admin())
-    expect status_of(answer_at(0, bo)) == "409 closed"
+    expect status_of(answer(bo, 1, revision: 0)) == "409 closed"
   })
 }
 
@@ -1402,7 +1399,7 @@ test "an assignment starts at revision 0, and stays there while its rows do" {
 
     move_book_11()
     expect correct("book", "11", "author", "3").status() == 400
-    elsewhere = admin().post("/exercises/2/corrections", correction("book", "10", "author", "2"))
+    elsewhere = correct("book", "10", "author", "2", exercise: 2)
     expect elsewhere.status() == 200 and class.ann.get("/assignments/1").body == shown.body
 
     for revision in [`"x"`, `"0"`, "0.5", "null"] {
@@ -1482,7 +1479,7 @@ test "whatever happens, I'm marked on the rows that I read, which follow correct
         }
         :answers(who) => {
           seen = model.last_read.get(who) else Version {}
-          reply = answer_at(seen.revision, people[Int(who)], "", id)
+          reply = answer(people[Int(who)], 1, "", id, seen.revision)
           if model.answered_by.has(who) {
             expect status_of(reply) == "409 already_answered"
           } else if not model.is_open {

@@ -13,7 +13,7 @@ import ./diagnosis { Verdict }
 import ./edits { Edit, KeyChange }
 import ./predictions { Mark, RowEffect }
 import ./rows { RowId }
-import ./samples { delete_of, effects, key_change_of, library_tables }
+import ./samples { delete_of, effects, key_change_of, lent_books, library_tables }
 import ./students { Tally }
 
 with scenarios
@@ -25,6 +25,19 @@ with Keys, KeyChecks =
   FakeKeys.with_keys([("DATABASE_URL", "".bytes), ("ADMIN_TOKEN", admin_token.bytes)])
 
 fn with_server(scene: fn()) { test_db.run(main, database.Migrations.steps, scene) }
+
+// The builds whose databases this one has to open, by how many migrations each had run. The second
+// took answers, but had neither summaries nor corrections.
+table OldBuild       | migrations: Size {
+  before_assignments | 7
+  before_summaries   | 9
+  before_revisions   | 11
+}
+
+// Runs a scene on a database in which that build had stored these rows.
+fn with_data_from(build: OldBuild, stored: Sql, scene: fn()) {
+  test_db.run(main, database.Migrations.steps[..build.migrations], inserts: [stored], scene)
+}
 
 fn with_token(name: Str, token: Str) -> TestClient {
   as_user(name).with_header("authorization", "Bearer {token}")
@@ -56,16 +69,16 @@ fn define(client: TestClient, tables: Str) -> Reply {
   client.post("/exercises", `{"title":"Library","tables":` + tables + "}")
 }
 
-// Runs a scene in which exercise 1 is the library.
-fn with_library(scene: fn()) {
+// Runs a scene in which exercise 1 has these tables.
+fn with_exercise(tables: Str, scene: fn()) {
   with_server(() => {
-    expect define(admin(), library_tables).int_at("id") == 1
+    expect define(admin(), tables).int_at("id") == 1
     scene()
   })
 }
 
 test "everyone who's signed in reads an exercise, and only an instructor defines one" {
-  with_library(() => {
+  with_exercise(library_tables, () => {
     for client in [add_account("ann"), add_account("tam", "assistant")] {
       expect define(client, library_tables).status() == 403
       expect client.get("/exercises").json_at("items") == `[{"id":1,"title":"Library"}]`
@@ -107,7 +120,7 @@ fn copy_of(client: TestClient, exercise: Int = 1) -> Text {
 fn starting_tables() -> Text { admin().get("/exercises/1").json_at("tables") }
 
 test "a successful edit changes the copy, and is explained and marked" {
-  with_library(() => {
+  with_exercise(library_tables, () => {
     ann = add_account("ann")
     reply = submit(ann, delete_of("author", 1), "deleted book 10")
     expect reply.status() == 201 and reply.text_at("report.outcome") == "succeeded"
@@ -126,7 +139,7 @@ test "a successful edit changes the copy, and is explained and marked" {
 }
 
 test "a blocked edit changes nothing, and succeeds once another edit has cleared the way" {
-  with_library(() => {
+  with_exercise(library_tables, () => {
     ann = add_account("ann")
     blocked = submit(ann, delete_of("author", 2), "blocks loan L1 book_id")
     expect blocked.text_at("report.outcome") == "blocked"
@@ -141,7 +154,7 @@ test "a blocked edit changes nothing, and succeeds once another edit has cleared
 }
 
 test "a refused submission changes nothing, and isn't recorded" {
-  with_library(() => {
+  with_exercise(library_tables, () => {
     ann = add_account("ann")
     for (reply, field) in [
       (submit(ann, delete_of("author", 3)), "edit"),
@@ -158,7 +171,7 @@ test "a refused submission changes nothing, and isn't recorded" {
 }
 
 test "edits and resets only touch the caller's copy of that exercise, even when they come at once" {
-  with_library(() => {
+  with_exercise(library_tables, () => {
     start = starting_tables()
     _ = define(admin(), library_tables)
     students = [add_account("ann"), add_account("bo"), add_account("cy")]
@@ -186,7 +199,7 @@ test "whatever anyone else does, each copy has just its owner's edits of that ex
   turns: Turns,
 ) {
   set_time_limit(5m)
-  with_library(() => {
+  with_exercise(library_tables, () => {
     _ = define(admin(), library_tables)
     people = [add_account("ann"), add_account("bo"), add_account("tam", "assistant")]
 
@@ -223,7 +236,7 @@ test "whatever anyone else does, each copy has just its owner's edits of that ex
 }
 
 test "one student's edits take turns when they come at once" {
-  with_library(() => {
+  with_exercise(library_tables, () => {
     ann = add_account("ann")
     changes = [delete_of("author", 1), delete_of("author", 1), key_change_of("author", 2, 5)]
     statuses = tasks.map_index(3, at => submit(ann, changes[at]).status())
@@ -234,7 +247,7 @@ test "one student's edits take turns when they come at once" {
 
 test "a retry makes and records an edit once, whatever failed the first time" {
   set_time_limit(5m)
-  with_library(() => {
+  with_exercise(library_tables, () => {
     ann = add_account("ann").with_header("idempotency-key", "k")
     _ = simulate(() => submit(ann, delete_of("author", 1)))
     expect submit(ann, delete_of("author", 1)).int_at("report.effects.size") == 3
@@ -245,7 +258,7 @@ test "a retry makes and records an edit once, whatever failed the first time" {
 }
 
 test "staff see every attempt, and a student only their own, even after a reset" {
-  with_library(() => {
+  with_exercise(library_tables, () => {
     (ann, bo, tam) = (add_account("ann"), add_account("bo"), add_account("tam", "assistant"))
     first = submit(ann, delete_of("author", 1))
     _ = submit(bo, delete_of("author", 2))
@@ -263,7 +276,7 @@ test "staff see every attempt, and a student only their own, even after a reset"
 }
 
 test "an attempt is listed under its own exercise" {
-  with_library(() => {
+  with_exercise(library_tables, () => {
     _ = define(admin(), library_tables)
     ann = add_account("ann")
     made = submit(ann, delete_of("author", 1), exercise: 2)
@@ -274,7 +287,7 @@ test "an attempt is listed under its own exercise" {
 }
 
 test "an assistant sees which kinds of link each student gets wrong" {
-  with_library(() => {
+  with_exercise(library_tables, () => {
     (ann, bo, tam) = (add_account("ann"), add_account("bo"), add_account("tam", "assistant"))
     _ = add_account("cy")
     for prediction in ["deleted book 20", "deleted book 20", "blocks loan L1 book_id"] {
@@ -300,19 +313,6 @@ test "an assistant sees which kinds of link each student gets wrong" {
   })
 }
 
-// Each author has a book, and each book has a review.
-const reviewed_books: Str = `
-  [
-    {"name":"author","key":"id","columns":["id"],"rows":[{"id":1},{"id":2}]},
-    {"name":"book","key":"id","columns":["id","author_id"],
-     "links":{"author_id":{"table":"author","on_delete":"cascade","on_key_change":"cascade"}},
-     "rows":[{"id":10,"author_id":1},{"id":20,"author_id":2}]},
-    {"name":"review","key":"id","columns":["id","book_id"],
-     "links":{"book_id":{"table":"book","on_delete":"set_null","on_key_change":"cascade"}},
-     "rows":[{"id":100,"book_id":10},{"id":200,"book_id":20}]}
-  ]
-  `
-
 // Has a new student make an edit that succeeds, and returns its mark and its verdicts, once staff
 // are seen to have a tally for just those.
 fn first_attempt(change: Edit, prediction: Str) -> Text {
@@ -337,8 +337,8 @@ fn first_attempt(change: Edit, prediction: Str) -> Text {
 }
 
 test "an assistant sees when a student expects a link to delete too much" {
-  with_server(() => {
-    expect define(admin(), reviewed_books).int_at("id") == 1
+  both_reviewed = library_tables.replace(`{"id":101,"book_id":null}`, `{"id":200,"book_id":20}`)
+  with_exercise(both_reviewed, () => {
     (author, right) = (delete_of("author", 1), "deleted book 10, emptied review 100 book_id")
     for follow_on in ["", ", emptied review 200 book_id", ", deleted review 200"] {
       expect first_attempt(author, "{right}, deleted book 20{follow_on}")
@@ -372,7 +372,7 @@ fn make_attempts(client: TestClient, count: Int) {
 }
 
 test "a student's thousandth attempt at an exercise is their last" {
-  with_library(() => {
+  with_exercise(library_tables, () => {
     (ann, bo) = (add_account("ann"), add_account("bo"))
     make_attempts(ann, 999)
     expect submit(ann, delete_of("author", 2)).status() == 201
@@ -384,29 +384,12 @@ test "a student's thousandth attempt at an exercise is their last" {
 
 // ## Assignments
 
-// Author 1 has two books, one with a review, and author 2's book is on loan.
-const lent_books: Str = `
-  [
-    {"name":"author","key":"id","columns":["id"],"rows":[{"id":1},{"id":2}]},
-    {"name":"book","key":"id","columns":["id","author"],
-     "links":{"author":{"table":"author","on_delete":"cascade","on_key_change":"cascade"}},
-     "rows":[{"id":10,"author":1},{"id":11,"author":1},{"id":20,"author":2}]},
-    {"name":"review","key":"id","columns":["id","book"],
-     "links":{"book":{"table":"book","on_delete":"set_null","on_key_change":"set_null"}},
-     "rows":[{"id":100,"book":10}]},
-    {"name":"loan","key":"id","columns":["id","book"],
-     "links":{"book":{"table":"book","on_delete":"block","on_key_change":"block"}},
-     "rows":[{"id":200,"book":20}]}
-  ]
-  `
-
 // Their ids are 2 to 6. Tam is an assistant, and the others are students.
 data Class { ann: TestClient, bo: TestClient, cy: TestClient, di: TestClient, tam: TestClient }
 
 // Runs a scene in which exercise 1 is the lent books.
 fn with_class(scene: fn(Class)) {
-  with_server(() => {
-    expect define(admin(), lent_books).int_at("id") == 1
+  with_exercise(lent_books, () => {
     scene(Class {
       ann: add_account("ann"),
       bo: add_account("bo"),
@@ -503,8 +486,12 @@ test "an answer is marked on the starting rows, and leaves the copy as it was" {
   with_class(class => {
     Class { ann, bo, tam, .. } = class
     _ = submit(ann, delete_of("book", 11))
+
+    // A copy that has been saved spells out the name that the exercise leaves out.
     edited = copy_of(ann)
-    expect edited == starting_tables().replace(`{"id":11,"author":1},`, "")
+    expect edited == starting_tables()
+      .replace(`{"id":11,"author":1},`, "")
+      .replace(`{"id":2}`, `{"id":2,"name":null}`)
 
     set_three_questions()
     for question in [1, 3] {
@@ -584,7 +571,7 @@ test "one of eight answers that come at once is taken" {
 
 test "a retry records an answer once, whatever failed the first time" {
   set_time_limit(5m)
-  with_library(() => {
+  with_exercise(library_tables, () => {
     set_three_questions()
     ann = add_account("ann").with_header("idempotency-key", "k")
     _ = simulate(() => answer(ann, 1))
@@ -807,7 +794,7 @@ test "the summary counts students, and lists each question's commonest mistakes"
 }
 
 test "an assignment has results before there are any students" {
-  with_library(() => {
+  with_exercise(library_tables, () => {
     set_one_question()
     expect answer(admin(), 1).status() == 201
     expect admin().get("/assignments/1/students").body == `{"items":[]}`
@@ -844,7 +831,7 @@ test "an attempt from before there were assignments is still practice" {
         "explanation":[{"step":1,"text":"author 1 is deleted, because you asked for that."}],
         "mark":{"is_correct":true,"missed":[],"unexpected":[]},"links":[]}')
     `
-  test_db.run(main, database.Migrations.steps[..7], inserts: [earlier], () => {
+  with_data_from(:before_assignments, earlier, () => {
     attempt = admin().get("/attempts/1")
     expect attempt.text_at("report.outcome") == "succeeded" and not attempt.contains("assignment")
 
@@ -979,19 +966,6 @@ test "a key that's taken counts against no kind, and the links are judged as in 
 
 // ## Corrections
 
-// These are the lent books, but author 1 has a name, which is mistyped.
-fn misspelled_books() -> Text {
-  lent_books.replace(`["id"],"rows":[{"id":1}`, `["id","name"],"rows":[{"id":1,"name":"Austin"}`)
-}
-
-// Runs a scene in which exercise 1 is the misspelled books.
-fn with_misspelling(scene: fn()) {
-  with_server(() => {
-    expect define(admin(), misspelled_books()).int_at("id") == 1
-    scene()
-  })
-}
-
 // The key and the value are JSON.
 fn correction(table: Str, key: Str, column: Str, value: Str) -> Text {
   "\{\"table\":\"{table}\",\"key\":{key},\"column\":\"{column}\",\"value\":{value}}"
@@ -1011,8 +985,8 @@ fn with_book_11_moved(tables: Str) -> Text {
 fn with_all_reached(exercise: Str) -> Text { exercise.trim_suffix("}") + `,"not_reached":[]}` }
 
 test "corrections add up, and change just their own cells of their own exercise" {
-  with_misspelling(() => {
-    _ = define(admin(), misspelled_books())
+  with_exercise(lent_books, () => {
+    _ = define(admin(), lent_books)
     (defined, other) = (admin().get("/exercises/1").body, admin().get("/exercises/2").body)
     expect correct("author", "1", "name", `"Austen"`).status() == 200
 
@@ -1028,7 +1002,7 @@ test "corrections add up, and change just their own cells of their own exercise"
 }
 
 test "a copy that no edit has changed shows a correction at once" {
-  with_misspelling(() => {
+  with_exercise(lent_books, () => {
     (ann, defined) = (add_account("ann"), starting_tables())
     move_book_11()
     expect copy_of(ann) == with_book_11_moved(defined) and copy_of(ann) != defined
@@ -1041,7 +1015,7 @@ test "a copy that no edit has changed shows a correction at once" {
 }
 
 test "an edited copy stays as it is until it's reset" {
-  with_misspelling(() => {
+  with_exercise(lent_books, () => {
     (bo, defined) = (add_account("bo"), starting_tables())
     expect submit(bo, delete_of("review", 100)).status() == 201
     edited = copy_of(bo)
@@ -1057,7 +1031,7 @@ test "an edited copy stays as it is until it's reset" {
 }
 
 test "an attempt keeps its report and its tallies after a correction" {
-  with_misspelling(() => {
+  with_exercise(lent_books, () => {
     cy = add_account("cy")
     first = submit(cy, delete_of("author", 2), "blocks loan 200 book")
     expect is_correct(first)
@@ -1076,7 +1050,7 @@ test "an attempt keeps its report and its tallies after a correction" {
 }
 
 test "a refused correction changes nothing, and the reply says what's wrong" {
-  with_misspelling(() => {
+  with_exercise(lent_books, () => {
     defined = starting_tables()
     for (body, field) in [
       (correction("shelf", "1", "name", "1"), "table"),
@@ -1113,7 +1087,7 @@ test "a refused correction changes nothing, and the reply says what's wrong" {
 }
 
 test "corrections that come at once all count" {
-  with_misspelling(() => {
+  with_exercise(lent_books, () => {
     defined = starting_tables()
     bodies = [
       correction("author", "1", "name", `"Austen"`),
@@ -1135,7 +1109,7 @@ test "corrections that come at once all count" {
 }
 
 test "a retry of a correction doesn't undo a later one" {
-  with_misspelling(() => {
+  with_exercise(lent_books, () => {
     keyed = admin().with_header("idempotency-key", "k")
     body = correction("author", "1", "name", `"Austen"`)
     first = keyed.post("/exercises/1/corrections", body)
@@ -1236,7 +1210,7 @@ test "everyone's answer is marked on the same rows, even if a correction comes a
 
 test "a correction and the rows that it leaves to an assignment are saved together, whatever fails" {
   set_time_limit(5m)
-  with_misspelling(() => {
+  with_exercise(lent_books, () => {
     (ann, bo, defined) = (add_account("ann"), add_account("bo"), starting_tables())
     for _ in 0..2 { set_three_questions() }
     expect not is_marked_on_moved_book(ann)
@@ -1266,7 +1240,7 @@ test "an exercise that was stored and answered before there were corrections can
       "explanation":[{"step":1,"text":"author 1 is deleted, because you asked for that."}],
       "mark":{"is_correct":true,"missed":[],"unexpected":[]},"links":[]}')
     `
-  test_db.run(main, database.Migrations.steps[..9], inserts: [earlier], () => {
+  with_data_from(:before_summaries, earlier, () => {
     defined = starting_tables()
     expect correct("author", "1", "name", `"Austen"`).status() == 200
     expect starting_tables() == defined.replace("Austin", "Austen") and defined.contains("Austin")
@@ -1327,9 +1301,9 @@ test "a correction names the open assignments that have another value in its cel
 }
 
 test "a correction names only its own exercise's assignments, and a cell that's left out is null" {
-  with_misspelling(() => {
+  with_exercise(lent_books, () => {
     ann = add_account("ann")
-    _ = define(admin(), misspelled_books())
+    _ = define(admin(), lent_books)
     for exercise in [1, 2, 1] { _ = assign(admin(), three_questions(), exercise) }
     for id in [3, 2] { _ = answer(ann, 1, "", id) }
 
@@ -1350,7 +1324,7 @@ test "stored assignments start at revision 0, and kept rows stay kept without a 
     insert into assignment (title, exercise_id) values ('Kept', 1), ('Following', 1);
     insert into kept_dataset select 1, replace(dataset, 'Austen', 'Austin') from exercise
     `
-  test_db.run(main, database.Migrations.steps[..11], inserts: [earlier], () => {
+  with_data_from(:before_revisions, earlier, () => {
     expect [1, 2].map(id => revision_of(id)) == [0, 0]
     expect not_reached("author", "1", "name", `"Eliot"`) == "[1]"
     expect admin().get("/assignments/1").text_at("tables.0.rows.0.name") == "Austin"
@@ -1447,7 +1421,7 @@ test "whatever happens, I'm marked on the rows that I read, which follow correct
   seed: Int,
 ) {
   set_time_limit(5m)
-  with_misspelling(() => {
+  with_exercise(lent_books, () => {
     people = [add_account("ann"), add_account("bo"), add_account("tam", "assistant")]
     for _ in 0..3 { set_one_question() }
 
@@ -1562,7 +1536,7 @@ test "an answer that comes during a correction is refused, since it can't have s
 }
 
 test "a copy doesn't lose a correction that came during its first edit" {
-  with_misspelling(() => {
+  with_exercise(lent_books, () => {
     ann = add_account("ann")
     shown = overlap("exercise_copy", 2, turn => {
       if turn == 0 {
@@ -1588,7 +1562,7 @@ test "an edit comes wholly before a correction or wholly after, and later ones d
     else => "exercise"
   }
 
-  with_misspelling(() => {
+  with_exercise(lent_books, () => {
     (ann, bo) = (add_account("ann"), add_account("bo"))
     is_moved = overlap(table, 3, turn => {
       if turn == 1 {
@@ -1647,6 +1621,8 @@ fn set_up_student(name: Str) -> Customer {
     ],
   }
 }
+
+fn with_library(scene: fn()) { with_exercise(library_tables, scene) }
 
 fn with_two_libraries(scene: fn()) {
   with_library(() => {

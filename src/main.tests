@@ -1,4 +1,5 @@
-// These tests run the real server beside an empty database, on a simulated network and clock.
+// Starts the real server beside a database of its own, on a simulated network and clock. The tests
+// that use this are in scenes/, with a file for each subject.
 import json
 import keys { FakeKeys }
 import random
@@ -6,49 +7,45 @@ import sql
 import tasks
 import server/access_test { Customer }
 import server/db { Schema }
-import server/scenarios { Reply, TestClient, anonymous, as_user }
+import server/scenarios { Reply, TestClient, anonymous }
 import server/test_db
 import server/two_worlds
+import ./attempts
 import ./diagnosis { Verdict }
 import ./edits { Edit, KeyChange }
 import ./predictions { Mark, RowEffect }
 import ./rows { RowId }
 import ./samples { delete_of, effects, key_change_of, lent_books, library_tables }
 import ./students { Tally }
+import ./scenes/lab {
+  Class, Person, Version, add_account, admin, answer, assign, close, copy_of, correct, correction,
+  define, is_correct, is_marked_on_moved_book, make_attempts, move_book_11, new_answer, not_reached,
+  old_answer, practice, read_version, revision_of, set_one_question, set_three_questions, solutions,
+  spares_book_11, starting_tables, status_of, submit, three_questions, with_book_11_moved,
+  with_class, with_exercise,
+}
 
 with scenarios
 
-const admin_token: Str = "the admin's token for tests"
+pub const admin_token: Str = "the admin's token for tests"
 
 // The test database accepts any client, so its password is empty.
 with Keys, KeyChecks =
   FakeKeys.with_keys([("DATABASE_URL", "".bytes), ("ADMIN_TOKEN", admin_token.bytes)])
 
-fn with_server(scene: fn()) { test_db.run(main, database.Migrations.steps, scene) }
+pub fn with_server(scene: fn()) { test_db.run(main, database.Migrations.steps, scene) }
 
 // The builds whose databases this one has to open, by how many migrations each had run. The second
 // took answers, but had neither summaries nor corrections.
-table OldBuild       | migrations: Size {
+pub table OldBuild   | migrations: Size {
   before_assignments | 7
   before_summaries   | 9
   before_revisions   | 11
 }
 
 // Runs a scene on a database in which that build had stored these rows.
-fn with_data_from(build: OldBuild, stored: Sql, scene: fn()) {
+pub fn with_data_from(build: OldBuild, stored: Sql, scene: fn()) {
   test_db.run(main, database.Migrations.steps[..build.migrations], inserts: [stored], scene)
-}
-
-fn with_token(name: Str, token: Str) -> TestClient {
-  as_user(name).with_header("authorization", "Bearer {token}")
-}
-
-fn admin() -> TestClient { with_token("admin", admin_token) }
-
-fn add_account(name: Str, role: Str = "student") -> TestClient {
-  body = json.object().text("name", name).text("role", role).finish()
-  id = admin().post("/accounts", body).int_at("id")
-  with_token(name, admin().post("/accounts/{id}/token", "").text_at("token"))
 }
 
 test "only instructors add accounts and hand out tokens, and a new token ends the last one" {
@@ -62,18 +59,6 @@ test "only instructors add accounts and hand out tokens, and a new token ends th
     expect anonymous().post("/accounts/2/token", "").status() == 401
     expect add_account("ida", "instructor").post("/accounts/2/token", "").status() == 201
     expect ann.post("/accounts/2/token", "").status() == 401
-  })
-}
-
-fn define(client: TestClient, tables: Str) -> Reply {
-  client.post("/exercises", `{"title":"Library","tables":` + tables + "}")
-}
-
-// Runs a scene in which exercise 1 has these tables.
-fn with_exercise(tables: Str, scene: fn()) {
-  with_server(() => {
-    expect define(admin(), tables).int_at("id") == 1
-    scene()
   })
 }
 
@@ -103,21 +88,6 @@ test "an exercise with a flaw is refused, and the reply says where it is" {
     expect admin().get("/exercises").int_at("items.size") == 0
   })
 }
-
-fn submit(client: TestClient, change: Edit, prediction: Str = "", exercise: Int = 1) -> Reply {
-  body = json.object().put("edit", change).put("prediction", effects(prediction)).finish()
-  client.post("/exercises/{exercise}/attempts", body)
-}
-
-fn is_correct(attempt: Reply) -> Bool {
-  json.decode<Bool>(attempt.json_at("report.mark.is_correct"))
-}
-
-fn copy_of(client: TestClient, exercise: Int = 1) -> Text {
-  client.get("/exercises/{exercise}/copy").json_at("tables")
-}
-
-fn starting_tables() -> Text { admin().get("/exercises/1").json_at("tables") }
 
 test "a successful edit changes the copy, and is explained and marked" {
   with_exercise(library_tables, () => {
@@ -190,7 +160,6 @@ test "edits and resets only touch the caller's copy of that exercise, even when 
   })
 }
 
-type Person = ann | bo | tam
 type Move = delete_author | rename_author | blocked_rename | reset
 data Turn { who: Person, is_second_exercise: Bool, move: Move }
 type Turns = List<Turn> where it.size <= 8
@@ -359,18 +328,6 @@ test "an assistant sees when a student expects a link to delete too much" {
   })
 }
 
-// Sends one blocked edit, and copies its record for the rest.
-fn make_attempts(client: TestClient, count: Int) {
-  id = submit(client, delete_of("author", 2)).int_at("id")
-  with db.Pool = db.new_pool(), db.Db = test_db.of_scene() {
-    _ = db.execute("""
-      insert into attempt (student_id, exercise_id, outcome, is_correct, report)
-      select student_id, exercise_id, outcome, is_correct, report
-      from attempt, generate_series(2, {count}) where id = {id}
-      """)
-  }
-}
-
 test "a student's thousandth attempt at an exercise is their last" {
   with_exercise(library_tables, () => {
     (ann, bo) = (add_account("ann"), add_account("bo"))
@@ -383,31 +340,6 @@ test "a student's thousandth attempt at an exercise is their last" {
 }
 
 // ## Assignments
-
-// Their ids are 2 to 6. Tam is an assistant, and the others are students.
-data Class { ann: TestClient, bo: TestClient, cy: TestClient, di: TestClient, tam: TestClient }
-
-// Runs a scene in which exercise 1 is the lent books.
-fn with_class(scene: fn(Class)) {
-  with_exercise(lent_books, () => {
-    scene(Class {
-      ann: add_account("ann"),
-      bo: add_account("bo"),
-      cy: add_account("cy"),
-      di: add_account("di"),
-      tam: add_account("tam", "assistant"),
-    })
-  })
-}
-
-fn three_questions() -> List<Edit> {
-  [delete_of("author", 1), delete_of("author", 2), key_change_of("author", 1, 7)]
-}
-
-fn assign(client: TestClient, questions: List<Edit>, exercise: Int = 1) -> Reply {
-  body = json.object().text("title", "Week 1").put("exercise_id", exercise)
-  client.post("/assignments", body.put("questions", questions).finish())
-}
 
 test "everyone who's signed in reads an assignment, and only an instructor sets one" {
   with_class(class => {
@@ -453,33 +385,6 @@ test "an assignment with a flaw isn't stored, and the reply names the question" 
     expect assign(admin(), [key_change_of("author", 1, 2)]).status() == 201
     expect assign(admin(), many[..50]).status() == 201
   })
-}
-
-fn set_three_questions() { expect assign(admin(), three_questions()).status() == 201 }
-
-// These are the correct answers to the three questions.
-const solutions: [Str] = [
-  "deleted book 10, deleted book 11, emptied review 100 book",
-  "blocks loan 200 book",
-  "updated book 10 author, updated book 11 author",
-]
-
-// A `revision` that's none is left out of the request.
-fn answer(
-  client: TestClient,
-  question: Int,
-  prediction: Str = "",
-  assignment: Int = 1,
-  revision: Int? = none,
-) -> Reply {
-  var body = json.object().put("prediction", effects(prediction))
-  if revision is some(number) { body = body.put("revision", number) }
-  client.post("/assignments/{assignment}/questions/{question}/answer", body.finish())
-}
-
-// Returns the status, and a conflict's code too.
-fn status_of(reply: Reply) -> Text {
-  if reply.status() == 409 { "409 {reply.text_at("code")}" } else { "{reply.status()}" }
 }
 
 test "an answer is marked on the starting rows, and leaves the copy as it was" {
@@ -596,10 +501,6 @@ test "answers don't count toward the thousand attempts, and that cap refuses non
   })
 }
 
-fn close(client: TestClient, assignment: Int = 1) -> Reply {
-  client.post("/assignments/{assignment}/close", "")
-}
-
 test "only an instructor closes an assignment, and it then takes no more answers" {
   with_class(class => {
     for _ in 0..2 { set_three_questions() }
@@ -652,9 +553,6 @@ test "no answer is added once the instructor has been told that the assignment i
     expect admin().get("/attempts").int_at("items.size") == counts[students.size]
   })
 }
-
-// This edit is blocked, so it can be sent again and again.
-fn practice(client: TestClient) -> Text { status_of(submit(client, delete_of("author", 2))) }
 
 test "a student can't practice while an open assignment on that exercise awaits their answer" {
   with_class(class => {
@@ -966,21 +864,6 @@ test "a key that's taken counts against no kind, and the links are judged as in 
 
 // ## Corrections
 
-// The key and the value are JSON.
-fn correction(table: Str, key: Str, column: Str, value: Str) -> Text {
-  "\{\"table\":\"{table}\",\"key\":{key},\"column\":\"{column}\",\"value\":{value}}"
-}
-
-fn correct(table: Str, key: Str, column: Str, value: Str, exercise: Int = 1) -> Reply {
-  admin().post("/exercises/{exercise}/corrections", correction(table, key, column, value))
-}
-
-fn move_book_11() { expect correct("book", "11", "author", "2").status() == 200 }
-
-fn with_book_11_moved(tables: Str) -> Text {
-  tables.replace(`{"id":11,"author":1}`, `{"id":11,"author":2}`)
-}
-
 // Returns the reply to a correction that leaves this exercise, and reaches all of its assignments.
 fn with_all_reached(exercise: Str) -> Text { exercise.trim_suffix("}") + `,"not_reached":[]}` }
 
@@ -1119,27 +1002,6 @@ test "a retry of a correction doesn't undo a later one" {
   })
 }
 
-// Answers question 1, and returns whether that was marked on rows in which book 11 had been moved.
-// If a correction comes between reading and answering, it reads them again.
-fn is_marked_on_moved_book(client: TestClient, assignment: Int = 1) -> Bool {
-  seen = read_version(client, assignment)
-  reply = answer(client, 1, "", assignment, seen.revision)
-  if status_of(reply) == "409 rows_changed" {
-    expect read_version(client, assignment) != seen
-    return is_marked_on_moved_book(client, assignment)
-  }
-
-  expect spares_book_11(reply) == seen.is_moved
-  seen.is_moved
-}
-
-fn spares_book_11(attempt: Reply) -> Bool {
-  found = attempt.json_at("report.effects")
-  if found == json.encode(effects("deleted author 1, {solutions[0]}")) { return false }
-  expect found == json.encode(effects("deleted author 1, deleted book 10, emptied review 100 book"))
-  true
-}
-
 test "an assignment that a student has answered keeps its rows, and shows them" {
   with_class(class => {
     defined = starting_tables()
@@ -1250,14 +1112,6 @@ test "an exercise that was stored and answered before there were corrections can
 
 // ## The rows that an assignment is marked on
 
-fn set_one_question() {
-  expect assign(admin(), [delete_of("author", 1)]).status() == 201
-}
-
-// These are the correct answers to that question, before book 11 is moved and after.
-const old_answer: Str = solutions[0]
-const new_answer: Str = "deleted book 10, emptied review 100 book"
-
 test "an assignment that only staff have answered follows a correction" {
   with_class(class => {
     set_one_question()
@@ -1275,10 +1129,6 @@ test "an assignment that only staff have answered follows a correction" {
     expect admin().get("/attempts/{trial.int_at("id")}").body == trial.body
     expect status_of(answer(admin(), 1, new_answer)) == "409 already_answered"
   })
-}
-
-fn not_reached(table: Str, key: Str, column: Str, value: Str) -> Text {
-  correct(table, key, column, value).json_at("not_reached")
 }
 
 test "a correction names the open assignments that have another value in its cell" {
@@ -1331,10 +1181,6 @@ test "stored assignments start at revision 0, and kept rows stay kept without a 
     expect admin().get("/assignments/2").text_at("tables.0.rows.0.name") == "Eliot"
     expect [1, 2].map(id => revision_of(id)) == [0, 1]
   })
-}
-
-fn revision_of(assignment: Int) -> Int {
-  admin().get("/assignments/{assignment}").int_at("revision")
 }
 
 test "an answer to rows that have since been corrected is refused, and uses nothing up" {
@@ -1394,17 +1240,6 @@ fn draw_act(edit rng: random.Rng) -> Act {
   if rng.chance(0.15) { return :corrects }
   who: Person = if rng.chance(0.4) { :tam } else { Person.all[rng.below(3)] }
   if rng.chance(0.5) { :reads(who) } else { :answers(who) }
-}
-
-// An assignment's rows, which differ only in whether book 11 has been moved.
-data Version { revision: Int = 0, is_moved: Bool = false }
-
-fn read_version(client: TestClient, assignment: Int) -> Version {
-  shown = client.get("/assignments/{assignment}")
-  Version {
-    revision: shown.int_at("revision"),
-    is_moved: shown.int_at("tables.1.rows.1.author") == 2,
-  }
 }
 
 // A model of an assignment.

@@ -1,7 +1,6 @@
 // Starts the real server beside a database of its own, on a simulated network and clock. The tests
 // that use this are in scenes/, with a file for each subject.
 import json
-import keys { FakeKeys }
 import random
 import sql
 import tasks
@@ -25,13 +24,7 @@ import ./scenes/lab {
   with_class, with_exercise,
 }
 
-with scenarios
-
-pub const admin_token: Str = "the admin's token for tests"
-
-// The test database accepts any client, so its password is empty.
-with Keys, KeyChecks =
-  FakeKeys.with_keys([("DATABASE_URL", "".bytes), ("ADMIN_TOKEN", admin_token.bytes)])
+with main
 
 pub fn with_server(scene: fn()) { test_db.run(main, database.Migrations.steps, scene) }
 
@@ -46,184 +39,6 @@ pub table OldBuild   | migrations: Size {
 // Runs a scene on a database in which that build had stored these rows.
 pub fn with_data_from(build: OldBuild, stored: Sql, scene: fn()) {
   test_db.run(main, database.Migrations.steps[..build.migrations], inserts: [stored], scene)
-}
-
-test "only instructors add accounts and hand out tokens, and a new token ends the last one" {
-  with_server(() => {
-    (ann, tam) = (add_account("ann"), add_account("tam", "assistant"))
-    for client in [ann, tam] {
-      expect client.post("/accounts", `{"name":"eve","role":"instructor"}`).status() == 403
-      expect client.post("/accounts/2/token", "").status() == 403
-    }
-
-    expect anonymous().post("/accounts/2/token", "").status() == 401
-    expect add_account("ida", "instructor").post("/accounts/2/token", "").status() == 201
-    expect ann.post("/accounts/2/token", "").status() == 401
-  })
-}
-
-test "everyone who's signed in reads an exercise, and only an instructor defines one" {
-  with_exercise(library_tables, () => {
-    for client in [add_account("ann"), add_account("tam", "assistant")] {
-      expect define(client, library_tables).status() == 403
-      expect client.get("/exercises").json_at("items") == `[{"id":1,"title":"Library"}]`
-      expect client.get("/exercises/1").json_at("tables.2.rows")
-        == `[{"id":100,"book_id":10},{"id":101,"book_id":null}]`
-      expect client.get("/exercises/2").status() == 404
-    }
-
-    expect anonymous().get("/exercises/1").status() == 401
-  })
-}
-
-test "an exercise with a flaw is refused, and the reply says where it is" {
-  with_server(() => {
-    reply = define(admin(), library_tables.replace(`"author_id":2`, `"author_id":3`))
-    expect reply.status() == 400 and reply.text_at("field") == "tables[1].rows[1].author_id"
-    expect reply.contains("points at no row")
-    for value in ["1.5", "true", "[]", "9223372036854775808", `"\u0000"`] {
-      expect define(admin(), library_tables.replace(`"Austen"`, value)).status() == 400
-    }
-
-    expect admin().get("/exercises").int_at("items.size") == 0
-  })
-}
-
-test "a successful edit changes the copy, and is explained and marked" {
-  with_exercise(library_tables, () => {
-    ann = add_account("ann")
-    reply = submit(ann, delete_of("author", 1), "deleted book 10")
-    expect reply.status() == 201 and reply.text_at("report.outcome") == "succeeded"
-    expect reply.json_at("report.effects")
-      == json.encode(effects("deleted author 1, deleted book 10, emptied review 100 book_id"))
-    expect reply.int_at("report.explanation.2.caused_by") == 2
-    expect not is_correct(reply)
-    expect reply.json_at("report.mark.missed")
-      == `[{"table":"review","key":100,"column":"book_id","effect":"emptied"}]`
-
-    after = ann.get("/exercises/1/copy")
-    expect after.json_at("tables.0.rows") == `[{"id":2,"name":"Borges"}]`
-    expect after.json_at("tables.1.rows") == `[{"id":20,"author_id":2}]`
-    expect after.json_at("tables.2.rows.0") == `{"id":100,"book_id":null}`
-  })
-}
-
-test "a blocked edit changes nothing, and succeeds once another edit has cleared the way" {
-  with_exercise(library_tables, () => {
-    ann = add_account("ann")
-    blocked = submit(ann, delete_of("author", 2), "blocks loan L1 book_id")
-    expect blocked.text_at("report.outcome") == "blocked"
-    expect is_correct(blocked)
-    expect copy_of(ann) == starting_tables()
-
-    expect submit(ann, key_change_of("book", 20, 21)).text_at("report.effects.1.effect")
-      == "emptied"
-    expect submit(ann, delete_of("author", 2)).json_at("report.effects")
-      == json.encode(effects("deleted author 2, deleted book 21"))
-  })
-}
-
-test "a refused submission changes nothing, and isn't recorded" {
-  with_exercise(library_tables, () => {
-    ann = add_account("ann")
-    for (reply, field) in [
-      (submit(ann, delete_of("author", 3)), "edit"),
-      (submit(ann, key_change_of("author", 1, 1)), "edit.new_key"),
-      (submit(ann, delete_of("author", 1), "deleted book 11"), "prediction[0]"),
-    ] {
-      expect reply.status() == 400 and reply.text_at("field") == field
-    }
-
-    expect copy_of(ann) == starting_tables() and test_db.rows("select id from attempt").is_empty()
-    expect ann.get("/exercises/2/copy").status() == 404
-      and ann.delete("/exercises/2/copy").status() == 404
-  })
-}
-
-test "edits and resets only touch the caller's copy of that exercise, even when they come at once" {
-  with_exercise(library_tables, () => {
-    start = starting_tables()
-    _ = define(admin(), library_tables)
-    students = [add_account("ann"), add_account("bo"), add_account("cy")]
-    _ = tasks.map_index(2, at => submit(students[at], key_change_of("author", 1, 7 + at)))
-    expect students[1].delete("/exercises/2/copy").status() == 204
-    for at in 0..2 {
-      expect students[at].get("/exercises/1/copy").int_at("tables.1.rows.0.author_id") == 7 + at
-      expect copy_of(students[at], exercise: 2) == start
-    }
-
-    expect copy_of(students[2]) == start and starting_tables() == start
-
-    kept = copy_of(students[1])
-    expect students[0].delete("/exercises/1/copy").status() == 204
-    expect copy_of(students[0]) == start and copy_of(students[1]) == kept
-  })
-}
-
-type Move = delete_author | rename_author | blocked_rename | reset
-data Turn { who: Person, is_second_exercise: Bool, move: Move }
-type Turns = List<Turn> where it.size <= 8
-
-test "whatever anyone else does, each copy has just its owner's edits of that exercise" (
-  turns: Turns,
-) {
-  set_time_limit(5m)
-  with_exercise(library_tables, () => {
-    _ = define(admin(), library_tables)
-    people = [add_account("ann"), add_account("bo"), add_account("tam", "assistant")]
-
-    // Austen's key in each person's copy of each exercise, or none once she's been deleted.
-    var austen = List.filled(3, List.filled(2, some(1)))
-    for at, turn in turns {
-      (client, exercise) = (people[Int(turn.who)], if turn.is_second_exercise { 2 } else { 1 })
-      key = austen[Int(turn.who)][exercise - 1]
-      (change, after): (Edit?, Int?) = match turn.move {
-        :delete_author => (delete_of("author", key else 1), none)
-        :rename_author => (key_change_of("author", key else 1, 30 + at), key.map(_ => 30 + at))
-        :blocked_rename => (key_change_of("author", key else 1, 2), key)
-        :reset => (none, 1)
-      }
-
-      if change is some(sent) {
-        status = submit(client, sent, "", exercise).status()
-        expect status == if key is none { 400 } else { 201 }
-      } else {
-        expect client.delete("/exercises/{exercise}/copy").status() == 204
-      }
-
-      austen[Int(turn.who)][exercise - 1] = after
-    }
-
-    for who, client in people {
-      for at, key in austen[who] {
-        first = if key is some(id) { `{"id":` + "{id}" + `,"name":"Austen"},` } else { "" }
-        expect client.get("/exercises/{at + 1}/copy").json_at("tables.0.rows")
-          == "[{first}" + `{"id":2,"name":"Borges"}]`
-      }
-    }
-  })
-}
-
-test "one student's edits take turns when they come at once" {
-  with_exercise(library_tables, () => {
-    ann = add_account("ann")
-    changes = [delete_of("author", 1), delete_of("author", 1), key_change_of("author", 2, 5)]
-    statuses = tasks.map_index(3, at => submit(ann, changes[at]).status())
-    expect statuses.sorted() == [201, 201, 400]
-    expect ann.get("/exercises/1/copy").json_at("tables.1.rows") == `[{"id":20,"author_id":5}]`
-  })
-}
-
-test "a retry makes and records an edit once, whatever failed the first time" {
-  set_time_limit(5m)
-  with_exercise(library_tables, () => {
-    ann = add_account("ann").with_header("idempotency-key", "k")
-    _ = simulate(() => submit(ann, delete_of("author", 1)))
-    expect submit(ann, delete_of("author", 1)).int_at("report.effects.size") == 3
-    expect ann.get("/exercises/1/copy").int_at("tables.0.rows.size") == 1
-    expect test_db.rows("select id from attempt").size == 1
-    expect admin().get("/students/2").int_at("links.0.tested") == 1
-  })
 }
 
 test "staff see every attempt, and a student only their own, even after a reset" {
@@ -325,17 +140,6 @@ test "an assistant sees when a student expects a link to delete too much" {
     expect first_attempt(delete_of("review", 100), "deleted book 10")
       == "incorrect: delete/set_null wrong"
     expect first_attempt(author, right) == "correct: delete/cascade right, delete/set_null right"
-  })
-}
-
-test "a student's thousandth attempt at an exercise is their last" {
-  with_exercise(library_tables, () => {
-    (ann, bo) = (add_account("ann"), add_account("bo"))
-    make_attempts(ann, 999)
-    expect submit(ann, delete_of("author", 2)).status() == 201
-    expect submit(ann, delete_of("author", 1)).text_at("code") == "too_many_attempts"
-    expect copy_of(ann) == starting_tables()
-    expect submit(bo, delete_of("author", 1)).status() == 201
   })
 }
 
@@ -551,43 +355,6 @@ test "no answer is added once the instructor has been told that the assignment i
 
     expect counts[..students.size].sum() == counts[students.size]
     expect admin().get("/attempts").int_at("items.size") == counts[students.size]
-  })
-}
-
-test "a student can't practice while an open assignment on that exercise awaits their answer" {
-  with_class(class => {
-    Class { ann, bo, tam, .. } = class
-    _ = define(admin(), lent_books)
-    set_three_questions()
-    for question in [1, 3] { _ = answer(ann, question) }
-
-    expect status_of(submit(ann, delete_of("author", 1))) == "409 answer_first"
-    expect status_of(submit(ann, delete_of("author", 3))) == "409 answer_first"
-    expect ann.get("/attempts").int_at("items.size") == 2 and copy_of(ann) == starting_tables()
-
-    expect submit(ann, delete_of("author", 1), exercise: 2).status() == 201
-    expect practice(tam) == "201" and practice(admin()) == "201"
-
-    _ = answer(ann, 2, each("", solutions[1]))
-    expect practice(ann) == "201" and practice(bo) == "409 answer_first"
-
-    set_one_question()
-    expect practice(ann) == "409 answer_first"
-    _ = if each(true, false) { answer(ann, 1, assignment: 2) } else { close(admin(), 2) }
-    expect practice(ann) == "201" and practice(bo) == "409 answer_first"
-  })
-}
-
-test "a student who owes an answer still reads their earlier work, and resets their copy" {
-  with_class(class => {
-    earlier = submit(class.ann, delete_of("book", 11))
-    edited = copy_of(class.ann)
-    set_three_questions()
-
-    expect copy_of(class.ann) == edited
-    expect class.ann.get("/attempts/{earlier.int_at("id")}").body == earlier.body
-    expect class.ann.delete("/exercises/1/copy").status() == 204
-    expect copy_of(class.ann) == starting_tables() and practice(class.ann) == "409 answer_first"
   })
 }
 

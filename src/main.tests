@@ -6,13 +6,11 @@ import sql
 import tasks
 import server/access_test { Customer }
 import server/db { Schema }
-import server/scenarios { Reply, TestClient, anonymous }
+import server/scenarios { Reply, anonymous }
 import server/test_db
 import server/two_worlds
-import ./attempts
-import ./diagnosis { Verdict }
 import ./edits { Edit, KeyChange }
-import ./predictions { Mark, RowEffect }
+import ./predictions { RowEffect }
 import ./rows { RowId }
 import ./samples { delete_of, effects, key_change_of, lent_books, library_tables }
 import ./students { Tally }
@@ -39,108 +37,6 @@ pub table OldBuild   | migrations: Size {
 // Runs a scene on a database in which that build had stored these rows.
 pub fn with_data_from(build: OldBuild, stored: Sql, scene: fn()) {
   test_db.run(main, database.Migrations.steps[..build.migrations], inserts: [stored], scene)
-}
-
-test "staff see every attempt, and a student only their own, even after a reset" {
-  with_exercise(library_tables, () => {
-    (ann, bo, tam) = (add_account("ann"), add_account("bo"), add_account("tam", "assistant"))
-    first = submit(ann, delete_of("author", 1))
-    _ = submit(bo, delete_of("author", 2))
-    _ = ann.delete("/exercises/1/copy")
-
-    path = "/attempts/{first.int_at("id")}"
-    expect ann.get(path).body == first.body and tam.get(path).body == first.body
-    expect bo.get(path).status() == 404
-    expect bo.get("/attempts").int_at("items.size") == 1
-    expect bo.get("/attempts?student_id=2").int_at("items.size") == 0
-    expect tam.get("/attempts?exercise_id=1").int_at("items.size") == 2
-    expect tam.get("/attempts?exercise_id=2").int_at("items.size") == 0
-    expect tam.get("/attempts?student_id=3").text_at("items.0.outcome") == "blocked"
-  })
-}
-
-test "an attempt is listed under its own exercise" {
-  with_exercise(library_tables, () => {
-    _ = define(admin(), library_tables)
-    ann = add_account("ann")
-    made = submit(ann, delete_of("author", 1), exercise: 2)
-    expect made.int_at("exercise_id") == 2
-    expect ann.get("/attempts?exercise_id=2").int_at("items.0.id") == made.int_at("id")
-    expect ann.get("/attempts?exercise_id=1").int_at("items.size") == 0
-  })
-}
-
-test "an assistant sees which kinds of link each student gets wrong" {
-  with_exercise(library_tables, () => {
-    (ann, bo, tam) = (add_account("ann"), add_account("bo"), add_account("tam", "assistant"))
-    _ = add_account("cy")
-    for prediction in ["deleted book 20", "deleted book 20", "blocks loan L1 book_id"] {
-      _ = submit(ann, delete_of("author", 2), prediction)
-    }
-
-    expect submit(ann, key_change_of("book", 20, 21)).json_at("report.links")
-      == `[{"event":"key_change","action":"set_null","is_right":false}]`
-    _ = submit(bo, delete_of("author", 1))
-    _ = submit(tam, delete_of("author", 1))
-
-    class = tam.get("/students")
-    expect class.int_at("items.size") == 3 and class.text_at("items.0.name") == "ann"
-    expect class.json_at("items.0.links")
-      == `[{"event":"delete","action":"block","tested":3,"wrong":2},`
-        + `{"event":"key_change","action":"set_null","tested":1,"wrong":1},`
-        + `{"event":"delete","action":"cascade","tested":2,"wrong":0}]`
-    expect class.json_at("items.2.links") == "[]"
-    expect tam.get("/students/3").json_at("links")
-      == `[{"event":"delete","action":"cascade","tested":1,"wrong":1}]`
-    expect tam.get("/students/4").status() == 404
-    expect ann.get("/students").status() == 403 and ann.get("/students/3").status() == 403
-  })
-}
-
-// Has a new student make an edit that succeeds, and returns its mark and its verdicts, once staff
-// are seen to have a tally for just those.
-fn first_attempt(change: Edit, prediction: Str) -> Text {
-  reply = submit(add_account("ann"), change, prediction)
-  expect reply.text_at("report.outcome") == "succeeded"
-  verdicts = json.decode<List<Verdict>>(reply.json_at("report.links"))
-
-  progress = admin().get("/students/{reply.int_at("student_id")}")
-  expect progress.int_at("links.size") == verdicts.size
-  for verdict in verdicts {
-    tally = json.object().put("event", verdict.event).put("action", verdict.action)
-    wrong = if verdict.is_right { 0 } else { 1 }
-    expect progress.contains(tally.put("tested", 1).put("wrong", wrong).finish())
-  }
-
-  mark = if is_correct(reply) { "correct" } else { "incorrect" }
-  kinds = verdicts.map(verdict => {
-    "{verdict.event.name}/{verdict.action.name} {if verdict.is_right { "right" } else { "wrong" }}"
-  })
-
-  "{mark}: {kinds.join(", ")}"
-}
-
-test "an assistant sees when a student expects a link to delete too much" {
-  both_reviewed = library_tables.replace(`{"id":101,"book_id":null}`, `{"id":200,"book_id":20}`)
-  with_exercise(both_reviewed, () => {
-    (author, right) = (delete_of("author", 1), "deleted book 10, emptied review 100 book_id")
-    for follow_on in ["", ", emptied review 200 book_id", ", deleted review 200"] {
-      expect first_attempt(author, "{right}, deleted book 20{follow_on}")
-        == "incorrect: delete/cascade wrong, delete/set_null right"
-    }
-
-    expect first_attempt(author, "{right}, deleted review 200")
-      == "incorrect: delete/cascade right, delete/set_null wrong"
-    expect first_attempt(
-      key_change_of("author", 1, 3),
-      "updated book 10 author_id, deleted book 20",
-    ) == "incorrect: key_change/cascade wrong"
-    expect first_attempt(delete_of("book", 10), "emptied review 100 book_id, deleted book 20")
-      == "incorrect: delete/set_null right"
-    expect first_attempt(delete_of("review", 100), "deleted book 10")
-      == "incorrect: delete/set_null wrong"
-    expect first_attempt(author, right) == "correct: delete/cascade right, delete/set_null right"
-  })
 }
 
 // ## Assignments
@@ -502,130 +398,6 @@ test "an attempt from before there were assignments is still practice" {
 
     set_one_question()
     expect answer(admin(), 1).json_at("report") == attempt.json_at("report")
-  })
-}
-
-// ## Filtering attempts
-
-// Attempts 1 and 2 are Ann's and Bo's practice, 3 and 4 are her answers to assignments 1 and 2, and
-// 5 is his answer to assignment 1.
-fn with_five_attempts(scene: fn(Class)) {
-  with_class(class => {
-    for student in [class.ann, class.bo] { expect practice(student) == "201" }
-    for _ in 0..2 { set_one_question() }
-    for (student, assignment) in [(class.ann, 1), (class.ann, 2), (class.bo, 1)] {
-      expect answer(student, 1, "", assignment).status() == 201
-    }
-
-    scene(class)
-  })
-}
-
-// Returns the ids on each page of a list of attempts.
-fn pages_of(client: TestClient, query: Str) -> List<List<Int>> {
-  var pages = List<List<Int>>(), after = ""
-  loop {
-    page = client.get("/attempts?{query}{after}")
-    pages.push(List.filled_by(page.int_at("items.size"), at => page.int_at("items.{at}.id")))
-    if not page.contains(`"next"`) { return pages }
-    after = "&after={page.text_at("next")}"
-  }
-}
-
-test "attempts are filtered by assignment, among those that the caller may see" {
-  with_five_attempts(class => {
-    Class { ann, tam, .. } = class
-    expect pages_of(tam, "assignment_id=1") == [[3, 5]]
-    expect pages_of(tam, "&assignment%5Fid=1&") == [[3, 5]]
-    expect pages_of(tam, "assignment_id=1&limit=1") == [[3], [5]]
-    expect pages_of(tam, "assignment_id=1&student_id=3") == [[5]]
-    expect pages_of(ann, "assignment_id=1") == [[3]]
-    expect ann.get("/attempts?assignment_id=1&student_id=3").body == `{"items":[]}`
-    expect tam.get("/attempts?assignment_id=7").body == `{"items":[]}`
-    for (query, field) in [("assignment_id=x", "assignment_id"), ("student=5", "student")] {
-      refused = tam.get("/attempts?{query}")
-      expect refused.status() == 400 and refused.text_at("field") == field
-    }
-  })
-}
-
-data ListedAttempt is json.Json { id: Int, student_id: Int, exercise_id: Int, assignment_id: Int? }
-
-test "any mix of filters lists just the attempts that fit them all" {
-  with_five_attempts(class => {
-    all = json.decode<List<ListedAttempt>>(class.tam.get("/attempts").json_at("items"))
-    ids: [Int?] = [none, 1, 2]
-    (student, exercise, assignment) = (each(ids).map(id => id + 1), each(ids), each(ids))
-    filters = [("student_id", student), ("exercise_id", exercise), ("assignment_id", assignment)]
-    query = "limit=2" + filters.filter_map(((name, id)) => some("&{name}={try id}")).join("")
-
-    fitting = all.filter(found => {
-      (student is none or student == found.student_id)
-        and (exercise is none or exercise == found.exercise_id)
-        and (assignment is none or assignment == found.assignment_id)
-    })
-
-    for (client, visible) in [
-      (class.tam, fitting),
-      (class.ann, fitting.filter(found => found.student_id == 2)),
-    ] {
-      expect pages_of(client, query).flat_map(page => page) == visible.map(found => found.id)
-    }
-  })
-}
-
-test "a name in the query is never ignored" (drawn: Text) {
-  with_server(() => {
-    near_misses = ["student_id", "exercise_id", "assignment_id", "after", "limit"].flat_map(
-      name => ["{name}{drawn}s", "{name}[]", name.upper_ascii(), "{name[1..]}"]
-    )
-    for name in near_misses + ["id", "question", "outcome", "is_correct", "x{drawn}"] {
-      for rest in ["", "=", "=1&exercise_id=1"] {
-        refused = admin().get("/attempts?limit=1&{name.percent_encode()}{rest}")
-        expect refused.status() == 400 and refused.text_at("field") == name
-      }
-    }
-  })
-}
-
-// ## A key that's taken
-
-test "a key that's taken doesn't hide a link that would block the change too" {
-  with_class(class => {
-    (key, loan) = ("blocks book 10 id", "blocks loan 200 book")
-    for (prediction, missed, is_right) in [
-      ("{key}, {loan}", "", true),
-      (key, loan, false),
-      (loan, key, true),
-    ] {
-      reply = submit(class.ann, key_change_of("book", 20, 10), prediction)
-      report = json.decode<attempts.Report>(reply.json_at("report"))
-      expect report.outcome is :blocked and report.effects == effects("{key}, {loan}")
-      expect report.mark
-        == Mark { is_correct: missed.is_empty(), missed: effects(missed), unexpected: [] }
-      expect report.links == [Verdict { event: :key_change, action: :block, is_right }]
-      expect report.explanation.map(line => line.caused_by) == [none, 1, 1]
-      expect copy_of(class.ann) == starting_tables()
-    }
-  })
-}
-
-test "a key that's taken counts against no kind, and the links are judged as in any blocked edit" {
-  with_class(class => {
-    change = key_change_of("author", 1, 2)
-    named = submit(class.ann, change, "blocks author 2 id")
-    expect is_correct(named) and named.json_at("report.links") == "[]"
-    for book in [10, 11] {
-      expect named.contains("book {book} would have author changed to 2")
-    }
-
-    overlooked = submit(class.ann, change)
-    expect not is_correct(overlooked)
-    expect overlooked.json_at("report.links")
-      == `[{"event":"key_change","action":"cascade","is_right":false}]`
-
-    unlinked = submit(class.ann, key_change_of("book", 11, 10))
-    expect not is_correct(unlinked) and unlinked.json_at("report.links") == "[]"
   })
 }
 

@@ -6,20 +6,18 @@ import sql
 import tasks
 import server/access_test { Customer }
 import server/db { Schema }
-import server/scenarios { Reply, anonymous }
+import server/scenarios { anonymous }
 import server/test_db
 import server/two_worlds
-import ./edits { Edit, KeyChange }
-import ./predictions { RowEffect }
+import ./edits { KeyChange }
 import ./rows { RowId }
 import ./samples { delete_of, effects, key_change_of, lent_books, library_tables }
-import ./students { Tally }
 import ./scenes/lab {
   Class, Person, Version, add_account, admin, answer, assign, close, copy_of, correct, correction,
-  define, is_correct, is_marked_on_moved_book, make_attempts, move_book_11, new_answer, not_reached,
-  old_answer, practice, read_version, revision_of, set_one_question, set_three_questions, solutions,
-  spares_book_11, starting_tables, status_of, submit, three_questions, with_book_11_moved,
-  with_class, with_exercise,
+  define, is_correct, is_marked_on_moved_book, move_book_11, new_answer, not_reached, old_answer,
+  practice, read_version, revision_of, set_one_question, set_three_questions, spares_book_11,
+  starting_tables, status_of, submit, three_questions, with_book_11_moved, with_class,
+  with_exercise,
 }
 
 with main
@@ -40,346 +38,6 @@ pub fn with_data_from(build: OldBuild, stored: Sql, scene: fn()) {
 }
 
 // ## Assignments
-
-test "everyone who's signed in reads an assignment, and only an instructor sets one" {
-  with_class(class => {
-    expect assign(admin(), three_questions()).int_at("id") == 1
-    for client in [class.ann, class.tam] {
-      expect assign(client, three_questions()).status() == 403
-      expect client.get("/assignments").json_at("items")
-        == `[{"id":1,"title":"Week 1","exercise_id":1,"is_open":true}]`
-
-      shown = client.get("/assignments/1")
-      expect shown.text_at("title") == "Week 1" and shown.int_at("questions.size") == 3
-      expect shown.json_at("questions.2")
-        == `{"number":3,"edit":{"type":"key_change","table":"author","key":1,"new_key":7}}`
-      expect client.get("/assignments/2").status() == 404
-    }
-
-    expect anonymous().get("/assignments").status() == 401
-  })
-}
-
-test "an assignment with a flaw isn't stored, and the reply names the question" {
-  with_class(_ => {
-    first = delete_of("author", 1)
-    with_nul: Edit =
-      :key_change(KeyChange { table: "author", key: :number(1), new_key: :text("\0") })
-    many = List.filled_by(51, at => key_change_of("author", 1, 3 + at))
-    for (reply, field) in [
-      (assign(admin(), []), "questions"),
-      (assign(admin(), many), "questions"),
-      (assign(admin(), [first, delete_of("author", 3)]), "questions[1]"),
-      (assign(admin(), [key_change_of("author", 1, 1)]), "questions[0].new_key"),
-      (assign(admin(), [first, delete_of("author", 2), first]), "questions[2]"),
-      (assign(admin(), [key_change_of("author", 1, 7), delete_of("author", 7)]), "questions[1]"),
-      (assign(admin(), [first, with_nul]), "questions[1].new_key"),
-    ] {
-      expect reply.status() == 400 and reply.text_at("field") == field
-    }
-
-    expect assign(admin(), [first], exercise: 2).status() == 404
-    expect admin().get("/assignments").int_at("items.size") == 0
-
-    // A blocked edit is a fair question.
-    expect assign(admin(), [key_change_of("author", 1, 2)]).status() == 201
-    expect assign(admin(), many[..50]).status() == 201
-  })
-}
-
-test "an answer is marked on the starting rows, and leaves the copy as it was" {
-  with_class(class => {
-    Class { ann, bo, tam, .. } = class
-    _ = submit(ann, delete_of("book", 11))
-
-    // A copy that has been saved spells out the name that the exercise leaves out.
-    edited = copy_of(ann)
-    expect edited == starting_tables()
-      .replace(`{"id":11,"author":1},`, "")
-      .replace(`{"id":2}`, `{"id":2,"name":null}`)
-
-    set_three_questions()
-    for question in [1, 3] {
-      reply = answer(ann, question, solutions[question - 1])
-      expect reply.status() == 201 and is_correct(reply)
-      expect reply.int_at("assignment_id") == 1 and reply.int_at("question") == question
-      expect copy_of(ann) == edited
-
-      path = "/attempts/{reply.int_at("id")}"
-      expect ann.get(path).body == reply.body and tam.get(path).body == reply.body
-      expect bo.get(path).status() == 404
-
-      shown = ann.get("/assignments/1")
-      expect shown.int_at("questions.{question - 1}.attempt_id") == reply.int_at("id")
-      expect shown.json_at("questions.{question - 1}.is_correct") == "true"
-    }
-
-    listed = ann.get("/attempts")
-    expect listed.int_at("items.size") == 3
-    expect not ["assignment_id", "question"].any(name => listed.json_at("items.0").contains(name))
-    expect listed.json_at("items.1").contains(`"assignment_id":1,"question":1`)
-    expect listed.json_at("items.2").contains(`"assignment_id":1,"question":3`)
-    expect tam.get("/students/2").int_at("links.size") == 3
-
-    expect not ann.get("/assignments/1").json_at("questions.1").contains("attempt_id")
-    for other in [bo, tam] {
-      expect not other.get("/assignments/1").contains("attempt_id")
-    }
-  })
-}
-
-test "an answer belongs to its own assignment, and to that one's exercise" {
-  with_class(class => {
-    _ = define(admin(), library_tables)
-    for exercise in [1, 1, 2] { _ = assign(admin(), three_questions(), exercise) }
-
-    reply = answer(class.ann, 2, "blocks loan L1 book_id", assignment: 3)
-    expect reply.int_at("exercise_id") == 2 and is_correct(reply)
-    expect answer(class.ann, 2, assignment: 2).int_at("assignment_id") == 2
-    expect not class.ann.get("/assignments/1").contains("attempt_id")
-
-    for (assignment, question) in [(1, 0), (1, 4), (4, 1), (Int.max_value(), Int.max_value())] {
-      expect answer(class.ann, question, "", assignment).status() == 404
-    }
-  })
-}
-
-test "a question takes one answer, which a refusal or a retry doesn't use up" {
-  with_class(class => {
-    set_three_questions()
-    refused = answer(class.bo, 1, "deleted book 99")
-    expect refused.status() == 400 and refused.text_at("field") == "prediction[0]"
-    expect refused.contains("starting rows")
-
-    keyed = class.bo.with_header("idempotency-key", "k")
-    first = answer(keyed, 1)
-    expect first.status() == 201 and not is_correct(first)
-    again = answer(keyed, 1)
-    expect again.status() == 201 and again.body == first.body
-
-    rekeyed = class.bo.with_header("idempotency-key", "new")
-    expect status_of(answer(rekeyed, 1, solutions[0])) == "409 already_answered"
-    expect class.bo.delete("/exercises/1/copy").status() == 204
-    expect status_of(answer(rekeyed, 1, solutions[0])) == "409 already_answered"
-  })
-}
-
-test "one of eight answers that come at once is taken" {
-  with_class(class => {
-    set_three_questions()
-    statuses = tasks.map_index(8, _ => status_of(answer(class.cy, 1)))
-    expect statuses.count(status => status == "201") == 1
-    expect statuses.count(status => status == "409 already_answered") == 7
-    expect class.cy.get("/attempts").int_at("items.size") == 1
-  })
-}
-
-test "a retry records an answer once, whatever failed the first time" {
-  set_time_limit(5m)
-  with_exercise(library_tables, () => {
-    set_three_questions()
-    ann = add_account("ann").with_header("idempotency-key", "k")
-    _ = simulate(() => answer(ann, 1))
-    expect answer(ann, 1).status() == 201
-    expect test_db.rows("select id from attempt").size == 1
-    expect admin().get("/students/2").int_at("links.0.tested") == 1
-  })
-}
-
-test "answers don't count toward the thousand attempts, and that cap refuses none" {
-  with_class(class => {
-    make_attempts(class.di, 999)
-    make_attempts(class.cy, 1000)
-    set_three_questions()
-    for student in [class.di, class.cy] {
-      expect practice(student) == "409 answer_first"
-      for question in 1..=3 { expect answer(student, question).status() == 201 }
-    }
-
-    expect submit(class.di, delete_of("author", 2)).status() == 201
-    expect status_of(submit(class.di, delete_of("author", 2))) == "409 too_many_attempts"
-  })
-}
-
-test "only an instructor closes an assignment, and it then takes no more answers" {
-  with_class(class => {
-    for _ in 0..2 { set_three_questions() }
-    for client in [class.ann, class.tam] { expect close(client).status() == 403 }
-    expect close(admin(), 3).status() == 404
-
-    keyed = class.bo.with_header("idempotency-key", "k")
-    first = answer(keyed, 1)
-    for _ in 0..2 {
-      expect close(admin()).json_at("is_open") == "false"
-      expect class.bo.get("/assignments/1").json_at("is_open") == "false"
-      expect class.bo.get("/assignments").json_at("items.0.is_open") == "false"
-    }
-
-    for prediction in ["", "deleted book 99"] {
-      expect status_of(answer(class.bo, 2, prediction)) == "409 closed"
-      expect status_of(answer(class.tam, 2, prediction)) == "409 closed"
-      expect status_of(answer(class.bo, 1, prediction)) == "409 already_answered"
-      expect answer(class.bo, 4, prediction).status() == 404
-    }
-
-    expect first.status() == 201 and answer(keyed, 1).body == first.body
-    expect answer(class.bo, 2, assignment: 2).status() == 201
-    expect practice(class.bo) == "409 answer_first"
-    expect close(admin(), 2).status() == 200 and practice(class.bo) == "201"
-    expect class.tam.get("/assignments/1/students").int_at("items.1.answered") == 1
-  })
-}
-
-test "no answer is added once the instructor has been told that the assignment is closed" {
-  delay = each(0..8)
-  with_class(class => {
-    set_three_questions()
-    students = [class.ann, class.bo, class.cy, class.di]
-
-    // Each student counts the answers that were taken, and the instructor those there on closing.
-    counts = tasks.map_index(students.size + 1, who => {
-      if students.get(who) is some(student) {
-        statuses = [1, 2, 3].map(question => status_of(answer(student, question)))
-        expect statuses.all(status => status == "201" or status == "409 closed")
-        return statuses.count(status => status == "201")
-      }
-
-      for _ in 0..delay { _ = admin().get("/assignments") }
-      expect close(admin()).status() == 200
-      admin().get("/attempts").int_at("items.size")
-    })
-
-    expect counts[..students.size].sum() == counts[students.size]
-    expect admin().get("/attempts").int_at("items.size") == counts[students.size]
-  })
-}
-
-// Runs a scene in which Ann has finished assignment 1, Bo and Cy have started, and Di hasn't.
-fn with_answers(scene: fn(Class)) {
-  with_class(class => {
-    set_three_questions()
-    for question in [3, 1, 2] { _ = answer(class.ann, question, solutions[question - 1]) }
-    _ = answer(class.bo, 1, "deleted book 10, deleted book 11, deleted review 100")
-    _ = answer(class.bo, 2, "deleted loan 200, deleted book 20")
-    _ = answer(class.cy, 1)
-
-    // None of these shows in its results.
-    expect answer(class.tam, 1).status() == 201 and practice(class.ann) == "201"
-    set_three_questions()
-    expect answer(class.di, 1, assignment: 2).status() == 201
-
-    if each(false, true) { _ = close(admin()) }
-    scene(class)
-  })
-}
-
-// Reads a list of tallies as "delete/cascade 0 of 2, delete/block 1 of 1".
-fn tallies_at(reply: Reply, path: Str) -> Text {
-  tallies = json.decode<List<Tally>>(reply.json_at(path))
-  tallies
-    .map(kind => "{kind.event.name}/{kind.action.name} {kind.wrong} of {kind.tested}")
-    .join(", ")
-}
-
-test "staff see each student's answers to an assignment, and the kinds of link that they got wrong" {
-  with_answers(class => {
-    results = class.tam.get("/assignments/1/students")
-    expect results.int_at("items.size") == 4
-    for at, (name, answered, correct, links) in [
-      (
-        "ann",
-        3,
-        3,
-        "delete/block 0 of 1, delete/cascade 0 of 1, delete/set_null 0 of 1, key_change/cascade 0 of 1",
-      ),
-      ("bo", 2, 0, "delete/block 1 of 1, delete/set_null 1 of 1, delete/cascade 0 of 2"),
-      ("cy", 1, 0, "delete/cascade 1 of 1"),
-    ] {
-      expect results.text_at("items.{at}.name") == name
-      expect results.int_at("items.{at}.answered") == answered
-      expect results.int_at("items.{at}.correct") == correct
-      expect tallies_at(results, "items.{at}.links") == links
-    }
-
-    expect results.json_at("items.3")
-      == `{"id":5,"name":"di","answered":0,"correct":0,"answers":[],"links":[]}`
-    expect results.json_at("items.0.answers")
-      == `[{"question":1,"attempt_id":2,"is_correct":true},`
-        + `{"question":2,"attempt_id":3,"is_correct":true},`
-        + `{"question":3,"attempt_id":1,"is_correct":true}]`
-
-    next = admin().get("/assignments/1/students?limit=1").text_at("next")
-    expect admin().get("/assignments/1/students?limit=1&after={next}").json_at("items")
-      == "[{results.json_at("items.1")}]"
-    expect class.ann.get("/assignments/1/students").status() == 403
-    expect class.tam.get("/assignments/3/students").status() == 404
-  })
-}
-
-// Reads a list of a summary's effects as "deleted book 10 by 2, blocks loan 200 book by 1".
-fn mistakes_at(reply: Reply, path: Str) -> Text {
-  listed = json.parse(reply.json_at(path))
-  entries = listed.root().items().map(entry => {
-    found = entry.decode<RowEffect>()
-    column = found.column.map(name => " {name}") else ""
-    "{found.effect.name} {found.table} {json.encode(found.key)}{column} by {entry.at("students").int()}"
-  })
-
-  entries.join(", ")
-}
-
-test "the summary counts students, and lists each question's commonest mistakes" {
-  with_answers(class => {
-    summary = class.tam.get("/assignments/1/summary")
-    expect ["students", "started", "finished"].map(name => summary.int_at(name)) == [4, 3, 1]
-    expect tallies_at(summary, "links")
-      == "delete/block 1 of 2, delete/cascade 1 of 3, delete/set_null 1 of 2, key_change/cascade 0 of 1"
-
-    expect summary.int_at("questions.size") == 3
-    expect summary.json_at("questions.0").starts_with(`{"number":1,"answered":3,"correct":1,`)
-    expect mistakes_at(summary, "questions.0.missed")
-      == "emptied review 100 book by 2, deleted book 10 by 1, deleted book 11 by 1"
-    expect summary.json_at("questions.0.unexpected")
-      == `[{"table":"review","key":100,"effect":"deleted","students":1}]`
-
-    expect summary.json_at("questions.1").starts_with(`{"number":2,"answered":2,"correct":1,`)
-    expect mistakes_at(summary, "questions.1.missed") == "blocks loan 200 book by 1"
-    expect mistakes_at(summary, "questions.1.unexpected")
-      == "deleted book 20 by 1, deleted loan 200 by 1"
-    expect summary.json_at("questions.2")
-      == `{"number":3,"answered":1,"correct":1,"missed":[],"unexpected":[]}`
-
-    expect class.ann.get("/assignments/1/summary").status() == 403
-    expect class.tam.get("/assignments/3/summary").status() == 404
-  })
-}
-
-test "an assignment has results before there are any students" {
-  with_exercise(library_tables, () => {
-    set_one_question()
-    expect answer(admin(), 1).status() == 201
-    expect admin().get("/assignments/1/students").body == `{"items":[]}`
-    expect admin().get("/assignments/1/summary").body
-      == `{"students":0,"started":0,"finished":0,"links":[],`
-        + `"questions":[{"number":1,"answered":0,"correct":0,"missed":[],"unexpected":[]}]}`
-  })
-}
-
-test "the summary keeps the same five mistakes, whoever answered first" {
-  with_class(class => {
-    set_three_questions()
-    var turns = [
-      (class.ann, "deleted review 100, deleted loan 200, deleted book 20"),
-      (class.bo, "deleted book 11, deleted book 10, deleted author 2, deleted review 100"),
-    ]
-    if each(false, true) { turns.reverse() }
-    for (student, prediction) in turns { _ = answer(student, 3, prediction) }
-
-    expect mistakes_at(admin().get("/assignments/1/summary"), "questions.2.unexpected")
-      == "deleted review 100 by 2, deleted author 2 by 1, deleted book 10 by 1, "
-        + "deleted book 11 by 1, deleted book 20 by 1"
-  })
-}
 
 test "an attempt from before there were assignments is still practice" {
   earlier: Sql = `

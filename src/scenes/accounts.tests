@@ -1,7 +1,7 @@
 // Accounts and their tokens.
 import server/scenarios { anonymous }
 import /src/main { with_server }
-import ./lab { add_account }
+import ./lab { add_account, admin, with_token }
 
 with main
 
@@ -16,5 +16,14 @@ test "only instructors add accounts and hand out tokens, and a new token ends th
     expect anonymous().post("/accounts/2/token", "").status() == 401
     expect add_account("ida", "instructor").post("/accounts/2/token", "").status() == 201
     expect ann.post("/accounts/2/token", "").status() == 401
+  })
+}
+
+test "ADMIN_TOKEN still signs in after account 1 has been handed tokens" {
+  with_server(() => {
+    first = with_token("first", admin().post("/accounts/1/token", "").text_at("token"))
+    second = with_token("second", admin().post("/accounts/1/token", "").text_at("token"))
+    expect [first, second, admin()].map(client => client.get("/students").status())
+      == [401, 200, 200]
   })
 }

@@ -106,6 +106,15 @@ test "any mix of filters lists just the attempts that fit them all" {
   })
 }
 
+test "a filter with an empty value filters nothing" {
+  with_class(class => {
+    expect practice(class.ann) == "201"
+    set_one_question()
+    expect answer(class.ann, 1).status() == 201
+    expect pages_of(class.ann, "assignment_id=") == [[1, 2]]
+  })
+}
+
 test "a name in the query is never ignored" (drawn: Text) {
   with_server(() => {
     near_misses = ["student_id", "exercise_id", "assignment_id", "after", "limit"].flat_map(
@@ -116,6 +125,16 @@ test "a name in the query is never ignored" (drawn: Text) {
         refused = admin().get("/attempts?limit=1&{name.percent_encode()}{rest}")
         expect refused.status() == 400 and refused.text_at("field") == name
       }
+    }
+  })
+}
+
+test "the other lists do ignore a name that they don't know" {
+  with_class(_ => {
+    set_one_question()
+    for path in ["/exercises", "/assignments", "/students"] {
+      reply = admin().get("{path}?x=1")
+      expect reply.status() == 200 and reply.body == admin().get(path).body
     }
   })
 }

@@ -2,7 +2,7 @@
 import json
 import tasks
 import /src/main
-import /src/samples { delete_of, effects, lent_books }
+import /src/samples { delete_of, effects, key_change_of, lent_books }
 import ./lab {
   add_account, admin, copy_of, correct, correction, define, is_correct, move_book_11,
   starting_tables, submit, with_book_11_moved, with_exercise,
@@ -128,6 +128,22 @@ test "an edited copy stays as it is until it's reset" {
     expect bo.delete("/exercises/1/copy").status() == 204
     expect copy_of(bo) == with_book_11_moved(defined)
     expect correct("author", "1", "name", `"Austen"`).json_at("tables") == copy_of(bo)
+  })
+}
+
+test "a copy counts as edited after an edit that was undone, but not after one that was blocked" {
+  with_exercise(lent_books, () => {
+    (ann, bo, defined) = (add_account("ann"), add_account("bo"), starting_tables())
+    expect submit(ann, delete_of("author", 2)).text_at("report.outcome") == "blocked"
+    for change in [key_change_of("author", 1, 5), key_change_of("author", 5, 1)] {
+      expect submit(bo, change).text_at("report.outcome") == "succeeded"
+    }
+
+    move_book_11()
+    expect copy_of(ann) == with_book_11_moved(defined)
+    expect copy_of(bo).contains(`{"id":11,"author":1}`)
+    expect bo.delete("/exercises/1/copy").status() == 204
+    expect copy_of(bo) == with_book_11_moved(defined)
   })
 }
 

@@ -161,7 +161,7 @@ pub fn with_book_11_moved(tables: Str) -> Text {
   tables.replace(`{"id":11,"author":1}`, `{"id":11,"author":2}`)
 }
 
-// These are the correct answers to that question, before book 11 is moved and after.
+// These are the correct answers to question 1, before book 11 is moved and after.
 pub const old_answer: Str = solutions[0]
 pub const new_answer: Str = "deleted book 10, emptied review 100 book"
 

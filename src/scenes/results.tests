@@ -3,11 +3,11 @@ import json
 import server/scenarios { Reply }
 import /src/main
 import /src/predictions { RowEffect }
-import /src/samples { library_tables }
+import /src/samples { delete_of, lent_books, library_tables }
 import /src/students { Tally }
 import ./lab {
-  Class, admin, answer, close, practice, set_one_question, set_three_questions, solutions,
-  with_class, with_exercise,
+  Class, add_account, admin, answer, assign, close, practice, set_one_question, set_three_questions,
+  solutions, with_class, with_exercise,
 }
 
 with main
@@ -120,6 +120,24 @@ test "an assignment has results before there are any students" {
     expect admin().get("/assignments/1/summary").body
       == `{"students":0,"started":0,"finished":0,"links":[],`
         + `"questions":[{"number":1,"answered":0,"correct":0,"missed":[],"unexpected":[]}]}`
+  })
+}
+
+test "results cover a student who came after closing, and a blocked edit itself is unexpected" {
+  with_exercise(lent_books, () => {
+    _ = assign(admin(), [delete_of("author", 2)])
+    expect answer(add_account("ann"), 1, "deleted author 2, deleted book 20").status() == 201
+    expect close(admin()).status() == 200
+    _ = add_account("bo")
+
+    results = admin().get("/assignments/1/students")
+    expect results.text_at("items.1.name") == "bo" and results.int_at("items.1.answered") == 0
+
+    summary = admin().get("/assignments/1/summary")
+    expect ["students", "started", "finished"].map(name => summary.int_at(name)) == [2, 1, 1]
+    expect mistakes_at(summary, "questions.0.missed") == "blocks loan 200 book by 1"
+    expect mistakes_at(summary, "questions.0.unexpected")
+      == "deleted author 2 by 1, deleted book 20 by 1"
   })
 }
 

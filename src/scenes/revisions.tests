@@ -191,6 +191,23 @@ test "an answer to rows that have since been corrected is refused, and uses noth
   })
 }
 
+test "a closed assignment follows corrections too, and rows that are put back get a new revision" {
+  with_class(class => {
+    for _ in 0..2 { set_one_question() }
+    expect close(admin(), 2).status() == 200
+    expect not_reached("book", "11", "author", "2") == "[]"
+    expect read_version(class.ann, 2) == Version { revision: 1, is_moved: true }
+
+    expect not_reached("book", "11", "author", "1") == "[]"
+    for id in [1, 2] {
+      expect read_version(class.ann, id) == Version { revision: 2, is_moved: false }
+    }
+
+    expect status_of(answer(class.ann, 1, revision: 0)) == "409 rows_changed"
+    expect status_of(answer(class.ann, 1, revision: 2)) == "201"
+  })
+}
+
 // ## Any history, against a model
 
 type Act = reads(Person) | answers(Person) | corrects | closes

@@ -85,6 +85,24 @@ test "an assistant sees when a student expects a link to delete too much" {
   })
 }
 
+const mentored_staff: Str = `
+  [
+    {"name":"staff","key":"id","columns":["id","boss","mentor"],
+     "links":{"boss":{"table":"staff","on_delete":"cascade","on_key_change":"cascade"},
+              "mentor":{"table":"staff","on_delete":"set_null","on_key_change":"set_null"}},
+     "rows":[{"id":1},{"id":2,"boss":1,"mentor":3},{"id":3}]}
+  ]
+  `
+
+test "another link of a row that a cascade deletes is excused if its target is expected to change" {
+  with_exercise(mentored_staff, () => {
+    expect first_attempt(delete_of("staff", 1), "emptied staff 2 mentor")
+      == "incorrect: delete/cascade wrong, delete/set_null wrong"
+    expect first_attempt(delete_of("staff", 1), "emptied staff 2 mentor, updated staff 3 id")
+      == "incorrect: delete/cascade wrong"
+  })
+}
+
 // ## A key that's taken
 
 test "a key that's taken doesn't hide a link that would block the change too" {
@@ -123,5 +141,27 @@ test "a key that's taken counts against no kind, and the links are judged as in 
 
     unlinked = submit(class.ann, key_change_of("book", 11, 10))
     expect not is_correct(unlinked) and unlinked.json_at("report.links") == "[]"
+  })
+}
+
+const two_passports: Str = `
+  [
+    {"name":"person","key":"id","columns":["id"],"rows":[{"id":1},{"id":2}]},
+    {"name":"passport","key":"id","columns":["id"],"rows":[{"id":1},{"id":2}],
+     "links":{"id":{"table":"person","on_delete":"cascade","on_key_change":"cascade"}}}
+  ]
+  `
+
+test "a key that's taken blocks only in the edited table, even if a cascade would carry it on" {
+  with_exercise(two_passports, () => {
+    (ann, change) = (add_account("ann"), key_change_of("person", 1, 2))
+    one = submit(ann, change, "blocks person 2 id")
+    expect is_correct(one) and one.json_at("report.links") == "[]"
+
+    both = submit(ann, change, "blocks person 2 id, blocks passport 2 id")
+    expect json.decode<Mark>(both.json_at("report.mark"))
+      == Mark { is_correct: false, missed: [], unexpected: effects("blocks passport 2 id") }
+    expect both.json_at("report.links")
+      == `[{"event":"key_change","action":"cascade","is_right":false}]`
   })
 }

@@ -4,6 +4,10 @@ import ./dataset { Dataset, Table }
 import ./draws { Drawn, draw_edits, draw_tangled_edits }
 import ./rows { Cell, Link, Name, Value }
 import ./samples { delete_of, effects, key_change_of, library_rows }
+import ./verdict_model {
+  cascade_into, chains_to, deletion_of, idle_links, is_same_place, kinds_read_backward,
+  kinds_to_blame, links_between, loses_target, modeled_verdicts, moves, rekeying_of,
+}
 
 fn verdicts(change: Edit, prediction: Str, before: [Row] = library_rows()) -> Text {
   predictions.validate(effects(prediction), before)
@@ -223,23 +227,9 @@ test "a missed blocker is excused if I stop every chain of cascades to it" {
   expect verdicts_in(shops, delete_of("shop", 1), prediction) == "cascade wrong"
 }
 
-fn deletion_of(row: Row) -> RowEffect {
-  RowEffect { table: row.id.table, key: row.id.key, column: none, effect: :deleted }
-}
-
 fn Drawn.verdicts(self, prediction: [RowEffect]) -> List<Verdict> {
   predictions.validate(prediction, @rows)
   diagnose(@change, prediction, @steps, @rows)
-}
-
-// Leaves out the row that has the new key, which is only in the way.
-fn Drawn.own_steps(self) -> List<Step> { @steps.filter(step => step.cause is not :key_taken) }
-
-fn Drawn.touches(self, row: Row) -> Bool { @own_steps().any(step => step.row == row.id) }
-
-// Returns what the edit changes, or would if it weren't blocked.
-fn Drawn.changes(self) -> List<RowEffect> {
-  @steps.filter(step => step.effect is not :blocks).map(effect_of)
 }
 
 test "a correct prediction never counts against me" (seed: Int) {
@@ -268,57 +258,6 @@ test "if my one mistake is to expect a link to delete a row that it leaves alone
   }
 }
 
-// The three rules in NOTES.md, for one of the rows that's `expected` to be deleted and is left
-// alone. This is a model, so it shares no helper with the code.
-fn Drawn.kinds_to_blame(self, survivor: Row, expected: [Row]) -> List<Action> {
-  deleted = @rows.filter(row => @changes().has(deletion_of(row)))
-  backward = deleted.flat_map(row => links_between(row, survivor))
-  if not backward.is_empty() { return backward.map(link => link.on_delete) }
-
-  mistaken = expected.filter(row => not deleted.has(row))
-  cycle = cycle_through(survivor, mistaken)
-  has_cause = cycle.any(member => {
-    mistaken.any(row => not cycle.has(row) and is_linked(member, row))
-      or @touches(member)
-      or deleted.any(row => is_linked(row, member))
-  })
-
-  may_be_excused = cycle.size < 2 or has_cause
-  if may_be_excused and mistaken.any(row => row != survivor and is_linked(survivor, row)) {
-    return []
-  }
-
-  survivor.cells
-    .filter_map(cell => cell.link)
-    .filter(link => @changes().any(effect => {
-      effect.table == link.table and (effect.effect is :deleted or effect.column == "id")
-    }))
-    .map(link => if @change is :delete(_) { link.on_delete } else { link.on_key_change })
-}
-
-fn links_between(from: Row, to: Row) -> List<Link> {
-  from.cells
-    .filter(cell => cell.value == to.id.key)
-    .filter_map(cell => cell.link)
-    .filter(link => link.table == to.id.table)
-}
-
-fn is_linked(from: Row, to: Row) -> Bool { not links_between(from, to).is_empty() }
-
-// Returns the rows that `start` leads to, by one link or more, without leaving `among`.
-fn rows_ahead(start: Row, among: [Row]) -> List<Row> {
-  var ahead = among.filter(row => is_linked(start, row))
-  loop {
-    next = among.first_where(row => not ahead.has(row) and ahead.any(from => is_linked(from, row)))
-      else return ahead
-    ahead.push(next)
-  }
-}
-
-fn cycle_through(start: Row, among: [Row]) -> List<Row> {
-  rows_ahead(start, among).filter(row => rows_ahead(row, among).has(start))
-}
-
 test "rows that I expect to go, and that are left alone, count against just the kinds to blame" (
   seed: Int,
 ) {
@@ -330,7 +269,7 @@ test "rows that I expect to go, and that are left alone, count against just the 
     rest = expected.filter(row => drawn.touches(row)).map(deletion_of) + drawn.changes()
       .filter(effect => not expected.any(row => row.id == effect.row()) and rng.chance(0.9))
 
-    blamed = survivors.flat_map(row => drawn.kinds_to_blame(row, expected))
+    blamed = survivors.flat_map(row => kinds_to_blame(drawn, row, expected))
     without = drawn.verdicts(rest)
     found = drawn.verdicts(rest + survivors.map(deletion_of))
     for action in Action.all {
@@ -356,10 +295,6 @@ fn Drawn.chain_to(self, step: Step) -> List<Step> {
   cause = @steps.first_where(other => other.row == reference.target and moves(effect_of(other)))
     else panic("a link only acts if its target goes or gets another key")
   if cause.cause is :asked { [] } else { @chain_to(cause) + [cause] }
-}
-
-fn moves(effect: RowEffect) -> Bool {
-  effect.effect is :deleted or (effect.effect is :updated and effect.column == "id")
 }
 
 fn kinds_of(steps: [Step]) -> Set<Action> {
@@ -422,7 +357,7 @@ test "if my one mistake is to take a link for another kind, it counts against it
             and step.effect is :blocks
             and not believed.has(step)
             and step.cause is :link(link)
-            and drawn.chains_to(link.target).any(chain => not chain.has(real.row))
+            and chains_to(drawn, link.target).any(chain => not chain.has(real.row))
         })
 
         blamed = kinds_of(lost + missed + [real])
@@ -432,78 +367,17 @@ test "if my one mistake is to take a link for another kind, it counts against it
   }
 }
 
-fn Drawn.kind_of(self, link: Link) -> Action {
-  if @change is :delete(_) { link.on_delete } else { link.on_key_change }
-}
-
-// Returns a guess that each link has this effect, with the link's kind, for those that do nothing.
-fn Drawn.idle_links(self, effect: edits.Effect) -> List<(RowEffect, Action)> {
-  (real, acted) = (@steps.map(effect_of), @own_steps())
-  var found = List<(RowEffect, Action)>()
-  for row in @rows {
-    for cell in row.cells {
-      guess = RowEffect { table: row.id.table, key: row.id.key, column: cell.column, effect }
-      if real.has(guess) { continue }
-      if acted[1..].any(step => step.row == row.id and step.column == cell.column) { continue }
-      kind = @kind_of(cell.link else continue)
-      deletes_its_row = kind is :cascade and row.id != @change.row() and @loses_target(guess)
-      if not deletes_its_row { found.push((guess, kind)) }
-    }
-  }
-
-  found
-}
-
-// Returns whether the guess names a link to a row that the edit deletes, or would.
-fn Drawn.loses_target(self, guess: RowEffect) -> Bool {
-  row = @rows.first_where(row => row.id == guess.row()) else panic("it's one of the rows")
-  row.cells.any(
-    cell => cell.column == guess.column and @steps.any(step => {
-      step.effect is :deleted and cell.link?.table == step.row.table and cell.value == step.row.key
-    })
-  )
-}
-
-// Returns the step in which a cascade deletes the guess's row.
-fn Drawn.cascade_into(self, guess: RowEffect) -> Step? {
-  @steps[1..].first_where(step => step.effect is :deleted and step.row == guess.row())
-}
-
-fn is_same_place(a: RowEffect, b: RowEffect) -> Bool {
-  a.key == b.key
-    and a.table == b.table
-    and (a.effect is :deleted or b.effect is :deleted or a.column == b.column)
-}
-
 test "a wrong blocker counts against its kind, and against `block` if I miss a real one" (
   seed: Int,
 ) {
   var rng = random.new(seed)
   for drawn in draw_edits(edit rng) {
     blockers = drawn.steps.filter(step => step.effect is :blocks)
-    for (guess, kind) in drawn.idle_links(:blocks) {
+    for (guess, kind) in idle_links(drawn, :blocks) {
       expect drawn.wrong_kinds(blockers.map(effect_of) + [guess]) == Set.of([kind])
       expect drawn.wrong_kinds([guess]) == kinds_of(blockers).union(Set.of([kind]))
     }
   }
-}
-
-fn rekeying_of(row: Row) -> RowEffect {
-  RowEffect { table: row.id.table, key: row.id.key, column: "id", effect: :updated }
-}
-
-// Returns the kinds of the links that point at the guess's row from those that get the new key, if
-// it expects that key to change, and nothing acts on it.
-fn Drawn.kinds_read_backward(self, guess: RowEffect) -> List<Action> {
-  if @change is :delete(_) or @own_steps().any(step => is_same_place(guess, effect_of(step))) {
-    return []
-  }
-
-  above = @rows.first_where(row => rekeying_of(row) == guess) else return []
-  @rows
-    .filter(row => @changes().has(rekeying_of(row)))
-    .flat_map(row => links_between(row, above))
-    .map(link => link.on_key_change)
 }
 
 test "if my one mistake is to expect an edit to travel up a link, it counts against each such link" (
@@ -533,9 +407,9 @@ test "if my one mistake is to expect a link to change when it doesn't, it counts
   var rng = random.new(seed)
   for drawn in draw_edits(edit rng) {
     if edits.is_blocked(drawn.steps) { continue }
-    for (guess, kind) in drawn.idle_links(:emptied) + drawn.idle_links(:updated) {
-      if drawn.cascade_into(guess) is not none { continue }  // That's two mistakes, as below.
-      backward = drawn.kinds_read_backward(guess)
+    for (guess, kind) in idle_links(drawn, :emptied) + idle_links(drawn, :updated) {
+      if cascade_into(drawn, guess) is not none { continue }  // That's two mistakes, as below.
+      backward = kinds_read_backward(drawn, guess)
       blamed = Set.of(if backward.is_empty() { [kind] } else { backward })
       expect (guess, drawn.wrong_kinds(drawn.changes()[1..] + [guess])) == (guess, blamed)
     }
@@ -548,9 +422,9 @@ test "missing a cascade only excuses what its row's other links would have done 
   var rng = random.new(seed)
   for drawn in draw_edits(edit rng) {
     if edits.is_blocked(drawn.steps) { continue }
-    for (guess, kind) in drawn.idle_links(:emptied) + drawn.idle_links(:updated) {
-      missed = drawn.cascade_into(guess) else continue
-      would_happen = drawn.loses_target(guess) and kind is :set_null and guess.effect is :emptied
+    for (guess, kind) in idle_links(drawn, :emptied) + idle_links(drawn, :updated) {
+      missed = cascade_into(drawn, guess) else continue
+      would_happen = loses_target(drawn, guess) and kind is :set_null and guess.effect is :emptied
       blamed: List<Action> = if would_happen { [:cascade] } else { [:cascade, kind] }
 
       // The links behind it still act if I expect its row to get another key.
@@ -605,94 +479,11 @@ fn Drawn.draw_prediction(self, edit rng: random.Rng) -> List<RowEffect> {
   guesses
 }
 
-// Returns every chain of cascades from the edit to `end` that passes no row twice.
-fn Drawn.chains_to(self, end: RowId, after: [RowId] = []) -> List<List<RowId>> {
-  if after.has(end) { return [] }
-  chain = [end] + after
-  if end == @change.row() { return [chain] }
-
-  row = @rows.first_where(row => row.id == end) else panic("no link dangles")
-  carried = Row { id: end, cells: row.cells.filter(cell => @change is :delete(_) or cell.is_key) }
-  @rows
-    .filter(above => links_between(carried, above).any(link => @kind_of(link) is :cascade))
-    .flat_map(above => @chains_to(above.id, chain))
-}
-
-// All of NOTES.md's rules, as a kind and whether it was right for each link that can be judged.
-fn Drawn.model(self, prediction: [RowEffect]) -> List<(Action, Bool)> {
-  expected_to_move = prediction.filter(moves).map(guess => guess.row()) + [@change.row()]
-  idle = [edits.Effect.updated, :emptied, :blocks]
-    .flat_map(effect => @idle_links(effect))
-    .filter(((guess, _)) => prediction.has(guess))
-  rest = prediction.filter(guess => not idle.any(((other, _)) => other == guess))
-
-  var judged = List<(Action, Bool)>()
-  for step in @steps {
-    :link(link) = step.cause else continue
-    if rest.any(guess => is_same_place(guess, effect_of(step))) {
-      judged.push((link.action, prediction.has(effect_of(step))))
-    } else if prediction.any(guess => guess.effect is :blocks) {
-      if step.effect is not :blocks { continue }
-      stops = @steps[1..]
-        .filter(cause => moves(effect_of(cause)))
-        .filter(cause => rest.any(guess => is_same_place(guess, effect_of(cause))))
-      is_excused = @chains_to(link.target).all(chain => stops.any(stop => chain.has(stop.row)))
-      if not is_excused { judged.push((:block, false)) }
-    } else if expected_to_move.has(link.target) {
-      judged.push((link.action, false))
-    }
-  }
-
-  wrongly_moved = @rows.filter(row => {
-    expected_to_move.has(row.id)
-      and not @changes().any(real => moves(real) and real.row() == row.id)
-  })
-
-  wrong_keys = @rows
-    .filter(row => prediction.has(rekeying_of(row)) and not @changes().has(rekeying_of(row)))
-    .map(row => Row { id: row.id, cells: row.cells.filter(cell => cell.is_key) })
-  for kind in prediction.flat_map(guess => @kinds_read_backward(guess)) {
-    judged.push((kind, false))
-  }
-
-  for (guess, kind) in idle {
-    if not @kinds_read_backward(guess).is_empty() { continue }
-
-    is_behind_missed_cascade = @cascade_into(guess) is not none and @loses_target(guess)
-    if is_behind_missed_cascade and kind is :set_null and guess.effect is :emptied { continue }
-
-    row = @rows.first_where(row => row.id == guess.row()) else panic("it's one of the rows")
-    cell = Row { id: row.id, cells: row.cells.filter(cell => cell.column == guess.column) }
-    others = wrongly_moved.filter(other => other != row or guess.column != "id")
-    ring = cycle_through(cell, wrong_keys)
-    is_in_ring_without_cause =
-      ring.size >= 2 and ring.all(key => @kinds_read_backward(rekeying_of(key)).is_empty())
-    if is_in_ring_without_cause or not others.any(other => is_linked(cell, other)) {
-      judged.push((kind, false))
-    }
-  }
-
-  expected = @rows.filter(row => prediction.has(deletion_of(row)))
-  for survivor in expected.filter(row => not @touches(row)) {
-    for kind in @kinds_to_blame(survivor, expected) { judged.push((kind, false)) }
-  }
-
-  judged
-}
-
-fn Drawn.modeled_verdicts(self, prediction: [RowEffect]) -> List<Verdict> {
-  judged = @model(prediction)
-  event: Event = if @change is :delete(_) { :delete } else { :key_change }
-  Action.all
-    .filter(action => judged.has((action, true)) or judged.has((action, false)))
-    .map(action => Verdict { event, action, is_right: not judged.has((action, false)) })
-}
-
 test "any mix of mistakes gets the verdicts that a model of the rules gives" (seed: Int) {
   var rng = random.new(seed)
   for drawn in draw_edits(edit rng) {
     prediction = drawn.draw_prediction(edit rng)
-    expect drawn.verdicts(prediction) == drawn.modeled_verdicts(prediction)
+    expect drawn.verdicts(prediction) == modeled_verdicts(drawn, prediction)
   }
 }
 
@@ -731,7 +522,7 @@ test "cycles of mistakes, with a cause or without, get the verdicts that the mod
     guesses = drawn.draw_runaway(edit rng)
     prediction =
       guesses + drawn.changes().filter(real => not guesses.any(guess => is_same_place(real, guess)))
-    expect drawn.verdicts(prediction) == drawn.modeled_verdicts(prediction)
+    expect drawn.verdicts(prediction) == modeled_verdicts(drawn, prediction)
   }
 }
 
@@ -749,7 +540,7 @@ test "blockers that I name among the cascades get the verdicts that the model gi
   var rng = random.new(seed)
   for drawn in draw_tangled_edits(edit rng) {
     prediction = drawn.draw_blockers(edit rng)
-    expect drawn.verdicts(prediction) == drawn.modeled_verdicts(prediction)
+    expect drawn.verdicts(prediction) == modeled_verdicts(drawn, prediction)
   }
 }
 

@@ -3,9 +3,24 @@ import random
 import ./edits { Edit, Step }
 import ./rows { Action, Cell, Link, Name, Row, RowId, Value }
 import ./samples { delete_of, key_change_of }
+import ./predictions { RowEffect, effect_of }
 
 // An edit that was made to a drawn exercise. `rows` are as they were before it.
 pub data Drawn { rows: List<Row>, change: Edit, steps: List<Step> }
+
+// Leaves out the row that has the new key, which is only in the way.
+pub fn Drawn.own_steps(self) -> List<Step> { @steps.filter(step => step.cause is not :key_taken) }
+
+pub fn Drawn.touches(self, row: Row) -> Bool { @own_steps().any(step => step.row == row.id) }
+
+// Returns what the edit changes, or would if it weren't blocked.
+pub fn Drawn.changes(self) -> List<RowEffect> {
+  @steps.filter(step => step.effect is not :blocks).map(effect_of)
+}
+
+pub fn Drawn.kind_of(self, link: Link) -> Action {
+  if @change is :delete(_) { link.on_delete } else { link.on_key_change }
+}
 
 const table_names: List<Name> = ["a", "b", "c"]
 

@@ -7,74 +7,81 @@ import ./predictions { RowEffect, effect_of }
 import ./rows { Action, Link, Row, RowId }
 
 pub fn modeled_verdicts(drawn: Drawn, prediction: [RowEffect]) -> List<Verdict> {
-  judged = model(drawn, prediction)
+  idle = idle_links_named(drawn, prediction)
+  rest = prediction.filter(guess => not idle.any(((other, _)) => other == guess))
+  blamed = prediction.flat_map(guess => kinds_read_backward(drawn, guess))
+    + idle
+      .filter(((guess, kind)) => idle_link_counts(drawn, guess, kind, prediction))
+      .map(((_, kind)) => kind)
+    + kinds_behind_deletions(drawn, prediction)
+  judged = judge_acting_links(drawn, prediction, rest) + blamed.map(kind => (kind, false))
+
   event: Event = if drawn.change is :delete(_) { :delete } else { :key_change }
   Action.all
     .filter(action => judged.has((action, true)) or judged.has((action, false)))
     .map(action => Verdict { event, action, is_right: not judged.has((action, false)) })
 }
 
-// All of NOTES.md's rules, as a kind and whether it was right for each link that can be judged.
-fn model(drawn: Drawn, prediction: [RowEffect]) -> List<(Action, Bool)> {
-  expected_to_move = prediction.filter(moves).map(guess => guess.row()) + [drawn.change.row()]
-  idle = [edits.Effect.updated, :emptied, :blocks]
-    .flat_map(effect => idle_links(drawn, effect))
-    .filter(((guess, _)) => prediction.has(guess))
-  rest = prediction.filter(guess => not idle.any(((other, _)) => other == guess))
+fn expected_to_move(drawn: Drawn, prediction: [RowEffect]) -> List<RowId> {
+  prediction.filter(moves).map(guess => guess.row()) + [drawn.change.row()]
+}
 
+// ## Links that act (rules 2, 4a and 4b)
+
+// Returns a kind, and whether it was right, for each link that can be judged. `rest` is the
+// prediction without its entries for idle links.
+fn judge_acting_links(
+  drawn: Drawn,
+  prediction: [RowEffect],
+  rest: [RowEffect],
+) -> List<(Action, Bool)> {
   var judged = List<(Action, Bool)>()
   for step in drawn.steps {
     :link(link) = step.cause else continue
     if rest.any(guess => is_same_place(guess, effect_of(step))) {
       judged.push((link.action, prediction.has(effect_of(step))))
     } else if prediction.any(guess => guess.effect is :blocks) {
-      if step.effect is not :blocks { continue }
-      stops = drawn.steps[1..]
-        .filter(cause => moves(effect_of(cause)))
-        .filter(cause => rest.any(guess => is_same_place(guess, effect_of(cause))))
-      is_excused =
-        chains_to(drawn, link.target).all(chain => stops.any(stop => chain.has(stop.row)))
-      if not is_excused { judged.push((:block, false)) }
-    } else if expected_to_move.has(link.target) {
+      if step.effect is :blocks and not stops_every_chain(drawn, link.target, rest) {
+        judged.push((:block, false))
+      }
+    } else if expected_to_move(drawn, prediction).has(link.target) {
       judged.push((link.action, false))
     }
   }
 
-  wrongly_moved = drawn.rows.filter(row => {
-    expected_to_move.has(row.id)
-      and not drawn.changes().any(real => moves(real) and real.row() == row.id)
-  })
-
-  wrong_keys = drawn.rows
-    .filter(row => prediction.has(rekeying_of(row)) and not drawn.changes().has(rekeying_of(row)))
-    .map(row => Row { id: row.id, cells: row.cells.filter(cell => cell.is_key) })
-  for kind in prediction.flat_map(guess => kinds_read_backward(drawn, guess)) {
-    judged.push((kind, false))
-  }
-
-  for (guess, kind) in idle {
-    if not kinds_read_backward(drawn, guess).is_empty() { continue }
-
-    is_behind_missed_cascade = cascade_into(drawn, guess) is not none and loses_target(drawn, guess)
-    if is_behind_missed_cascade and kind is :set_null and guess.effect is :emptied { continue }
-
-    row = drawn.rows.first_where(row => row.id == guess.row()) else panic("it's one of the rows")
-    cell = Row { id: row.id, cells: row.cells.filter(cell => cell.column == guess.column) }
-    others = wrongly_moved.filter(other => other != row or guess.column != "id")
-    ring = cycle_through(cell, wrong_keys)
-    is_in_ring_without_cause =
-      ring.size >= 2 and ring.all(key => kinds_read_backward(drawn, rekeying_of(key)).is_empty())
-    if is_in_ring_without_cause or not others.any(other => is_linked(cell, other)) {
-      judged.push((kind, false))
-    }
-  }
-
-  expected = drawn.rows.filter(row => prediction.has(deletion_of(row)))
-  for survivor in expected.filter(row => not drawn.touches(row)) {
-    for kind in kinds_to_blame(drawn, survivor, expected) { judged.push((kind, false)) }
-  }
-
   judged
+}
+
+fn stops_every_chain(drawn: Drawn, target: RowId, blockers: [RowEffect]) -> Bool {
+  stops = drawn.steps[1..]
+    .filter(cause => moves(effect_of(cause)))
+    .filter(cause => blockers.any(guess => is_same_place(guess, effect_of(cause))))
+  chains_to(drawn, target).all(chain => stops.any(stop => chain.has(stop.row)))
+}
+
+// ## Keys that are read backward (rule 3)
+
+// Returns the kinds of the links that point at the guess's row from those that get the new key, if
+// it expects that key to change, and nothing acts on it.
+pub fn kinds_read_backward(drawn: Drawn, guess: RowEffect) -> List<Action> {
+  if drawn.change is :delete(_)
+      or drawn.own_steps().any(step => is_same_place(guess, effect_of(step))) {
+    return []
+  }
+
+  above = drawn.rows.first_where(row => rekeying_of(row) == guess) else return []
+  drawn.rows
+    .filter(row => drawn.changes().has(rekeying_of(row)))
+    .flat_map(row => links_between(row, above))
+    .map(link => link.on_key_change)
+}
+
+// ## Links that do nothing (rules 4c, 4d, 5 and 6)
+
+fn idle_links_named(drawn: Drawn, prediction: [RowEffect]) -> List<(RowEffect, Action)> {
+  [edits.Effect.updated, :emptied, :blocks]
+    .flat_map(effect => idle_links(drawn, effect))
+    .filter(((guess, _)) => prediction.has(guess))
 }
 
 // Returns a guess that each link has this effect, with the link's kind, for those that do nothing.
@@ -111,23 +118,48 @@ pub fn cascade_into(drawn: Drawn, guess: RowEffect) -> Step? {
   drawn.steps[1..].first_where(step => step.effect is :deleted and step.row == guess.row())
 }
 
-// Returns the kinds of the links that point at the guess's row from those that get the new key, if
-// it expects that key to change, and nothing acts on it.
-pub fn kinds_read_backward(drawn: Drawn, guess: RowEffect) -> List<Action> {
-  if drawn.change is :delete(_)
-      or drawn.own_steps().any(step => is_same_place(guess, effect_of(step))) {
-    return []
-  }
+fn idle_link_counts(drawn: Drawn, guess: RowEffect, kind: Action, prediction: [RowEffect]) -> Bool {
+  if not kinds_read_backward(drawn, guess).is_empty() { return false }
+  if would_have_been_emptied(drawn, guess, kind) { return false }
 
-  above = drawn.rows.first_where(row => rekeying_of(row) == guess) else return []
-  drawn.rows
-    .filter(row => drawn.changes().has(rekeying_of(row)))
-    .flat_map(row => links_between(row, above))
-    .map(link => link.on_key_change)
+  row = drawn.rows.first_where(row => row.id == guess.row()) else panic("it's one of the rows")
+  cell = Row { id: row.id, cells: row.cells.filter(cell => cell.column == guess.column) }
+  others = wrongly_moved(drawn, prediction).filter(other => other != row or guess.column != "id")
+  is_in_ring_without_cause(drawn, cell, prediction)
+    or not others.any(other => is_linked(cell, other))
 }
 
-// The three rules in NOTES.md, for one of the rows that's `expected` to be deleted and is left
-// alone. This is a model, so it shares no helper with the code.
+fn would_have_been_emptied(drawn: Drawn, guess: RowEffect, kind: Action) -> Bool {
+  is_behind_missed_cascade = cascade_into(drawn, guess) is not none and loses_target(drawn, guess)
+  is_behind_missed_cascade and kind is :set_null and guess.effect is :emptied
+}
+
+fn wrongly_moved(drawn: Drawn, prediction: [RowEffect]) -> List<Row> {
+  expected = expected_to_move(drawn, prediction)
+  drawn.rows.filter(row => {
+    expected.has(row.id) and not drawn.changes().any(real => moves(real) and real.row() == row.id)
+  })
+}
+
+// `cell` is a row with just the one cell that a guess names.
+fn is_in_ring_without_cause(drawn: Drawn, cell: Row, prediction: [RowEffect]) -> Bool {
+  wrong_keys = drawn.rows
+    .filter(row => prediction.has(rekeying_of(row)) and not drawn.changes().has(rekeying_of(row)))
+    .map(row => Row { id: row.id, cells: row.cells.filter(other => other.is_key) })
+  ring = cycle_through(cell, wrong_keys)
+  ring.size >= 2 and ring.all(key => kinds_read_backward(drawn, rekeying_of(key)).is_empty())
+}
+
+// ## Rows that are wrongly expected to go (rules 3, 4e, 5 and 6)
+
+fn kinds_behind_deletions(drawn: Drawn, prediction: [RowEffect]) -> List<Action> {
+  expected = drawn.rows.filter(row => prediction.has(deletion_of(row)))
+  expected
+    .filter(row => not drawn.touches(row))
+    .flat_map(survivor => kinds_to_blame(drawn, survivor, expected))
+}
+
+// `survivor` is one of the rows that are `expected` to be deleted, and the edit doesn't touch it.
 pub fn kinds_to_blame(drawn: Drawn, survivor: Row, expected: [Row]) -> List<Action> {
   deleted = drawn.rows.filter(row => drawn.changes().has(deletion_of(row)))
   backward = deleted.flat_map(row => links_between(row, survivor))

@@ -18,63 +18,13 @@ fn verdicts(change: Edit, prediction: Str, before: [Row] = library_rows()) -> Te
     .join(", ")
 }
 
-test "a correct prediction is right about each kind that acted" {
-  expect verdicts(delete_of("author", 1), "deleted book 10, emptied review 100 book_id")
-    == "cascade right, set_null right"
-  expect verdicts(delete_of("author", 2), "blocks loan L1 book_id") == "block right"
-  expect verdicts(key_change_of("book", 20, 21), "updated book 20 id, emptied loan L1 book_id")
-    == "set_null right"
-  expect verdicts(delete_of("review", 100), "deleted review 100") == ""
-}
-
-test "a link that's taken for another kind counts against its real kind" {
-  expect verdicts(delete_of("author", 1), "deleted book 10, deleted review 100")
-    == "cascade right, set_null wrong"
-  expect verdicts(delete_of("author", 2), "deleted book 20, emptied loan L1 book_id")
-    == "cascade right, block wrong"
-  expect verdicts(delete_of("author", 1), "blocks book 10 author_id") == "cascade wrong"
-}
-
-test "a link that's overlooked is wrong, but those behind it aren't judged" {
-  expect verdicts(delete_of("author", each(1, 2)), "") == "cascade wrong"
-  expect verdicts(delete_of("author", 2), "deleted book 20") == "cascade right, block wrong"
-  expect verdicts(delete_of("author", 2), "blocks book 20 author_id") == "cascade wrong"
-}
-
-test "a link that's read backward is wrong" {
-  expect verdicts(delete_of("review", 100), each("deleted book 10", "blocks review 100 book_id"))
-    == "set_null wrong"
-}
-
-test "a link that's expected to act for no reason is wrong, unless that follows from another mistake" {
-  change = key_change_of("author", 2, 3)
-  expect verdicts(change, "updated book 20 author_id, emptied loan L1 book_id")
-    == "cascade right, set_null wrong"
-  expect verdicts(change, "updated book 20 id, emptied loan L1 book_id") == "cascade wrong"
-}
-
-test "a row that's wrongly expected to go counts even if its link is empty, or the edit is blocked" {
-  expect verdicts(
-    delete_of("author", 1),
-    "deleted book 10, emptied review 100 book_id, deleted review 101",
-  ) == "cascade right, set_null wrong"
-  expect verdicts(delete_of("author", 2), "deleted book 20, deleted book 10")
-    == "cascade wrong, block wrong"
-}
-
-test "expecting a row's target to get another key is no reason to expect the row to go" {
-  expect verdicts(
-    key_change_of("book", 10, 11),
-    "updated review 100 book_id, updated book 20 id, deleted loan L1",
-  ) == "cascade right, set_null wrong"
-}
-
-test "a link that's expected to block, though its own row goes too, counts against `block`" {
-  // The loan of book 20 now goes with that book's author, so it no longer blocks.
-  var lab = library_rows()
-  link = Link { table: "author", on_delete: :cascade, on_key_change: :cascade }
-  lab[6].cells.push(Cell { column: "lender", value: :number(2), link, is_key: false })
-  expect verdicts(delete_of("author", 2), "blocks loan L1 book_id", lab) == "block wrong"
+// Returns the verdicts in an exercise, which have to be the same with its tables in reverse order.
+fn verdicts_in(exercise: Str, change: Edit, prediction: Str) -> Text {
+  tables = json.decode<List<Table>>(exercise)
+  Dataset { tables }.validate()
+  found = verdicts(change, prediction, Dataset { tables }.rows())
+  expect verdicts(change, prediction, Dataset { tables: tables.reversed() }.rows()) == found
+  found
 }
 
 // Each row's key is its position in `bosses`.
@@ -94,14 +44,39 @@ fn staff_rows(bosses: [Int?]) -> List<Row> {
   })
 }
 
-test "a wrong deletion doesn't follow from itself, even by way of another" {
-  (change, both) = (delete_of("staff", 0), "deleted staff 1, deleted staff 2")
-  expect verdicts(change, both, staff_rows([none, 1, 1])) == "cascade wrong"
-  expect verdicts(change, both, staff_rows([none, 2, 1])) == "cascade wrong"
+// ## Links that act, and a key that's taken
+
+test "a correct prediction is right about each kind that acted" {
+  expect verdicts(delete_of("author", 1), "deleted book 10, emptied review 100 book_id")
+    == "cascade right, set_null right"
+  expect verdicts(delete_of("author", 2), "blocks loan L1 book_id") == "block right"
+  expect verdicts(key_change_of("book", 20, 21), "updated book 20 id, emptied loan L1 book_id")
+    == "set_null right"
+  expect verdicts(delete_of("review", 100), "deleted review 100") == ""
 }
 
-test "expecting a key change to delete its own row counts against no kind" {
-  expect verdicts(key_change_of("staff", 1, 9), "deleted staff 1", staff_rows([none, 0])) == ""
+test "a link that's taken for another kind counts against its real kind" {
+  expect verdicts(delete_of("author", 1), "deleted book 10, deleted review 100")
+    == "cascade right, set_null wrong"
+  expect verdicts(delete_of("author", 2), "deleted book 20, emptied loan L1 book_id")
+    == "cascade right, block wrong"
+  expect verdicts(delete_of("author", 1), "blocks book 10 author_id") == "cascade wrong"
+}
+
+test "a wrong entry for a link that acts counts, even if another mistake could explain it" {
+  var lab = staff_rows([none, none, 1])
+  link = Link { table: "staff", on_delete: :set_null, on_key_change: :set_null }
+  lab[2].cells.push(Cell { column: "mentor", value: :number(0), link, is_key: false })
+  expect verdicts(delete_of("staff", 0), "deleted staff 1, deleted staff 2", lab)
+    == "cascade wrong, set_null wrong"
+}
+
+test "a link that's expected to block, though its own row goes too, counts against `block`" {
+  // The loan of book 20 now goes with that book's author, so it no longer blocks.
+  var lab = library_rows()
+  link = Link { table: "author", on_delete: :cascade, on_key_change: :cascade }
+  lab[6].cells.push(Cell { column: "lender", value: :number(2), link, is_key: false })
+  expect verdicts(delete_of("author", 2), "blocks loan L1 book_id", lab) == "block wrong"
 }
 
 test "a key that's taken counts against no kind, but the links are still judged" {
@@ -111,13 +86,11 @@ test "a key that's taken counts against no kind, but the links are still judged"
   expect verdicts(change, each("", "deleted book 20")) == "cascade wrong"
 }
 
-// Returns the verdicts in an exercise, which have to be the same with its tables in reverse order.
-fn verdicts_in(exercise: Str, change: Edit, prediction: Str) -> Text {
-  tables = json.decode<List<Table>>(exercise)
-  Dataset { tables }.validate()
-  found = verdicts(change, prediction, Dataset { tables }.rows())
-  expect verdicts(change, prediction, Dataset { tables: tables.reversed() }.rows()) == found
-  found
+// ## Links that are read backward
+
+test "a link that's read backward is wrong" {
+  expect verdicts(delete_of("review", 100), each("deleted book 10", "blocks review 100 book_id"))
+    == "set_null wrong"
 }
 
 const passports: Str = `
@@ -146,6 +119,96 @@ const visas: Str = `
 test "a key that's read backward doesn't count against its own link, however far it's taken" {
   prediction = "updated passport 1 id" + each("", ", updated person 1 id")
   expect verdicts_in(visas, key_change_of("visa", 1, 7), prediction) == "cascade wrong"
+}
+
+// ## Links that are overlooked
+
+test "a link that's overlooked is wrong, but those behind it aren't judged" {
+  expect verdicts(delete_of("author", each(1, 2)), "") == "cascade wrong"
+  expect verdicts(delete_of("author", 2), "deleted book 20") == "cascade right, block wrong"
+  expect verdicts(delete_of("author", 2), "blocks book 20 author_id") == "cascade wrong"
+}
+
+// Two cascades lead to the sale, which the refund blocks.
+const shops: Str = `
+  [
+    {"name":"shop","key":"id","columns":["id"],"rows":[{"id":1}]},
+    {"name":"customer","key":"id","columns":["id","shop"],"rows":[{"id":1,"shop":1}],
+     "links":{"shop":{"table":"shop","on_delete":"cascade","on_key_change":"cascade"}}},
+    {"name":"product","key":"id","columns":["id","shop"],"rows":[{"id":1,"shop":1}],
+     "links":{"shop":{"table":"shop","on_delete":"cascade","on_key_change":"cascade"}}},
+    {"name":"sale","key":"id","columns":["id","customer","product"],
+     "rows":[{"id":1,"customer":1,"product":1}],
+     "links":{"customer":{"table":"customer","on_delete":"cascade","on_key_change":"cascade"},
+              "product":{"table":"product","on_delete":"cascade","on_key_change":"cascade"}}},
+    {"name":"refund","key":"id","columns":["id","sale"],"rows":[{"id":1,"sale":1}],
+     "links":{"sale":{"table":"sale","on_delete":"block","on_key_change":"block"}}}
+  ]
+  `
+
+test "a missed blocker counts if a cascade that I didn't stop would still reach it" {
+  prediction = each("blocks customer 1 shop", "blocks product 1 shop")
+  expect verdicts_in(shops, delete_of("shop", 1), prediction) == "cascade wrong, block wrong"
+}
+
+test "a missed blocker is excused if I stop every chain of cascades to it" {
+  prediction = each(
+    "blocks customer 1 shop, blocks product 1 shop",
+    "blocks sale 1 customer",
+    "blocks sale 1 product",
+  )
+  expect verdicts_in(shops, delete_of("shop", 1), prediction) == "cascade wrong"
+}
+
+test "a blocker is behind each cascade that leads to it, whichever its explanation goes through" {
+  var lab = staff_rows([none, 0, 0, 1, 3])
+  lab[3].cells.push(Cell { ..lab[3].cells[1], column: "mentor", value: :number(2) })
+  lab[4].cells[1].link = Link { table: "staff", on_delete: :block, on_key_change: :block }
+  prediction = each("blocks staff 1 boss", "blocks staff 2 boss")
+  expect verdicts(delete_of("staff", 0), prediction, lab) == "cascade wrong, block wrong"
+}
+
+// ## Stray entries
+
+test "a link that's expected to act for no reason is wrong, unless that follows from another mistake" {
+  change = key_change_of("author", 2, 3)
+  expect verdicts(change, "updated book 20 author_id, emptied loan L1 book_id")
+    == "cascade right, set_null wrong"
+  expect verdicts(change, "updated book 20 id, emptied loan L1 book_id") == "cascade wrong"
+}
+
+test "a row that's wrongly expected to go counts even if its link is empty, or the edit is blocked" {
+  expect verdicts(
+    delete_of("author", 1),
+    "deleted book 10, emptied review 100 book_id, deleted review 101",
+  ) == "cascade right, set_null wrong"
+  expect verdicts(delete_of("author", 2), "deleted book 20, deleted book 10")
+    == "cascade wrong, block wrong"
+}
+
+test "expecting a row's target to get another key is no reason to expect the row to go" {
+  expect verdicts(
+    key_change_of("book", 10, 11),
+    "updated review 100 book_id, updated book 20 id, deleted loan L1",
+  ) == "cascade right, set_null wrong"
+}
+
+test "a mistake doesn't follow from a deletion that I was right to expect" {
+  expect verdicts(delete_of("staff", 0), "deleted staff 1, emptied staff 0 boss", staff_rows([
+    1, 0,
+  ])) == "cascade wrong"
+}
+
+test "expecting a key change to delete its own row counts against no kind" {
+  expect verdicts(key_change_of("staff", 1, 9), "deleted staff 1", staff_rows([none, 0])) == ""
+}
+
+// ## Cycles of mistakes
+
+test "a wrong deletion doesn't follow from itself, even by way of another" {
+  (change, both) = (delete_of("staff", 0), "deleted staff 1, deleted staff 2")
+  expect verdicts(change, both, staff_rows([none, 1, 1])) == "cascade wrong"
+  expect verdicts(change, both, staff_rows([none, 2, 1])) == "cascade wrong"
 }
 
 const departments: Str = `
@@ -182,6 +245,16 @@ test "a cycle of wrong deletions that has a cause only counts where it began" {
     == "cascade right, set_null wrong"
 }
 
+test "a wrong key doesn't follow from itself, but the row's other links follow from it" {
+  var lab = staff_rows([none, 1])
+  for edit row in lab {
+    row.cells[0].link = Link { table: "staff", on_delete: :block, on_key_change: :block }
+  }
+
+  prediction = "updated staff 1 id" + each("", ", updated staff 1 boss")
+  expect verdicts(key_change_of("staff", 0, 9), prediction, lab) == "block wrong"
+}
+
 const paired_keys: Str = `
   [
     {"name":"a","key":"id","columns":["id"],"rows":[{"id":1},{"id":2}],
@@ -196,40 +269,34 @@ test "a ring of keys that are wrongly expected to change counts" {
   expect verdicts_in(paired_keys, key_change_of("a", 1, 7), prediction) == "cascade wrong"
 }
 
-// Two cascades lead to the sale, which the refund blocks.
-const shops: Str = `
-  [
-    {"name":"shop","key":"id","columns":["id"],"rows":[{"id":1}]},
-    {"name":"customer","key":"id","columns":["id","shop"],"rows":[{"id":1,"shop":1}],
-     "links":{"shop":{"table":"shop","on_delete":"cascade","on_key_change":"cascade"}}},
-    {"name":"product","key":"id","columns":["id","shop"],"rows":[{"id":1,"shop":1}],
-     "links":{"shop":{"table":"shop","on_delete":"cascade","on_key_change":"cascade"}}},
-    {"name":"sale","key":"id","columns":["id","customer","product"],
-     "rows":[{"id":1,"customer":1,"product":1}],
-     "links":{"customer":{"table":"customer","on_delete":"cascade","on_key_change":"cascade"},
-              "product":{"table":"product","on_delete":"cascade","on_key_change":"cascade"}}},
-    {"name":"refund","key":"id","columns":["id","sale"],"rows":[{"id":1,"sale":1}],
-     "links":{"sale":{"table":"sale","on_delete":"block","on_key_change":"block"}}}
-  ]
-  `
-
-test "a missed blocker counts if a cascade that I didn't stop would still reach it" {
-  prediction = each("blocks customer 1 shop", "blocks product 1 shop")
-  expect verdicts_in(shops, delete_of("shop", 1), prediction) == "cascade wrong, block wrong"
-}
-
-test "a missed blocker is excused if I stop every chain of cascades to it" {
-  prediction = each(
-    "blocks customer 1 shop, blocks product 1 shop",
-    "blocks sale 1 customer",
-    "blocks sale 1 product",
-  )
-  expect verdicts_in(shops, delete_of("shop", 1), prediction) == "cascade wrong"
-}
+// ## One mistake, in drawn exercises
 
 fn Drawn.verdicts(self, prediction: [RowEffect]) -> List<Verdict> {
   predictions.validate(prediction, @rows)
   diagnose(@change, prediction, @steps, @rows)
+}
+
+fn Drawn.wrong_kinds(self, prediction: [RowEffect]) -> Set<Action> {
+  Set.of(
+    @verdicts(prediction).filter(verdict => not verdict.is_right).map(verdict => verdict.action)
+  )
+}
+
+fn kinds_of(steps: [Step]) -> Set<Action> {
+  Set.of(steps.filter_map(step => if step.cause is :link(link) { some(link.action) } else { none }))
+}
+
+// Returns the links that acted on the way from the edit to this step, as its explanation has them.
+fn Drawn.chain_to(self, step: Step) -> List<Step> {
+  :link(reference) = step.cause else return []
+  cause = @steps.first_where(other => other.row == reference.target and moves(effect_of(other)))
+    else panic("a link only acts if its target goes or gets another key")
+  if cause.cause is :asked { [] } else { @chain_to(cause) + [cause] }
+}
+
+// Returns what's left of the edit for a student who doesn't expect this step, or those behind it.
+fn Drawn.without(self, missed: Step) -> List<Step> {
+  @steps.filter(step => step != missed and not @chain_to(step).has(missed))
 }
 
 test "a correct prediction never counts against me" (seed: Int) {
@@ -256,54 +323,6 @@ test "if my one mistake is to expect a link to delete a row that it leaves alone
         .any(verdict => not verdict.is_right)
     }
   }
-}
-
-test "rows that I expect to go, and that are left alone, count against just the kinds to blame" (
-  seed: Int,
-) {
-  var rng = random.new(seed)
-  for drawn in draw_edits(edit rng) {
-    // Each other row is predicted to go, or to change as it does, or is overlooked.
-    expected = drawn.rows.filter(_ => rng.chance(0.3))
-    survivors = expected.filter(row => not drawn.touches(row))
-    rest = expected.filter(row => drawn.touches(row)).map(deletion_of) + drawn.changes()
-      .filter(effect => not expected.any(row => row.id == effect.row()) and rng.chance(0.9))
-
-    blamed = survivors.flat_map(row => kinds_to_blame(drawn, row, expected))
-    without = drawn.verdicts(rest)
-    found = drawn.verdicts(rest + survivors.map(deletion_of))
-    for action in Action.all {
-      is_right: Bool? = if blamed.has(action) { false } else { verdict_on(action, without) }
-      expect verdict_on(action, found) == is_right
-    }
-  }
-}
-
-fn verdict_on(action: Action, found: [Verdict]) -> Bool? {
-  found.first_where(verdict => verdict.action == action)?.is_right
-}
-
-fn Drawn.wrong_kinds(self, prediction: [RowEffect]) -> Set<Action> {
-  Set.of(
-    @verdicts(prediction).filter(verdict => not verdict.is_right).map(verdict => verdict.action)
-  )
-}
-
-// Returns the links that acted on the way from the edit to this step, as its explanation has them.
-fn Drawn.chain_to(self, step: Step) -> List<Step> {
-  :link(reference) = step.cause else return []
-  cause = @steps.first_where(other => other.row == reference.target and moves(effect_of(other)))
-    else panic("a link only acts if its target goes or gets another key")
-  if cause.cause is :asked { [] } else { @chain_to(cause) + [cause] }
-}
-
-fn kinds_of(steps: [Step]) -> Set<Action> {
-  Set.of(steps.filter_map(step => if step.cause is :link(link) { some(link.action) } else { none }))
-}
-
-// Returns what's left of the edit for a student who doesn't expect this step, or those behind it.
-fn Drawn.without(self, missed: Step) -> List<Step> {
-  @steps.filter(step => step != missed and not @chain_to(step).has(missed))
 }
 
 test "if my one mistake is to overlook a link, it counts against that kind and no other" (
@@ -440,21 +459,7 @@ test "missing a cascade only excuses what its row's other links would have done 
   }
 }
 
-test "a mistake doesn't follow from a deletion that I was right to expect" {
-  expect verdicts(delete_of("staff", 0), "deleted staff 1, emptied staff 0 boss", staff_rows([
-    1, 0,
-  ])) == "cascade wrong"
-}
-
-test "a wrong key doesn't follow from itself, but the row's other links follow from it" {
-  var lab = staff_rows([none, 1])
-  for edit row in lab {
-    row.cells[0].link = Link { table: "staff", on_delete: :block, on_key_change: :block }
-  }
-
-  prediction = "updated staff 1 id" + each("", ", updated staff 1 boss")
-  expect verdicts(key_change_of("staff", 0, 9), prediction, lab) == "block wrong"
-}
+// ## Many mistakes, in drawn exercises
 
 // Starts from what the edit does, and drops, alters and makes up some of its effects.
 fn Drawn.draw_prediction(self, edit rng: random.Rng) -> List<RowEffect> {
@@ -479,20 +484,22 @@ fn Drawn.draw_prediction(self, edit rng: random.Rng) -> List<RowEffect> {
   guesses
 }
 
-test "any mix of mistakes gets the verdicts that a model of the rules gives" (seed: Int) {
-  var rng = random.new(seed)
-  for drawn in draw_edits(edit rng) {
-    prediction = drawn.draw_prediction(edit rng)
-    expect drawn.verdicts(prediction) == modeled_verdicts(drawn, prediction)
-  }
-}
-
 // Expects so many rows to go, or to get another key, that they often form cycles.
 fn Drawn.draw_runaway(self, edit rng: random.Rng) -> List<RowEffect> {
   deletions = [0.0, 0.5, 1.0][rng.below(3)]
   @rows
     .filter(_ => rng.chance(0.7))
     .map(row => if rng.chance(deletions) { deletion_of(row) } else { rekeying_of(row) })
+}
+
+// Names a blocker in some of the rows that the edit touches, rightly or not.
+fn Drawn.draw_blockers(self, edit rng: random.Rng) -> List<RowEffect> {
+  @rows.filter(row => @touches(row) and rng.chance(0.3)).map(row => RowEffect {
+    table: row.id.table,
+    key: row.id.key,
+    column: row.cells[rng.below(row.cells.size)].column,
+    effect: :blocks,
+  })
 }
 
 test "mistakes that would each count alone never all excuse each other" (seed: Int) {
@@ -511,36 +518,6 @@ test "mistakes that would each count alone never all excuse each other" (seed: I
     // They began somewhere, and that one counts in full.
     together = drawn.wrong_kinds(right + mistakes)
     expect mistakes.any(guess => together.has_all(drawn.wrong_kinds(right + [guess])))
-  }
-}
-
-test "cycles of mistakes, with a cause or without, get the verdicts that the model gives" (
-  seed: Int,
-) {
-  var rng = random.new(seed)
-  for drawn in draw_edits(edit rng, linked_keys: 0.7) {
-    guesses = drawn.draw_runaway(edit rng)
-    prediction =
-      guesses + drawn.changes().filter(real => not guesses.any(guess => is_same_place(real, guess)))
-    expect drawn.verdicts(prediction) == modeled_verdicts(drawn, prediction)
-  }
-}
-
-// Names a blocker in some of the rows that the edit touches, rightly or not.
-fn Drawn.draw_blockers(self, edit rng: random.Rng) -> List<RowEffect> {
-  @rows.filter(row => @touches(row) and rng.chance(0.3)).map(row => RowEffect {
-    table: row.id.table,
-    key: row.id.key,
-    column: row.cells[rng.below(row.cells.size)].column,
-    effect: :blocks,
-  })
-}
-
-test "blockers that I name among the cascades get the verdicts that the model gives" (seed: Int) {
-  var rng = random.new(seed)
-  for drawn in draw_tangled_edits(edit rng) {
-    prediction = drawn.draw_blockers(edit rng)
-    expect drawn.verdicts(prediction) == modeled_verdicts(drawn, prediction)
   }
 }
 
@@ -575,18 +552,57 @@ test "the order of an exercise's tables, columns and rows never changes my verdi
   }
 }
 
-test "a blocker is behind each cascade that leads to it, whichever its explanation goes through" {
-  var lab = staff_rows([none, 0, 0, 1, 3])
-  lab[3].cells.push(Cell { ..lab[3].cells[1], column: "mentor", value: :number(2) })
-  lab[4].cells[1].link = Link { table: "staff", on_delete: :block, on_key_change: :block }
-  prediction = each("blocks staff 1 boss", "blocks staff 2 boss")
-  expect verdicts(delete_of("staff", 0), prediction, lab) == "cascade wrong, block wrong"
+// ## Against the model
+
+fn verdict_on(action: Action, found: [Verdict]) -> Bool? {
+  found.first_where(verdict => verdict.action == action)?.is_right
 }
 
-test "a wrong entry for a link that acts counts, even if another mistake could explain it" {
-  var lab = staff_rows([none, none, 1])
-  link = Link { table: "staff", on_delete: :set_null, on_key_change: :set_null }
-  lab[2].cells.push(Cell { column: "mentor", value: :number(0), link, is_key: false })
-  expect verdicts(delete_of("staff", 0), "deleted staff 1, deleted staff 2", lab)
-    == "cascade wrong, set_null wrong"
+test "rows that I expect to go, and that are left alone, count against just the kinds to blame" (
+  seed: Int,
+) {
+  var rng = random.new(seed)
+  for drawn in draw_edits(edit rng) {
+    // Each other row is predicted to go, or to change as it does, or is overlooked.
+    expected = drawn.rows.filter(_ => rng.chance(0.3))
+    survivors = expected.filter(row => not drawn.touches(row))
+    rest = expected.filter(row => drawn.touches(row)).map(deletion_of) + drawn.changes()
+      .filter(effect => not expected.any(row => row.id == effect.row()) and rng.chance(0.9))
+
+    blamed = survivors.flat_map(row => kinds_to_blame(drawn, row, expected))
+    without = drawn.verdicts(rest)
+    found = drawn.verdicts(rest + survivors.map(deletion_of))
+    for action in Action.all {
+      is_right: Bool? = if blamed.has(action) { false } else { verdict_on(action, without) }
+      expect verdict_on(action, found) == is_right
+    }
+  }
+}
+
+test "any mix of mistakes gets the verdicts that a model of the rules gives" (seed: Int) {
+  var rng = random.new(seed)
+  for drawn in draw_edits(edit rng) {
+    prediction = drawn.draw_prediction(edit rng)
+    expect drawn.verdicts(prediction) == modeled_verdicts(drawn, prediction)
+  }
+}
+
+test "cycles of mistakes, with a cause or without, get the verdicts that the model gives" (
+  seed: Int,
+) {
+  var rng = random.new(seed)
+  for drawn in draw_edits(edit rng, linked_keys: 0.7) {
+    guesses = drawn.draw_runaway(edit rng)
+    prediction =
+      guesses + drawn.changes().filter(real => not guesses.any(guess => is_same_place(real, guess)))
+    expect drawn.verdicts(prediction) == modeled_verdicts(drawn, prediction)
+  }
+}
+
+test "blockers that I name among the cascades get the verdicts that the model gives" (seed: Int) {
+  var rng = random.new(seed)
+  for drawn in draw_tangled_edits(edit rng) {
+    prediction = drawn.draw_blockers(edit rng)
+    expect drawn.verdicts(prediction) == modeled_verdicts(drawn, prediction)
+  }
 }

@@ -3,7 +3,7 @@ import json { Json }
 import sql { Row }
 import server/auth
 import server/db { Tx }
-import server/http { Created, SignedIn }
+import server/http { Created }
 import server/row
 import server/verbs { Verbs }
 import ./access { Instructor, Role }
@@ -34,9 +34,4 @@ fn replace_token(instructor: Instructor, edit tx: Tx, id: Int) -> http.Response 
     "update {access.accounts_to_manage(instructor)} set token_hash = {token.hash} where id = {id}"
   )
   http.json_with_token(201, "token", token)
-}
-
-// Makes this person's other writes wait until the transaction ends.
-pub fn lock(user: SignedIn<Text>, edit tx: Tx) {
-  _ = row.required(tx.one<Int>("select id from {access.own_account(user)} for no key update"))
 }

@@ -6,9 +6,9 @@ import server/db { Tx }
 import server/http { Created, SignedIn }
 import server/verbs { Verbs }
 import ./access { Question }
-import ./accounts
 import ./assignments
 import ./attempts { Attempt, Submission }
+import ./locks
 import ./predictions { RowEffect }
 
 pub fn add_routes(edit router: http.Router<Text>) {
@@ -29,10 +29,10 @@ fn answer(
 
   // Whoever answers, it's marked on the question's edit, and on its assignment's rows at the
   // revision that was sent.
-  claim before assignments.hold(_, found) { found == id }
+  claim before assignments.find(_, found) { found == id }
   claim before assignments.find_question(_, found, at) { found == id and at == number }
   claim before assignments.hold_rows(_, held) {
-    last assignments.hold returned assignment and held == assignment
+    last assignments.find returned assignment and held == assignment
   }
 
   claim before attempts.make_edit(start, asked, _) {
@@ -55,16 +55,22 @@ fn answer(
   }
 
   // The look for an earlier answer comes after the lock, so another can't slip in behind it.
-  claim before has_answered(_, _, _) { accounts.lock returned _ }
+  claim before has_answered(_, _, _) { locks.lock_account returned _ }
   claim before attempts.record(_, _, _, _, _) { last has_answered returned false }
 
   // Nothing is recorded unless the assignment is being held open.
+  claim before assignments.find(_, _) { locks.hold_assignment(_, id) returned _ }
   claim before attempts.record(_, _, _, _, _) {
-    last assignments.hold returned assignment and assignment.is_open
+    last assignments.find returned assignment and assignment.is_open
   }
 
-  accounts.lock(student, edit tx)
-  assignment = assignments.hold(edit tx, id)
+  // The locks are taken in their order.
+  claim before locks.hold_assignment(_, _) { locks.lock_account returned _ }
+  claim before assignments.hold_rows(_, _) { locks.hold_assignment returned _ }
+
+  locks.lock_account(student, edit tx)
+  locks.hold_assignment(edit tx, id)
+  assignment = assignments.find(edit tx, id)
   question = assignments.find_question(edit tx, id, number)
   if has_answered(student, edit tx, question) {
     fail error.conflict("you've already answered this question", code: "already_answered")

@@ -14,6 +14,7 @@ import ./dataset { Dataset, Table }
 import ./edits { Edit }
 import ./exercises { Title }
 import ./flaws { flaw, flaw_in_edit }
+import ./locks
 import ./rows { Name, RowId, Value, has_row }
 
 pub fn add_routes(edit router: http.Router<Text>) {
@@ -39,7 +40,7 @@ fn add_assignment(instructor: Instructor, edit tx: Tx, new: NewAssignment) -> Cr
   }
 
   // A correction that's under way wouldn't see this one, and would change its rows at revision 0.
-  exercises.hold(edit tx, new.exercise_id)
+  locks.hold_exercise(edit tx, new.exercise_id)
   start = exercises.find(edit tx, new.exercise_id).dataset.value.rows()
   validate(new.questions, start) catch found { fail found.refusal() }
 
@@ -84,25 +85,15 @@ fn validate(questions: [Edit], start: [rows.Row]) {
 // The database would refuse this too, but without naming the question.
 fn has_nul(change: Edit) -> Bool { change.new_key() is some(:text(key)) and key.has('\0') }
 
-// Each assignment has an advisory lock. One on its row wouldn't do, since `for share` goes ahead of
-// an update that's waiting, so a stream of answers, even refused ones, could put off closing.
-const lock_name: Sql = "current_schema() || '.assignment'"
-
 data Closed is Json { id: Int, is_open: Bool }
 
 // This waits for the answers that are under way, and later ones wait for it.
 fn close(instructor: Instructor, edit tx: Tx, id: Int) -> Closed {
-  tx.execute("select pg_advisory_xact_lock(hashtextextended({lock_name}, {id}))")
+  locks.lock_assignment(edit tx, id)
   tx.must_change(
     "update {access.assignments_to_manage(instructor)} set is_open = false where id = {id}"
   )
   Closed { id, is_open: false }
-}
-
-// Like `find`, but if the assignment is open, it stays open until the transaction ends.
-pub fn hold(edit tx: Tx, id: Int) -> Assignment {
-  tx.execute("select pg_advisory_xact_lock_shared(hashtextextended({lock_name}, {id}))")
-  find(edit tx, id)
 }
 
 fn list_assignments(_: SignedIn<Text>, paging: owned.Wanted<100>) -> Page<Assignment> {
@@ -210,14 +201,14 @@ fn find_rows(edit tx: Tx, assignment: Assignment) -> Revision {
 // Like `find_rows`, but no correction is made until the transaction ends, so the next one sees an
 // answer that's recorded in it.
 pub fn hold_rows(edit tx: Tx, assignment: Assignment) -> Revision {
-  claim before exercises.hold(_, id) { id == assignment.exercise_id }
+  claim before locks.hold_exercise(_, id) { id == assignment.exercise_id }
   claim before find_rows(_, asked) {
-    asked == assignment and exercises.hold(id: assignment.exercise_id) returned _
+    asked == assignment and locks.hold_exercise(id: assignment.exercise_id) returned _
   }
 
   claim if succeeds { last find_rows returned found and identical(result, found) }
 
-  exercises.hold(edit tx, assignment.exercise_id)
+  locks.hold_exercise(edit tx, assignment.exercise_id)
   find_rows(edit tx, assignment)
 }
 

@@ -5,9 +5,9 @@ import server/db { Tx }
 import server/http { SignedIn }
 import server/verbs { Verbs }
 import ./access
-import ./accounts
 import ./dataset { Dataset }
 import ./exercises
+import ./locks
 import ./rows { Row }
 
 pub fn add_routes(edit router: http.Router<Text>) {
@@ -25,21 +25,23 @@ fn load(student: SignedIn<Text>, edit tx: Tx, exercise_id: Int) -> Dataset {
 // A copy that nothing else can change until the transaction ends. Every write needs one.
 pub check LockedCopy { student: read SignedIn<Text>, exercise_id: Int, pub tables: Dataset }
 
-// This locks the student's account, since the copy may not have a row of its own yet. That comes
-// first, so that a correction doesn't wait for edits that are only queued.
+// This locks the student's account, since the copy may not have a row of its own yet.
 pub fn lock(student: SignedIn<Text>, edit tx: Tx, exercise_id: Int) -> LockedCopy {
   // An edit, a reset or a correction can change what a copy shows, so it's read once all are shut
   // out.
   claim before load(_, _, id) {
-    id == exercise_id and accounts.lock returned _ and exercises.hold(id: exercise_id) returned _
+    id == exercise_id
+      and locks.lock_account returned _
+      and locks.hold_exercise(id: exercise_id) returned _
   }
 
+  claim before locks.hold_exercise(_, _) { locks.lock_account returned _ }
   claim if succeeds {
     last load returned loaded and identical(result.tables, loaded)
   }
 
-  accounts.lock(student, edit tx)
-  exercises.hold(edit tx, exercise_id)
+  locks.lock_account(student, edit tx)
+  locks.hold_exercise(edit tx, exercise_id)
   LockedCopy { student, exercise_id, tables: load(student, edit tx, exercise_id) }
 }
 

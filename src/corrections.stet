@@ -9,6 +9,7 @@ import ./access { Instructor }
 import ./assignments
 import ./dataset { Dataset }
 import ./exercises { ExerciseView }
+import ./locks
 import ./rows { Name, RowId, Value }
 
 pub fn add_routes(edit router: http.Router<Text>) {
@@ -26,9 +27,9 @@ fn correct(instructor: Instructor, edit tx: Tx, id: Int, sent: Correction) -> Co
   claim never uses access.own_verdicts
 
   // What's corrected is the cell that was asked for, in the exercise that was locked.
-  claim before exercises.lock(_, locked) { locked == id }
+  claim before exercises.find(_, found) { found == id and locks.lock_exercise(_, id) returned _ }
   claim before Dataset.correct(tables, row, column, value) {
-    last exercises.lock returned exercise
+    last exercises.find returned exercise
       and identical(tables, exercise.dataset.value)
       and row == RowId { table: sent.table, key: sent.key }
       and column == sent.column
@@ -40,7 +41,7 @@ fn correct(instructor: Instructor, edit tx: Tx, id: Int, sent: Correction) -> Co
   claim before exercises.save(_, _, saved_id, saved) {
     saved_id == id
       and last Dataset.correct returned true
-      and last exercises.lock returned exercise
+      and last exercises.find returned exercise
       and if exercise.dataset.value.is_sound() {
         saved.is_sound()
           and saved.is_corrected(
@@ -53,14 +54,15 @@ fn correct(instructor: Instructor, edit tx: Tx, id: Int, sent: Correction) -> Co
   }
 
   // Assignments keep their rows once the answers under way are in, and before those rows change.
-  claim before assignments.keep_or_revise(_, _, _) { exercises.lock returned _ }
+  claim before assignments.keep_or_revise(_, _, _) { locks.lock_exercise(_, id) returned _ }
   claim before exercises.save(_, _, _, _) { assignments.keep_or_revise(exercise_id: id) returned _ }
 
   // Revisions rise once, and only if the rows change.
   claim assignments.keep_or_revise.calls.size <= 1
   claim before assignments.keep_or_revise(_, _, _) { last Dataset.correct returned true }
 
-  exercise = exercises.lock(edit tx, id)
+  locks.lock_exercise(edit tx, id)
+  exercise = exercises.find(edit tx, id)
   value = error.check_field("value", sent.value, "is needed, and may be null")
 
   var start = copy exercise.dataset.value

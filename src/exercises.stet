@@ -58,21 +58,6 @@ pub fn find(edit tx: Tx, id: Int) -> Exercise {
   error.found(tx.find<Exercise>(access.exercises(), id))
 }
 
-// Each exercise has an advisory lock, so that a stream of attempts can't put off a correction.
-const lock_name: Sql = "current_schema() || '.exercise'"
-
-// Like `find`, but it waits for the transactions that have locked or held the exercise, and later
-// ones wait until this one ends.
-pub fn lock(edit tx: Tx, id: Int) -> Exercise {
-  tx.execute("select pg_advisory_xact_lock(hashtextextended({lock_name}, {id}))")
-  find(edit tx, id)
-}
-
-// Keeps the exercise from being corrected until the transaction ends.
-pub fn hold(edit tx: Tx, id: Int) {
-  tx.execute("select pg_advisory_xact_lock_shared(hashtextextended({lock_name}, {id}))")
-}
-
 // Replaces the starting rows of an exercise that's locked.
 pub fn save(instructor: Instructor, edit tx: Tx, id: Int, start: Dataset) {
   tx.must_change("""

@@ -81,7 +81,7 @@ fn main() {
   // Check the settings first, since a migration can't be undone.
   http_config.validate(host)
 
-  // Each student's writes take turns, by `accounts.lock`. If transactions were serializable
+  // Each student's writes take turns, by `locks.lock_account`. If transactions were serializable
   // instead, different students' would keep conflicting, though they share no rows.
   var opened = db.open_from_settings(db.all_read_committed())
   opened.migrate<database.Migrations>()

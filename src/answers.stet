@@ -10,6 +10,7 @@ import ./assignments
 import ./attempts { Attempt, Submission }
 import ./locks
 import ./predictions { RowEffect }
+import ./revisions
 
 pub fn add_routes(edit router: http.Router<Text>) {
   router.change("POST /assignments/:id/questions/:number/answer", answer)
@@ -31,12 +32,12 @@ fn answer(
   // revision that was sent.
   claim before assignments.find(_, found) { found == id }
   claim before assignments.find_question(_, found, at) { found == id and at == number }
-  claim before assignments.hold_rows(_, held) {
+  claim before revisions.hold_rows(_, held) {
     last assignments.find returned assignment and held == assignment
   }
 
   claim before attempts.make_edit(start, asked, _) {
-    last assignments.hold_rows returned revision
+    last revisions.hold_rows returned revision
       and revision.number == sent.revision
       and start == revision.start.rows()
       and last assignments.find_question returned question
@@ -66,7 +67,7 @@ fn answer(
 
   // The locks are taken in their order.
   claim before locks.hold_assignment(_, _) { locks.lock_account returned _ }
-  claim before assignments.hold_rows(_, _) { locks.hold_assignment returned _ }
+  claim before revisions.hold_rows(_, _) { locks.hold_assignment returned _ }
 
   locks.lock_account(student, edit tx)
   locks.hold_assignment(edit tx, id)
@@ -80,7 +81,7 @@ fn answer(
     fail error.conflict("this assignment is closed", code: "closed")
   }
 
-  revision = assignments.hold_rows(edit tx, assignment)
+  revision = revisions.hold_rows(edit tx, assignment)
   if sent.revision != revision.number {
     fail error.conflict(
       "that isn't this assignment's revision, so read its rows again",

@@ -6,10 +6,10 @@ import server/db { Tx }
 import server/http
 import server/verbs { Verbs }
 import ./access { Instructor }
-import ./assignments
 import ./dataset { Dataset }
 import ./exercises { ExerciseView }
 import ./locks
+import ./revisions
 import ./rows { Name, RowId, Value }
 
 pub fn add_routes(edit router: http.Router<Text>) {
@@ -54,12 +54,12 @@ fn correct(instructor: Instructor, edit tx: Tx, id: Int, sent: Correction) -> Co
   }
 
   // Assignments keep their rows once the answers under way are in, and before those rows change.
-  claim before assignments.keep_or_revise(_, _, _) { locks.lock_exercise(_, id) returned _ }
-  claim before exercises.save(_, _, _, _) { assignments.keep_or_revise(exercise_id: id) returned _ }
+  claim before revisions.keep_or_revise(_, _, _) { locks.lock_exercise(_, id) returned _ }
+  claim before exercises.save(_, _, _, _) { revisions.keep_or_revise(exercise_id: id) returned _ }
 
   // Revisions rise once, and only if the rows change.
-  claim assignments.keep_or_revise.calls.size <= 1
-  claim before assignments.keep_or_revise(_, _, _) { last Dataset.correct returned true }
+  claim revisions.keep_or_revise.calls.size <= 1
+  claim before revisions.keep_or_revise(_, _, _) { last Dataset.correct returned true }
 
   locks.lock_exercise(edit tx, id)
   exercise = exercises.find(edit tx, id)
@@ -69,12 +69,12 @@ fn correct(instructor: Instructor, edit tx: Tx, id: Int, sent: Correction) -> Co
   row = RowId { table: sent.table, key: sent.key }
   has_changed = start.correct(row, sent.column, value) catch flaw { fail flaw.refusal() }
   if has_changed {
-    assignments.keep_or_revise(instructor, edit tx, id)
+    revisions.keep_or_revise(instructor, edit tx, id)
     exercises.save(instructor, edit tx, id, start)
   }
 
   Corrected {
     exercise: format.Flat(exercises.view(id, exercise.title, start)),
-    not_reached: assignments.with_other_value(edit tx, id, row, sent.column, value),
+    not_reached: revisions.not_reached(edit tx, id, row, sent.column, value),
   }
 }

@@ -7,8 +7,9 @@ import server/http { Created, SignedIn }
 import server/verbs { Verbs }
 import ./access { Question }
 import ./assignments
-import ./attempts { Attempt, Submission }
+import ./attempts { Attempt }
 import ./locks
+import ./marking { Submission, mark_prediction }
 import ./predictions { RowEffect }
 import ./revisions
 
@@ -36,7 +37,7 @@ fn answer(
     last assignments.find returned assignment and held == assignment
   }
 
-  claim before attempts.make_edit(start, asked, _) {
+  claim before mark_prediction(start, asked, _) {
     last revisions.hold_rows returned revision
       and revision.number == sent.revision
       and start == revision.start.rows()
@@ -47,7 +48,7 @@ fn answer(
 
   // That report is the reply, and is recorded once, under the same question.
   claim if succeeds {
-    last attempts.make_edit returned made and made.report == result.value.report.value
+    last mark_prediction returned marked and marked.report == result.value.report.value
   }
 
   claim if succeeds { attempts.record.calls.size == 1 }
@@ -91,8 +92,8 @@ fn answer(
 
   start = revision.start.rows()
   asked = Submission { change: question.change.value, prediction: sent.prediction }
-  made = attempts.make_edit(start, asked, :exercise) catch found { fail found.refusal() }
-  Created(attempts.record(student, edit tx, assignment.exercise_id, made.report, question))
+  marked = mark_prediction(start, asked, :exercise) catch found { fail found.refusal() }
+  Created(attempts.record(student, edit tx, assignment.exercise_id, marked.report, question))
 }
 
 fn has_answered(student: SignedIn<Text>, edit tx: Tx, question: Question) -> Bool {

@@ -1,11 +1,11 @@
 // The verdicts in a report, and the tallies of them that staff see.
 import json
-import /src/attempts
 import /src/diagnosis { Verdict }
 import /src/edits { Edit }
 import /src/main
 import /src/predictions { Mark }
 import /src/samples { delete_of, effects, key_change_of, library_tables }
+import ../marking
 import ./lab {
   add_account, admin, copy_of, is_correct, starting_tables, submit, with_class, with_exercise,
 }
@@ -114,7 +114,7 @@ test "a key that's taken doesn't hide a link that would block the change too" {
       (loan, key, true),
     ] {
       reply = submit(class.ann, key_change_of("book", 20, 10), prediction)
-      report = json.decode<attempts.Report>(reply.json_at("report"))
+      report = json.decode<marking.Report>(reply.json_at("report"))
       expect report.outcome is :blocked and report.effects == effects("{key}, {loan}")
       expect report.mark
         == Mark { is_correct: missed.is_empty(), missed: effects(missed), unexpected: [] }

@@ -1,28 +1,21 @@
-// A student submits an edit with a prediction, and is told what happened and why.
+// The record of each attempt, whether it was practice or an answer.
 import error
 import json { Json }
 import sql { Row }
 import url
 import server/db { Page, Tx }
-import server/http { Created, MaybeStaff, SignedIn }
+import server/http { MaybeStaff, SignedIn }
 import server/owned
 import server/row
 import server/row_ids { Id }
 import server/verbs { Verbs }
 import ./access { Attempts, Question }
-import ./assignments
-import ./copies
-import ./marking { Marked, Outcome, Report, Submission, mark_prediction }
+import ./marking { Outcome, Report }
 
 pub fn add_routes(edit router: http.Router<Text>) {
-  router.change("POST /exercises/:exercise_id/attempts", submit)
   router.read("GET /attempts", list_attempts)
   router.query("GET /attempts/:id", show_attempt)
 }
-
-// This limits how much one student can store. Answers don't count, since their questions limit
-// them.
-const max_attempts_per_exercise = 1000
 
 // Only an answer has an `assignment_id` and a `question`. Any other attempt is practice.
 pub data Attempt is Json, Row {
@@ -37,63 +30,6 @@ pub data Attempt is Json, Row {
 
 // The report is part of the attempt's own row.
 Attempt is row_ids.Searchable { skip report }
-
-fn submit(
-  user: MaybeStaff<Text>,
-  edit tx: Tx,
-  exercise_id: Int,
-  sent: Submission,
-) -> Created<Attempt> {
-  // The student is sent the report on their own edit of the copy that was locked.
-  claim before mark_prediction(start, asked, _) {
-    asked == sent and last copies.lock returned locked and start == locked.tables.rows()
-  }
-
-  claim if succeeds {
-    last mark_prediction returned marked and marked.report == result.value.report.value
-  }
-
-  // The rows that the edit leaves are saved, unless it was blocked. It's recorded once either way.
-  claim before copies.LockedCopy.save(_, _, saved) {
-    last mark_prediction returned marked
-      and marked.report.outcome is :succeeded
-      and saved == marked.after
-  }
-
-  claim if succeeds and result.value.report.value.outcome is :succeeded {
-    copies.LockedCopy.save returned _
-  }
-
-  claim if succeeds { record.calls.size == 1 }
-
-  // Both the copy and the record are those of the exercise that was asked for.
-  claim before copies.lock(_, _, id) { id == exercise_id }
-  claim before record(_, _, id, _, _) { id == exercise_id }
-
-  // Practice is never recorded as an answer, and a student who owes one isn't shown any outcome.
-  claim before record(_, _, _, _, answered) { answered is none }
-  claim before assignments.owes_answer(_, _, id) { id == exercise_id and user.staff is none }
-  claim before mark_prediction(_, _, _) {
-    user.staff is not none or last assignments.owes_answer returned false
-  }
-
-  student = user.caller
-  locked = copies.lock(student, edit tx, exercise_id)
-  if not access.may_always_practice(user)
-      and assignments.owes_answer(student, edit tx, exercise_id) {
-    fail error.conflict("answer this exercise's open assignments first", code: "answer_first")
-  }
-
-  check_quota(student, edit tx, exercise_id)
-
-  Marked { report, after } = mark_prediction(locked.tables.rows(), sent, :own_copy) catch found {
-    fail found.refusal()
-  }
-
-  if report.outcome is :succeeded { locked.save(edit tx, after) }
-
-  Created(record(student, edit tx, exercise_id, report, answered: none))
-}
 
 data Recorded is Row { id: Id<Attempts>, student_id: Int, created_at: Moment }
 
@@ -135,19 +71,6 @@ pub fn record(
     question,
     created_at,
     report: json.AsText(report),
-  }
-}
-
-fn check_quota(student: SignedIn<Text>, edit tx: Tx, exercise_id: Int) {
-  made = row.required(tx.one<Int>("""
-    select count(*) from {access.own_attempts(student)}
-    where exercise_id = {exercise_id} and assignment_id is null
-    """))
-  if made >= max_attempts_per_exercise {
-    fail error.conflict(
-      "you've used all {max_attempts_per_exercise} attempts at this exercise",
-      code: "too_many_attempts",
-    )
   }
 }
 

@@ -18,6 +18,7 @@ import ./copies
 import ./corrections
 import ./database
 import ./exercises
+import ./practice
 import ./results
 import ./students
 
@@ -56,6 +57,7 @@ fn add_routes(edit router: http.Router<Text>) {
     exercises.add_routes(edit group)
     corrections.add_routes(edit group)
     copies.add_routes(edit group)
+    practice.add_routes(edit group)
     attempts.add_routes(edit group)
     assignments.add_routes(edit group)
     answers.add_routes(edit group)

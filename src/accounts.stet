@@ -1,12 +1,12 @@
 // Instructors add accounts, and hand out their tokens.
 import json { Json }
-import sql { Row }
 import server/auth
 import server/db { Tx }
 import server/http { Created }
 import server/row
 import server/verbs { Verbs }
 import ./access { Instructor, Role }
+import ./replies { Added }
 
 pub fn add_routes(edit router: http.Router<Text>) {
   router.change("POST /accounts", add_account)
@@ -18,7 +18,6 @@ pub fn add_routes(edit router: http.Router<Text>) {
 type Name = Text where 1 <= it.char_count() <= 100
 
 data NewAccount is Json { name: Name, role: Role }
-data Added is Json, Row { id: Int }
 
 fn add_account(instructor: Instructor, edit tx: Tx, new: NewAccount) -> Created<Added> {
   Created(row.required(tx.execute_one<Added>("""

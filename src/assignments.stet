@@ -15,6 +15,7 @@ import ./edits { Edit }
 import ./exercises { Title }
 import ./flaws { flaw, flaw_in_edit }
 import ./locks
+import ./replies { Added }
 import ./revisions { Revision }
 import ./rows { has_row }
 
@@ -28,7 +29,6 @@ pub fn add_routes(edit router: http.Router<Text>) {
 const max_questions = 50
 
 data NewAssignment is Json { title: Title, exercise_id: Int, questions: List<Edit> }
-data Added is Json, Row { id: Int }
 
 fn add_assignment(instructor: Instructor, edit tx: Tx, new: NewAssignment) -> Created<Added> {
   // Its questions have been checked against the starting rows of its own exercise.

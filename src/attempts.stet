@@ -96,7 +96,7 @@ fn check_query_names(request: http.Request) {
   }
 }
 
-data Summary is Json, Row {
+data ListedAttempt is Json, Row {
   id: Int,
   student_id: Int,
   exercise_id: Int,
@@ -112,14 +112,14 @@ fn list_attempts(
   request: http.Request,
   filter: Filter,
   paging: owned.Wanted<100>,
-) -> Page<Summary> {
+) -> Page<ListedAttempt> {
   check_query_names(request)
 
   var rows = access.visible_attempts(user)
   if filter.student_id is some(id) { rows = rows.where("student_id = {id}") }
   if filter.exercise_id is some(id) { rows = rows.where("exercise_id = {id}") }
   if filter.assignment_id is some(id) { rows = rows.where("assignment_id = {id}") }
-  db.page<Summary>(rows, "id", paging.page())
+  db.page<ListedAttempt>(rows, "id", paging.page())
 }
 
 // Another student's attempt gets 404, as if it didn't exist.

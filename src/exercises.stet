@@ -10,6 +10,7 @@ import server/row_ids { Id }
 import server/verbs { Verbs }
 import ./access { Exercise, Exercises, Instructor }
 import ./dataset { Dataset, Table }
+import ./replies { Added }
 
 pub fn add_routes(edit router: http.Router<Text>) {
   router.change("POST /exercises", add_exercise)
@@ -20,7 +21,6 @@ pub fn add_routes(edit router: http.Router<Text>) {
 pub type Title = Text where 1 <= it.char_count() <= 200
 
 data NewExercise is Json { title: Title, tables: List<Table> }
-data Added is Json, Row { id: Int }
 
 fn add_exercise(instructor: Instructor, edit tx: Tx, new: NewExercise) -> Created<Added> {
   claim if succeeds { Dataset { tables: new.tables }.is_sound() }
@@ -33,10 +33,10 @@ fn add_exercise(instructor: Instructor, edit tx: Tx, new: NewExercise) -> Create
     """)))
 }
 
-data Summary is Json, Row { id: Int, title: Text }
+data ListedExercise is Json, Row { id: Int, title: Text }
 
-fn list_exercises(_: SignedIn<Text>, paging: owned.Wanted<100>) -> Page<Summary> {
-  db.page<Summary>(access.exercises(), "id", paging.page())
+fn list_exercises(_: SignedIn<Text>, paging: owned.Wanted<100>) -> Page<ListedExercise> {
+  db.page<ListedExercise>(access.exercises(), "id", paging.page())
 }
 
 pub data ExerciseView is Json { id: Id<Exercises>, title: Text, tables: List<Table> }

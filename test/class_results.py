@@ -11,10 +11,11 @@ from concurrent.futures import ThreadPoolExecutor
 
 sys.dont_write_bytecode = True
 from support import lab
+from support.tables import link_to
 
 
 def linked_table(name, size, target, targets, action):
-    link = {"table": target, "on_delete": action, "on_key_change": action}
+    link = link_to(target, action)
     rows = [{"id": key, target: targets[key % len(targets)]} for key in range(size)]
     return dict(name=name, key="id", columns=["id", target], links={target: link}, rows=rows)
 

@@ -50,8 +50,19 @@ def add_assignment(exercise, questions):
     return f"/assignments/{post(ADMIN, '/assignments', body)['id']}"
 
 
+def practice(token, exercise, edit, prediction):
+    return post(token, f"{exercise}/attempts", {"edit": edit, "prediction": prediction})
+
+
 def answer(token, assignment, number, prediction):
     return post(token, f"{assignment}/questions/{number}/answer", {"prediction": prediction})
+
+
+def timed(what, action, *arguments):
+    started = time.monotonic()
+    result = action(*arguments)
+    print(f"{what} took {time.monotonic() - started:.2f} s")
+    return result
 
 
 @contextlib.contextmanager

@@ -90,7 +90,8 @@ pub fn apply(edit rows: List<Row>, change: Edit) -> List<Step> {
     any before in old rows { keeps_data(before, row, change) }
   }
 
-  // The steps have all that happens and nothing else, or for a blocked edit, just what blocks it.
+  // Each step of an edit that succeeds really happens, and each blocker really blocks. A blocked
+  // edit's other steps are what would have happened, and this says nothing of those.
   claim if succeeds and keys_identify_rows(old rows) {
     every step in result {
       if step.effect is :blocks or not is_blocked(result) {
@@ -99,6 +100,7 @@ pub fn apply(edit rows: List<Row>, change: Edit) -> List<Step> {
     }
   }
 
+  // They leave out nothing that happens, or that would have if the edit weren't blocked.
   claim if succeeds and keys_identify_rows(old rows) { omits_nothing(result, old rows, change) }
 
   // The first step is the edit itself.
@@ -318,20 +320,14 @@ fn rewritten(rows: [Row], reached: [RowId], change: Edit) -> List<Row> {
   }
 
   // Each link that's left has followed its target, or points at a row that hasn't changed.
-  prove if nothing_dangles(rows) and keys_match_cells(rows) {
-    every row in rows {
-      if row_after(row, reached, change) is some(kept) {
-        every cell in kept.cells { not dangles(cell, after) }
-      }
+  prove every row in rows {
+    if nothing_dangles(rows)
+        and keys_match_cells(rows)
+        and row_after(row, reached, change) is some(kept) {
+      every cell in kept.cells { not dangles(cell, after) }
     }
   } by {
-    prove every row in rows {
-      if row_after(row, reached, change) is some(kept) {
-        every cell in kept.cells { not dangles(cell, after) }
-      }
-    } by {
-      row_keeps_its_targets(row, rows, after, reached, change)
-    }
+    row_keeps_its_targets(row, rows, after, reached, change)
   }
 
   after

@@ -1,6 +1,7 @@
 import random
 import ./draws { draw_edits, draw_tangled_edits }
 import ./rows { Action, Cell, Link, Name, Row, RowId, Value }
+import ./samples { key_change_of }
 
 fn id(table: Name, key: Int) -> RowId { RowId { table, key: :number(key) } }
 
@@ -78,10 +79,6 @@ test "a row that isn't there can't be edited" {
   expect apply(edit lab, :delete(missing)) fails :no_such_row
 }
 
-fn rekey(table: Name, key: Int, new_key: Int) -> Edit {
-  :key_change(KeyChange { table, key: :number(key), new_key: :number(new_key) })
-}
-
 // A row whose key is a link to `parent`.
 fn extension(table: Name, key: Int, parent: Name, action: Action) -> Row {
   Row { id: id(table, key), cells: [Cell { ..to(parent, key, action), is_key: true }] }
@@ -94,7 +91,7 @@ test "a key change updates or empties the links to it, and travels on through ke
     row_of("c", 1, [to("b", 1, :cascade), to("a", 1, :set_null)]),
     row_of("d", 1, [to("c", 1, :block)]),
   ]
-  expect summary(apply(edit lab, rekey("a", 1, 9)))
+  expect summary(apply(edit lab, key_change_of("a", 1, 9)))
     == "a1 updated, b1 updated, a1 updated, c1 updated, c1 emptied"
   expect lab == [
     row_of("a", 9, [to("a", 9, :cascade)]),
@@ -107,18 +104,18 @@ test "a key change updates or empties the links to it, and travels on through ke
 test "a key change is blocked by a link, by a key that's taken, or by having nothing to point at" {
   before: List<Row> = [row_of("a", 1), row_of("a", 2), extension("b", 1, "a", :block)]
   var lab = copy before
-  expect summary(apply(edit lab, rekey("a", 1, 9))) == "a1 updated, b1 blocks"
-  expect apply(edit lab, rekey("a", 2, 1))[1]
+  expect summary(apply(edit lab, key_change_of("a", 1, 9))) == "a1 updated, b1 blocks"
+  expect apply(edit lab, key_change_of("a", 2, 1))[1]
     == Step { row: id("a", 1), column: "id", effect: :blocks, cause: :key_taken }
-  expect apply(edit lab, rekey("b", 1, 9))[1].cause == :no_target(id("a", 9))
-  expect apply(edit lab, rekey("a", 2, 2)) fails :same_key
+  expect apply(edit lab, key_change_of("b", 1, 9))[1].cause == :no_target(id("a", 9))
+  expect apply(edit lab, key_change_of("a", 2, 2)) fails :same_key
   expect lab == before
-  expect summary(apply(edit lab, rekey("b", 1, 2))) == "b1 updated"
+  expect summary(apply(edit lab, key_change_of("b", 1, 2))) == "b1 updated"
 }
 
 test "keys that point at each other change together" {
   var lab: List<Row> = [extension("a", 1, "b", :cascade), extension("b", 1, "a", :cascade)]
-  expect summary(apply(edit lab, rekey("a", 1, 2))) == "a1 updated, b1 updated"
+  expect summary(apply(edit lab, key_change_of("a", 1, 2))) == "a1 updated, b1 updated"
   expect lab == [extension("a", 2, "b", :cascade), extension("b", 2, "a", :cascade)]
 }
 

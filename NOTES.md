@@ -32,7 +32,6 @@
 
 ### Edits and practice
 - A link blocks only if it would be left dangling, like SQL's deferred NO ACTION and unlike RESTRICT. So it doesn't stop an edit that also deletes its own row.
-- A taken key adds just one blocker, in the edited table, even if a cascade would carry that key into another table that has it.
 - If a new key is a link that would point at no row, the blocker is the edited row's own key cell.
 - The explanation of a blocked edit also says what would have happened. Its `effects` are only the blockers, so the edit itself is `unexpected` if a prediction lists it.
 - These get 400, and aren't recorded: an edit of a row that isn't there, a change to the same key, and a prediction that names no real row or column, names one twice, or mixes `blocks` with changes.

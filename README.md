@@ -1,12 +1,17 @@
 # Foreign Key Practice Lab
 
-An HTTP service on Postgres, where students predict what a delete or a key change does to small linked tables, and get a row-by-row explanation.
+The lab teaches foreign keys, the columns that point at rows in other tables. It calls them *links*. An instructor defines a small exercise, and each student gets a private copy of its tables. A student deletes a row or changes its key, and predicts what else will happen. The lab makes the edit, marks the prediction, and explains the outcome row by row. Staff, who are the instructors and their assistants, see which kinds of link each student gets wrong.
 
-## Running it
-Build it with `stet build`. It needs Postgres 14 or later, and makes its own tables in the database that `DATABASE_URL` names. `ADMIN_TOKEN` is the first instructor's token. It listens on `HOST` and `PORT`, which are 127.0.0.1 and 8080 by default.
+It's an HTTP service that speaks JSON and keeps its data in Postgres. It has no web pages.
+
+## A first lesson
+You need Stet and Postgres 14 or later, and this example also uses curl, jq and openssl. Start the server from the project's folder, and wait until it answers:
 
     export ADMIN_TOKEN=$(openssl rand -hex 16)
-    tmp/main &
+    stet run &
+    until curl -sf 127.0.0.1:8080/healthz; do sleep 1; done
+
+`ADMIN_TOKEN` is the first instructor's token. As long as `DATABASE_URL` isn't set, `stet run` starts a Postgres database for the server, and says which folder has its data. The example needs that to be new, so remove the folder before you try it again.
 
 The instructor defines an exercise, and adds a student:
 
@@ -27,7 +32,9 @@ Ann deletes the author, and wrongly predicts that the book goes too:
       "prediction": [{"table": "book", "key": 10, "effect": "deleted"}]}' | jq .report
     api "$ADMIN_TOKEN" /students/2
 
-She's told that "book 10 has author_id emptied, because its author_id points at author 1 with ON DELETE SET NULL", and staff see `{"event":"delete","action":"set_null","tested":1,"wrong":1}`.
+She's told that "book 10 has author_id emptied, because its author_id points at author 1 with ON DELETE SET NULL". The second call shows staff that she got that kind of link wrong, as `{"event":"delete","action":"set_null","tested":1,"wrong":1}`. When you've finished, `kill $!` stops the server.
+
+For a real class, create an empty database with the encoding UTF8, and set `DATABASE_URL` to its address, which has the form `postgres://user:password@host:5432/database`. Then run `stet build`, and start `tmp/main` with that and `ADMIN_TOKEN` set. The server makes its own tables. It listens on `HOST` and `PORT`, which are 127.0.0.1 and 8080 by default.
 
 ## Routes
 | Route | Who | What it does |
@@ -48,13 +55,18 @@ She's told that "book 10 has author_id emptied, because its author_id points at 
 | `GET /assignments/:id/students` | Assistants and instructors | Lists every student, with how many they `answered` and got `correct`, their `answers`, and the tallies for those in `links` |
 | `GET /assignments/:id/summary` | Assistants and instructors | Shows how far the class has got, and what to teach again |
 
-Each needs a bearer token, and `GET /healthz` doesn't. A list has up to 100 `items`, and a `next` to send as `?after=`. To retry an attempt safely, send it with an `idempotency-key` header. For a day, a repeat gets the first reply, or 409 `already_done` if that was over 1 MiB. The attempt is then in `GET /attempts`.
+Each of these needs a bearer token, but `GET /healthz` doesn't. A list has up to 100 `items`, and a `next` to send as `?after=`. To retry an attempt safely, send it with an `idempotency-key` header. For a day, a repeat gets the first reply, or 409 `already_done` if that was over 1 MiB. The attempt is then in `GET /attempts`.
+
+## Edits and predictions
+Each link has an action for when its target is deleted, and one for when its target gets another key. With `cascade`, the link's row is deleted too, or the link follows the new key. With `set_null`, the link is emptied. With `block`, the whole edit is stopped.
 
 An **edit** has a `table`, a `key` and a `type`, which is `delete`, or `key_change` with a `new_key`.
 
-A **prediction** lists effects. Each has a `table`, the row's `key` from before the edit, and an `effect`. That's `deleted`, or else `updated`, `emptied` or `blocks` with a `column`. The edit itself may be left out, so `[]` means that nothing else changes. To predict a blocked edit, list all the cells that block it, and nothing else. If a new key is taken, those are the key cell of the row that has it, and each `block` link that would stop the change anyway.
+A **prediction** lists effects. Each has a `table`, the row's `key` from before the edit, and an `effect`. That's `deleted`, or else `updated`, `emptied` or `blocks` with a `column`. The edit itself may be left out, so `[]` means that nothing else changes. To predict a blocked edit, list all the cells that block it, and nothing else.
 
-The **report** has the `outcome` (`succeeded` or `blocked`), the actual `effects`, an `explanation` whose steps each say which one they were `caused_by`, a `mark` with what was `missed` or `unexpected`, and a verdict on each kind of link in `links`. A wrong prediction may count against no kind, as when it deletes a row from a table that has nothing to do with the edit. NOTES.md says which kind each mistake counts against.
+If a new key is **taken**, name the key cell of the row that has it in the edited table, and each `block` link that would stop the change if the key were free. A taken key adds just that one blocker, even if a cascade would carry the key into another table that has it. Say that persons 1 and 2 have passports 1 and 2, whose keys are `cascade` links to them. Changing person 1's key to 2 is blocked by person 2's key alone, and naming passport 2's as well is wrong.
+
+The **report** has the `outcome` (`succeeded` or `blocked`), the actual `effects`, an `explanation` whose steps each say which one they were `caused_by`, and a `mark` with what was `missed` or `unexpected`. Its `links` have a **verdict** on each kind of link that the prediction tested, where a kind is an event and an action, such as a delete and `cascade`. A wrong prediction may count against no kind, as when it deletes a row from a table that has nothing to do with the edit. NOTES.md says which kind each mistake counts against.
 
 ## Assignments
 Each question stands alone on the assignment's `tables`, and they can be answered in any order. An **answer** is an attempt that also has an `assignment_id` and a `question`, with the same report, tallies and safe retry. It neither reads nor changes the caller's copy.
@@ -79,59 +91,36 @@ All students' answers to an assignment are marked on the same rows. So one that 
 A correction's reply has `not_reached`: the ids, lowest first, of that exercise's open assignments whose rows have another value in that cell. To put their questions on the corrected rows, close them and set others.
 
 ## Limits
+- A verdict is a guess at the student's reasoning. A student who takes `set_null` for a cascade, and so names a blocker behind it, is counted against `block`. And a mistake that counts against no kind can excuse another, so a worse prediction can get better verdicts.
+- No older build may run on the same database, whether beside this one or after it, though nothing stops one from starting. One from before corrections ignores an assignment's kept rows, and one from before revisions corrects rows without raising them. An older build's data does open in this one. Its attempts keep their verdicts, and its kept rows stay kept, even if no student has answered.
 - Holding back practice doesn't keep the answers secret. A student's earlier work, a similar exercise or a classmate can still give one away.
 - There's no limit on how fast a student may send. Attempts are capped, but resets aren't, and each one that has a new `idempotency-key` stores about 400 bytes for a day. A flood of the largest attempts can hold up classmates for a few seconds.
 - Practice and answers at an exercise wait while it's being corrected. To list `not_reached`, a correction reads each open assignment's kept rows, which takes about 12 ms each on the largest exercise.
-- A build from before revisions still starts on this database, but its corrections don't raise them. Don't run one beside this build, or after it.
-- An instructor can act as a student, by handing out that student's token.
+- An instructor can act as anyone, by handing out that account's token. An account can't be removed, so a student who has left still counts in every summary.
 - Attempt ids show how busy the class is. They're in one series, so a gap between a student's own shows how many attempts others made meanwhile, though not who made them or what they were.
 
-## What's proved, and what's tested
-src/edit_rules.stet says what an edit has to do, apart from the code that does it. The proofs show that the code follows those rules. That they're the rules of real foreign keys is tested, by comparing about a thousand random edits with Postgres.
+## What's proved, and what's only tested
+`stet prove` checks the proofs, which hold for every valid exercise. They stop at the database, so it's only tested that data is stored in the right place and read back the same. They also don't show that every valid request is accepted, or that none fails unexpectedly and saves nothing.
 
-All of the proofs share these gaps:
-- They stop at the SQL. Where something is "passed on" to be saved, it's only tested that it's stored in the right place, touches nothing else, and is read back the same.
-- They take the caller as given. That a token finds the right account and role, and which roles may use each route, is only tested.
-- They don't show that a route accepts every valid request, and they don't rule out a panic, which fails the request and saves nothing.
+These rules are **proved**:
+- An edit deletes or changes just what its links call for, and leaves no dangling reference. It comes to an end even when links form a cycle, and each deleted row is reported once.
+- An edit is blocked just when a `block` link would be left dangling, the new key is taken, or a key that's also a link would point at no row. It then leaves every row as it was.
+- A report's `effects` are just what happened, or just the cells that blocked the edit. A prediction is marked correct just when it lists those, give or take the edit itself, and `missed` and `unexpected` are just the differences. Each step of the explanation after the first names an earlier one that directly caused it.
+- An exercise is accepted only if its keys are unique and no reference dangles. A correction keeps that true, and changes only the cell that it names.
+- An assignment is accepted only if it has 1 to 50 different edits of its exercise's starting rows.
+- An answer is taken only if the assignment was found open, no earlier answer was found, and its `revision` is the one that was read with the rows that it's marked on. A student may practice only if no unanswered question was found. Finding those things is only tested.
+- A request asks the database for no copy but its caller's. Answers and corrections ask for none at all.
 
-**Proved of an edit** (`apply` in src/edits.stet), for any valid rows and links:
-- A delete removes just its own row, and those that a chain of cascades leads to. A key change spreads in the same way, but only through keys that are links too. Both come to an end, even when links form a cycle.
-- It's blocked just when a blocking link would be left dangling, the new key is taken, or a key that's also a link would point at no row. It then leaves every row exactly as it was.
-- Otherwise each link to one of those rows is emptied or follows the new key, as its action says. No other cell changes, and no reference dangles.
+These are **only tested**, by `stet test --scripts`:
+- The lab's links behave like real foreign keys. About a thousand random edits are compared with Postgres.
+- Verdicts follow the rules in NOTES.md, so a correct prediction never counts against a student. The tallies, results and summaries that staff see add up, and the filters on attempts list just those that fit.
+- The explanation's words are right, and a blocked edit's say what would have happened.
+- A token finds the right account, each route admits just its roles, and no student can see or change another's work.
+- Requests that come at once take turns, and a retry counts once. So just one answer to a question is taken, none is added after closing, and a copy never loses a correction that it has shown.
+- An assignment follows corrections until a student answers it, all students are marked on the same rows, and `not_reached` is right. Edited copies and recorded attempts outlast a correction.
+- Malformed requests are refused, and the largest valid ones fit the server's limits.
 
-**Proved of the report** that the handler returns (`submit` and `make_edit` in src/attempts.stet), for any valid copy:
-- Its `outcome` is right, and its `effects` are just what happened, or for a blocked edit, just the cells that block it. A taken key hides no link that would block it too. Each deleted row is listed once.
-- The prediction is marked correct just when it lists those effects, give or take the edit itself. `missed` has just the other effects that it left out, and `unexpected` just the entries that didn't happen.
-- Each step of the explanation but the first is `caused_by` an earlier one. For a link, that's the step which deletes the row that it points at, or changes that row's key.
-- The rows that the edit leaves are passed on to be saved, unless it's blocked, and the attempt is passed on to be recorded once, under the exercise that was asked for.
+## Finding your way in the code
+NOTES.md has the rules that must always hold, and the finer ones that this page leaves out. src/main.stet lists the modules that have routes. Practice and answers are both marked by src/marking.stet, which uses src/edits.stet to make the edit and src/diagnosis.stet for the verdicts. src/access.stet says who may reach which rows, and src/locks.stet says how writes take turns.
 
-**Proved of a copy** (`lock` in src/copies.stet): it's read for an edit or a reset only after asking to hold off its owner's other writes, and corrections to its exercise.
-
-**Proved of an exercise:** if it's accepted, its keys are unique and none of its references dangles. A copy is checked for the same each time it's saved. That the tables which were checked are the ones that are stored is only tested.
-
-**Proved of a correction** (`Dataset.correct` in src/dataset.stet, and src/corrections.stet), for any valid exercise:
-- It passes the check just when it names a cell that's there and isn't a key, its value has no NUL, and a link's value is null or the key of a row in the table that it points at. The other limits on a value, and the route's reply, whether that's the exercise or a 400, are only tested.
-- That cell then has the value, no other cell changes, and no reference dangles. One that fails the check changes nothing, and isn't passed on to be saved.
-- The corrected tables are passed on to be saved under the exercise that was asked for. Before that, the route asks to lock the exercise, and then to have its assignments keep their rows or raise their revisions. It asks for that at most once, and only if the check reported a change.
-- The compiler checks that correcting never asks for a copy, or for attempts or verdicts that it could write.
-
-**Proved of assignments,** given what the database returns:
-- One is accepted only if it has 1 to 50 different questions, each of which edits a starting row, and none of which changes a key to itself. That those are the questions which are stored, in that order, is only tested.
-- An answer is marked by the same proved code as practice, on its question's edit. It starts from the rows that the assignment has kept, if any, or else from the exercise's starting rows. It's marked only if its `revision` is the one that was read with those rows, after asking to hold off corrections.
-- An answer is passed on to be recorded once, under that question, and only if the assignment was found open and no earlier answer was found. The compiler checks that answering never asks for a copy.
-- A student's practice is marked only if no unanswered question was found for that exercise, and staff are never checked for one. Practice is never passed on as an answer.
-
-**Proved of every route** (src/main.stet): when it asks for one person's copies, attempts or verdicts, they're the signed-in caller's. The compiler also checks that only seven functions in src/access.stet ask for everyone's rows. None of those names the copies, and a student's request for attempts is proved not to ask for everyone's.
-
-The rest is only tested:
-- That students' copies and attempts really stay apart. Tests try every route as another student, compare three people's copies with a model, and run a class at once. Others check that a student is sent the very same bytes whatever a classmate did. The exception is an attempt's id, which shows how many attempts the class has made (see Limits).
-- Which kinds of link a mistake counts against, and the counts that staff see. On random exercises, tests try a correct prediction, a link that's overlooked or taken for another kind, a link that's read backward, a wrong blocker, and a wrongly expected deletion or change. They check that mistakes which would each count alone never all excuse each other, and that shuffling an exercise's tables, columns and rows changes no verdict. Random mixes and cycles of mistakes are compared with a model of the rules in NOTES.md.
-- The explanation's words, which are read back and checked against random exercises, and that a blocked edit's explanation has all that would have happened.
-- That a table's values survive being turned into rows and back, writing JSON, and which exercises and predictions are refused.
-- That the largest exercise and its predictions fit the server's limits, however their text is escaped.
-- That one student's edits take turns, and that a retry counts once, whatever failed the first time.
-- Finding a student's answered and unanswered questions, that just one of several answers at once is taken, that none is added after closing, and that answers stay outside the cap on attempts.
-- That corrections which come at once all count, that one which repeats a cell's value changes nothing, and that an untouched copy shows them and never loses them. Also that practice doesn't put a correction off, and which assignments are `not_reached`.
-- That an assignment follows corrections until a student answers it, and then keeps its rows, and that each revision stands for one set of rows. Random histories are compared with a model, and other tests answer, or set an assignment, in the middle of a correction.
-- The filters on attempts, and that an unknown one is refused.
-- An assignment's results. One test has 300 students answer 50 questions each, works out the results from their replies, and checks that the server's are the same and quick.
+The tests in src/scenes/ run the whole server, with a file for each subject, and the scripts in test/ run the built program. src/edit_rules.stet and src/verdict_model.tests restate the rules for the proofs and the tests, so keep them apart from the code that they check.

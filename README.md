@@ -109,7 +109,7 @@ These rules are **proved**:
 - An exercise is accepted only if its keys are unique and no reference dangles. A correction keeps that true, and changes only the cell that it names.
 - An assignment is accepted only if it has 1 to 50 different edits of its exercise's starting rows.
 - An answer is taken only if the assignment was found open, no earlier answer was found, and its `revision` is the one that was read with the rows that it's marked on. A student may practice only if no unanswered question was found. Finding those things is only tested.
-- A request asks the database for no copy but its caller's. Answers and corrections ask for none at all.
+- When a request asks the database for one person's copy, attempts or verdicts, they're its caller's. An answer never asks for the caller's copy.
 
 These are **only tested**, by `stet test --scripts`:
 - The lab's links behave like real foreign keys. About a thousand random edits are compared with Postgres.

@@ -1,9 +1,9 @@
 // Random exercises, with every kind of edit to each row, that several modules' tests share.
 import random
 import ./edits { Edit, Step }
+import ./predictions { RowEffect, effect_of }
 import ./rows { Action, Cell, Link, Name, Row, RowId, Value }
 import ./samples { delete_of, key_change_of }
-import ./predictions { RowEffect, effect_of }
 
 // An edit that was made to a drawn exercise. `rows` are as they were before it.
 pub data Drawn { rows: List<Row>, change: Edit, steps: List<Step> }
